@@ -1,0 +1,50 @@
+// Repair reports, and how many households are behind them.
+import ./layout { Home, HomeId }
+
+// The repair log covers two years, and days are counted from its first.
+pub const log_days = 730
+
+pub type Day = Int where 0 <= it < log_days
+pub type ReportId = distinct Int
+
+pub table Symptom | label: Str {
+  damp_ceiling    | "Damp ceiling"
+  damp_wall       | "Damp wall"
+  mold            | "Mold"
+  window_leak     | "Leaking window"
+  slow_drain      | "Drain backing up"
+  sewage_smell    | "Sewage smell"
+  wet_floor       | "Water on the floor"
+  heating         | "No heating"
+  electrics       | "Electrical fault"
+  door            | "Door or lock"
+  pests           | "Pests"
+}
+
+pub data Report {
+  key id: ReportId,
+  home: Home,
+  day: Day,
+  symptom: Symptom,
+  description: Text,
+  // The day on which the landlord marked it fixed.
+  fixed_on: Day? = none,
+}
+
+// The homes that made these reports, in the order in which each first appears.
+pub fn households(reports: [Report]) -> List<HomeId> {
+  claim every id: HomeId { result.has(id) == reports.any(it => it.home.id == id) }
+  claim every later in 0..result.size {
+    every earlier in 0..later { result[earlier] != result[later] }
+  }
+
+  // However often one home complains, it never passes for several.
+  claim if reports.all(it => it.home.id == reports[0].home.id) { result.size <= 1 }
+
+  var found = List<HomeId>()
+  for report in reports {
+    if not found.has(report.home.id) { found.push(report.home.id) }
+  }
+
+  found
+}

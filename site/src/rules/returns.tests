@@ -1,0 +1,30 @@
+import ./helpers { report }
+
+test "a fault returns only after the day on which it was marked fixed" {
+  log = [report("703", 10, :mold, fixed_on: 20)]
+  expect failed_fix(report("703", 21, :mold), log) == 20
+  expect failed_fix(report("703", each(5, 15, 20), :mold), log) is none
+}
+
+test "another home's repair, another fault's, or an open report isn't a failed fix" {
+  log = [
+    report("704", 10, :mold, fixed_on: 20),
+    report("703", 10, :pests, fixed_on: 20),
+    report("703", 10, :mold),
+  ]
+  expect failed_fix(report("703", 30, :mold), log) is none
+}
+
+test "the latest repair before the report is named, whatever the log's order" {
+  log = [
+    report("703", 30, :mold, fixed_on: 40),
+    report("703", 10, :mold, fixed_on: 20),
+    report("703", 50, :mold, fixed_on: 60),
+  ]
+  expect log.map(it => failed_fix(it, log)) == [some(20), none, some(40)]
+}
+
+test "a report with a mistyped repair date isn't a return of itself" {
+  mistyped = report("703", 30, :mold, fixed_on: 3)
+  expect failed_fix(mistyped, [mistyped]) is none
+}
