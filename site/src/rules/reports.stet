@@ -1,5 +1,5 @@
 // Repair reports, and how many households are behind them.
-import ./layout { Home, HomeId }
+import ./layout { Home, HomeId, Part }
 
 // The repair log covers two years, and days are counted from its first.
 pub const log_days = 730
@@ -29,6 +29,17 @@ pub data Report {
   description: Text,
   // The day on which the landlord marked it fixed.
   fixed_on: Day? = none,
+}
+
+// Whether a fault in this part could cause what was reported. Water on a floor may go down through
+// it, but didn't come from the floor above, whereas what drips from a ceiling can go on down.
+pub fn Report.fits(self, part: Part) -> Bool {
+  match part {
+    :drain(_) => @symptom is :damp_ceiling | :slow_drain | :sewage_smell | :wet_floor
+    :wall(_) => @symptom is :damp_wall | :mold | :window_leak
+    :roof(_) => @symptom is :damp_ceiling | :damp_wall | :mold
+    :floor_of(upper) => @symptom is :damp_ceiling or (@symptom is :wet_floor and upper == @home.id)
+  }
 }
 
 // The homes that made these reports, in the order in which each first appears.

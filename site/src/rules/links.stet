@@ -1,0 +1,63 @@
+// When two reports are linked: they're close in time, and their homes share a part of the building.
+import ./layout { Home, Part, Route }
+import ./reports { Report }
+
+pub data Search {
+  routes: List<Route> = Route.all,
+  // The most days that may lie between two linked reports.
+  span: Int = 10,
+  // Whether a part only links the reports that a fault in it could explain.
+  needs_fitting_symptom: Bool = true,
+}
+
+spec fn is_joined_by(part: Part, a: Report, b: Report, search: Search) -> Bool {
+  -search.span <= a.day - b.day <= search.span
+    and search.routes.has(part.route())
+    and a.home.touches(part)
+    and b.home.touches(part)
+    and (not search.needs_fitting_symptom or (a.fits(part) and b.fits(part)))
+}
+
+// The parts through which two reports are linked.
+pub fn Search.shared_parts(self, a: Report, b: Report) -> List<Part> {
+  claim every part: Part { result.has(part) == is_joined_by(part, a, b, self) }
+
+  if not @is_in_span(a, b) { return [] }
+  a.home.parts().filter(part => @follows(part, a) and @follows(part, b))
+}
+
+pub fn Search.links(self, a: Report, b: Report) -> Bool {
+  claim result == any part: Part { is_joined_by(part, a, b, self) }
+
+  not @shared_parts(a, b).is_empty()
+}
+
+fn Search.is_in_span(self, a: Report, b: Report) -> Bool { (a.day - b.day).abs() <= @span }
+
+fn Search.follows(self, part: Part, report: Report) -> Bool {
+  @routes.has(part.route())
+    and report.home.touches(part)
+    and (report.fits(part) or not @needs_fitting_symptom)
+}
+
+pub proof fn door_numbers_never_matter(search: Search, a: Report, b: Report, door: Text) {
+  spec renumbered = Report { ..a, home: Home { ..a.home, door } }
+  claim search.links(renumbered, b) == search.links(a, b)
+  claim search.links(b, renumbered) == search.links(b, a)
+}
+
+pub proof fn links_go_both_ways(search: Search, a: Report, b: Report) {
+  claim search.links(a, b) == search.links(b, a)
+}
+
+// How many other reports are left after each step of narrowing them around a picked one.
+pub data Narrowing { others: Int, in_span: Int, linked: Int }
+
+pub fn Search.narrow(self, picked: Report, log: [Report]) -> Narrowing {
+  others = log.filter(it => it.id != picked.id)
+  Narrowing {
+    others: others.size,
+    in_span: others.count(it => @is_in_span(picked, it)),
+    linked: others.count(it => @links(picked, it)),
+  }
+}
