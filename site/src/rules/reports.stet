@@ -42,6 +42,8 @@ pub fn Report.fits(self, part: Part) -> Bool {
   }
 }
 
+pub fn Report.points_to(self, part: Part) -> Bool { @home.touches(part) and @fits(part) }
+
 // The homes that made these reports, in the order in which each first appears.
 pub fn households(reports: [Report]) -> List<HomeId> {
   claim every id: HomeId { result.has(id) == reports.any(it => it.home.id == id) }

@@ -1,0 +1,38 @@
+import ./helpers { doors, home, report }
+import ./reports { Day }
+
+fn blocked(door_numbers: [Str], first_day: Day) -> List<Report> {
+  List.filled_by(door_numbers.size, at => report(door_numbers[at], first_day + at, :slow_drain))
+}
+
+expect rank([], 10).is_empty()
+
+test "a drain's outbreak takes three households, however many reports two of them make" {
+  expect rank(blocked(["104", "104", "303", "303", "104"], 0), 10).is_empty()
+  [cluster] = rank(blocked(["104", "104", "303", "503"], 0), 10) else panic("expected one")
+  expect (cluster.part, cluster.households, cluster.reports().size) == (Part.drain(:b), 3, 4)
+}
+
+test "a floor's outbreak takes the two homes on either side of it" {
+  log = [report("703", 3, :damp_ceiling), report("807", 1, :wet_floor)]
+  expect rank(log, 10).map(it => it.part) == [Part.floor_of(home("807").id)]
+}
+
+test "a gap longer than the span starts another outbreak, in a log of any order" {
+  log = blocked(["703", "303", "104"], 13) + blocked(["104", "303", "503"], 0)
+  apart = rank(log, 10)[0]
+  expect apart.outbreaks.map(it => doors(it).join(" ")) == ["104 303 503", "703 303 104"]
+  expect apart.is_recurring() and apart.households == 4
+  expect not rank(log, 11)[0].is_recurring()
+}
+
+test "recurring clusters come first, then those with more households, then more returns" {
+  log = blocked(["101", "102", "301"], 50)
+    + blocked(["103", "104", "303", "304"], 50)
+    + blocked(["105", "106", "505"], 50)
+    + [report("105", 1, :slow_drain, fixed_on: 2)]
+    + blocked(["107", "108", "307"], 50)
+    + blocked(["107", "108", "307"], 90)
+  expect rank(log, 10).map(it => "{it.part.label()}: {it.households}, {it.returns}")
+    == ["Drain stack D: 3, 0", "Drain stack B: 4, 0", "Drain stack C: 3, 1", "Drain stack A: 3, 0"]
+}
