@@ -1,0 +1,81 @@
+// The evidence list. The printed sheet is drawn from these entries and never sees a Report, so what
+// isn't here can't be printed.
+import ./layout { Home, HomeId }
+import ./reports { Day, Report, ReportId, Symptom, households }
+import ./returns { failed_fix }
+
+// The report's number is private too, since the landlord could look up the door by it.
+pub data Details { door: Text, description: Text, report: ReportId }
+
+pub data Entry {
+  // Households are numbered from 0 in the order of their first reports, which hides their doors.
+  household: Size,
+  day: Day,
+  symptom: Symptom,
+  fixed_on: Day?,
+  failed_fix: Day?,
+  details: Details?,
+}
+
+pub data Evidence { entries: List<Entry>, households: Size }
+
+// Lists the chosen reports in the order given. `agreed` has the homes that have agreed to share
+// their details, and silence isn't agreement.
+pub fn compile(chosen: [Report], log: [Report], agreed: [HomeId]) -> Evidence {
+  claim result.entries.size == chosen.size
+  claim every at, entry in result.entries { is_fair_copy(entry, chosen[at], agreed) }
+  claim every at, entry in result.entries { entry.failed_fix == failed_fix(chosen[at], log) }
+  claim every at, entry in result.entries {
+    households(chosen)[entry.household] == chosen[at].home.id
+  }
+
+  claim result.households == households(chosen).size
+
+  // No detail is printed unless it's from a household that agreed.
+  claim every entry in result.entries {
+    if entry.details is some(details) {
+      any report in chosen {
+        agreed.has(report.home.id)
+          and details.door == report.home.door
+          and details.description == report.description
+      }
+    }
+  }
+
+  homes = households(chosen)
+  entries = chosen.map(report => {
+    household = homes.find(report.home.id) else panic("every report's home is listed")
+    entry_for(report, household, failed_fix(report, log), agreed)
+  })
+
+  Evidence { entries, households: homes.size }
+}
+
+spec fn is_fair_copy(entry: Entry, report: Report, agreed: [HomeId]) -> Bool {
+  (entry.day, entry.symptom, entry.fixed_on) == (report.day, report.symptom, report.fixed_on)
+    and match entry.details {
+      none => not agreed.has(report.home.id)
+      some(details) => agreed.has(report.home.id)
+        and (details.door, details.description) == (report.home.door, report.description)
+    }
+}
+
+fn entry_for(report: Report, household: Size, failed_on: Day?, agreed: [HomeId]) -> Entry {
+  details = Details { door: report.home.door, description: report.description, report: report.id }
+  Entry {
+    household,
+    day: report.day,
+    symptom: report.symptom,
+    fixed_on: report.fixed_on,
+    failed_fix: failed_on,
+    details: if agreed.has(report.home.id) { details } else { none },
+  }
+}
+
+pub fn Evidence.returns(self) -> List<Entry> { @entries.filter(it => it.failed_fix is not none) }
+
+// Households go by letters, as a spreadsheet's columns do, so that none looks like a door number.
+pub fn household_letters(household: Size) -> Text {
+  last = "{Char(u8('A' + household % 26))}"
+  if household < 26 { last } else { household_letters(household / 26 - 1) + last }
+}
