@@ -1,0 +1,44 @@
+// Two years of made-up repair reports.
+import ../rules/layout { HomeId }
+import ../rules/reports { Day, Report, ReportId, Symptom }
+import ./calendar
+import ./everyday
+import ./tower
+
+const faults: Str = embed "faults.txt"
+
+// These are in order of date, and numbered from 1.
+pub const all: List<Report> = numbered(from_faults() + everyday.reports(360))
+
+// The homes that had agreed to share their details before the page was first opened.
+pub const agreed_at_first: List<HomeId> =
+  "104 107 207 303 506 608 703 808 1001 1101 1203 1301 1401 1406".split(' ')
+    .list()
+    .map(door => { (tower.behind_door(door) else panic("no such door")).id })
+
+pub fn report(id: ReportId) -> Report { all[Int(id) - 1] }
+
+fn numbered(reports: [Report]) -> List<Report> {
+  var by_date = reports.sorted_by(it => it.day)
+  for at, edit each in by_date { each.id = ReportId(at + 1) }
+  by_date
+}
+
+fn from_faults() -> List<Report> {
+  lines = faults.lines().filter(line => not line.is_blank() and not line.starts_with("#"))
+  lines.map(line => parse_report(line) else panic("faults.txt has a line that can't be read"))
+}
+
+fn parse_report(line: Str) -> Report? {
+  [date, door, symptom, wait, description] =
+    line.split('|').list().map(it => it.trim()) else return none
+  day = try calendar.parse_day(date)
+  Report {
+    id: ReportId(0),
+    home: try tower.behind_door(door),
+    day,
+    symptom: try Symptom.from_name(symptom),
+    description,
+    fixed_on: if wait == "open" { none } else { try Day.of(day + try wait.to_int()) },
+  }
+}

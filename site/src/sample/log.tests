@@ -1,0 +1,10 @@
+import ../rules/clusters
+
+test "the log has 417 reports, each found by its number" {
+  expect all.size == 417
+  expect all.all(it => report(it.id) == it)
+}
+
+test "no description has a digit, so none can give away a neighbor's door" {
+  expect all.all(it => not it.description.bytes.any(byte => byte.is_digit()))
+}
