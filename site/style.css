@@ -7,6 +7,7 @@
   --night-ground: #0b1120;
   --night-text: #a3b1cb;
   --lamp: #ffd473;
+  --returned: light-dark(#b4232f, #ff6b78);
 }
 
 /* The building is on the left, and the paperwork on the right. */
@@ -22,6 +23,24 @@
 .stage > header { padding: 1.1rem 1.5rem 0 }
 .stage h1 { margin: 0; font-size: 1.65rem }
 .stage > header p { margin: 0.2rem 0 0; color: var(--night-text) }
+
+.paperwork { display: flex; flex-direction: column; min-height: 0 }
+.panel { display: grid; grid-template-columns: minmax(0, 1fr); grid-auto-rows: max-content; gap: 1.1rem; margin: 0; padding: 1.25rem 1.5rem 2rem; overflow-y: auto }
+.panel :where(h2, h3, p) { margin: 0 }
+.panel h2 { font-size: 1.45rem }
+h1, h2, h3 { letter-spacing: 0 }
+
+.eyebrow { font-size: 0.8rem; color: var(--muted-foreground) }
+.returned { color: var(--returned); font-weight: 600 }
+.span { display: grid; grid-template-columns: 7.5rem 1fr; align-items: center }
+.span input { width: 100% }
+
+/* Each kind of connection has one color, on the paperwork and on the building. */
+.route-drain { --route: light-dark(#0b7f83, #4fe3dc) }
+.route-wall { --route: light-dark(#bd5119, #ff9a62) }
+.route-roof { --route: light-dark(#6d4bc4, #c0a6ff) }
+.route-above { --route: light-dark(#4a7d10, #aee86a) }
+.route-icon { display: inline-flex; font-size: 1.15rem; color: var(--route) }
 
 @media screen and (min-width: 60rem) {
   .desk { grid-template-columns: minmax(0, 1fr) minmax(31rem, 43%); height: 100dvh }

@@ -1,5 +1,6 @@
 import ./drawing/building { Building }
 import ./sample/tower
+import ./views/trace { Trace }
 
 view Page() {
   <div class="desk">
@@ -10,5 +11,6 @@ view Page() {
       </header>
       <div class="picture"><Building/></div>
     </section>
+    <main class="paperwork"><div class="panel"><Trace/></div></main>
   </div>
 }

@@ -10,6 +10,11 @@ const faults: Str = embed "faults.txt"
 // These are in order of date, and numbered from 1.
 pub const all: List<Report> = numbered(from_faults() + everyday.reports(360))
 
+// The page opens on this damp ceiling.
+pub const opening_report: Report = all.first_where(
+  it => it.home.door == "703" and calendar.parse_day("2026-03-05") == it.day
+) else panic("it's in faults.txt")
+
 // The homes that had agreed to share their details before the page was first opened.
 pub const agreed_at_first: List<HomeId> =
   "104 107 207 303 506 608 703 808 1001 1101 1203 1301 1401 1406".split(' ')

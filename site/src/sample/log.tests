@@ -1,5 +1,3 @@
-import ../rules/clusters
-
 test "the log has 417 reports, each found by its number" {
   expect all.size == 417
   expect all.all(it => report(it.id) == it)

@@ -1,0 +1,45 @@
+// A case is a set of related reports that the council could put to the landlord.
+import ./chains { Step }
+import ./layout { Part }
+import ./links { Search }
+import ./reports { Report, households }
+
+pub data Case {
+  // These are in order of date.
+  reports: List<Report> = [],
+  // The one part whose fault would explain the most households, if any would explain two.
+  suspect: Part? = none,
+}
+
+pub fn of_chain(steps: [Step], search: Search) -> Case {
+  reports = steps.map(it => it.report).sorted_by(it => (it.day, Int(it.id)))
+  parts = steps[1..].flat_map(step => search.shared_parts(steps[step.from].report, step.report))
+  suspects = parts.filter(part => explained_by(part, reports) >= 2)
+  Case { reports, suspect: suspects.min_by(part => -explained_by(part, reports)) }
+}
+
+// How many households made a report that a fault in this part could explain.
+pub fn explained_by(part: Part, reports: [Report]) -> Size {
+  households(reports.filter(it => it.points_to(part))).size
+}
+
+pub fn Case.household_count(self) -> Size { households(@reports).size }
+
+// This is printed, so it names no door.
+pub fn Case.finding(self) -> Text {
+  total = @household_count()
+  if total < 2 { return "No other household's report is linked to this one." }
+  part = @suspect else return "No single part of the building explains two of these households."
+  explained = explained_by(part, @reports)
+  share = if explained < total {
+    "{explained} of these {total}"
+  } else if total == 2 {
+    "both"
+  } else {
+    "all {total}"
+  }
+
+  "One fault here could explain reports from {share} households."
+}
+
+pub fn Case.title(self) -> Text { @suspect?.label() else "No shared fault found" }

@@ -1,0 +1,139 @@
+// The panel in which a member narrows the log around one report.
+import ../inquiry
+import ../rules/layout { Home, Route }
+import ../rules/reports { Report }
+import ../rules/returns { failed_fix }
+import ../sample/calendar { date_text }
+import ../sample/log
+import ../sample/tower
+import ./pieces { RouteIcon, SpanSlider, days, repair_text, return_text }
+
+pub view Trace() {
+  <Picked report={inquiry.picked}/>
+  <Controls/>
+  <Funnel/>
+  <section class="finding" aria-live="polite">
+    <div>
+      <h2>{inquiry.case.title()}</h2>
+      <p>{inquiry.case.finding()}</p>
+    </div>
+  </section>
+  <ol class="chain" aria-label="The chain, by date">
+    for report in inquiry.case.reports { <ChainRow report={report}/> }
+  </ol>
+}
+
+view Picked(report: Report) {
+  <section class="picked">
+    <p class="eyebrow">
+      "Report {Int(report.id)} · {date_text(report.day)} · {repair_text(report.fixed_on)}"
+    </p>
+    <h2>"{report.symptom.label} at door {report.home.door}"</h2>
+    <p><q>{report.description}</q></p>
+  </section>
+}
+
+view Controls() {
+  <section class="controls">
+    <div class="routes" role="group" aria-label="Connections to follow">
+      for route in Route.all {
+        <label class="route route-{route.name}">
+          <RouteIcon route={route}/>
+          <span>{route.label} <small>{connection_text(inquiry.picked.home, route)}</small></span>
+          <input
+            type="checkbox"
+            aria-label={route.label}
+            checked={inquiry.search.routes.has(route)}
+            on.change={inquiry.set_route(route, checked)}
+          />
+        </label>
+      }
+    </div>
+    <SpanSlider/>
+    <div class="row switches">
+      <label>
+        <input
+          type="checkbox"
+          role="switch"
+          checked={inquiry.search.needs_fitting_symptom}
+          on.change={inquiry.set_needs_fitting_symptom(checked)}
+        />
+        "Only symptoms that fit"
+      </label>
+      <label>
+        <input
+          type="checkbox"
+          role="switch"
+          checked={inquiry.follows_chain}
+          on.change={inquiry.set_follows_chain(checked)}
+        />
+        "Follow links of links"
+      </label>
+    </div>
+  </section>
+}
+
+// What the layout records for this home.
+pub fn connection_text(home: Home, route: Route) -> Text {
+  if route is :above {
+    over = home.above.map(id => tower.home(id).door) else "None"
+    under = tower.homes.first_where(it => it.above == home.id)?.door else "none"
+    return "{over} above, {under} below"
+  }
+
+  labels = home.parts().filter(it => it.route() == route).map(it => it.label())
+  if labels.is_empty() { "Not under a roof" } else { labels.join("; ") }
+}
+
+view Funnel() {
+  live left = inquiry.search.narrow(inquiry.picked, log.all)
+
+  <ol class="funnel" aria-label="How the reports narrow">
+    <li><strong>"{@left.others}"</strong> " other reports"</li>
+    <li><strong>"{@left.in_span}"</strong> " within {days(inquiry.search.span)}"</li>
+    <li><strong>"{@left.linked}"</strong> " linked to this one"</li>
+    if inquiry.follows_chain {
+      <li><strong>"+{inquiry.chain.size - 1 - @left.linked}"</strong> " along the chain"</li>
+    }
+  </ol>
+}
+
+view ChainRow(report: Report) {
+  <li>
+    <button
+      class="plain"
+      aria-current={if report.id == inquiry.picked.id { "true" }}
+      on.click={inquiry.pick(report.id)}
+    >
+      <span class="door-plate">{report.home.door}</span>
+      <span class="about">
+        <span class="headline">
+          <strong>{report.symptom.label}</strong> <time>{date_text(report.day)}</time>
+        </span>
+        <q>{report.description}</q>
+        <small class="reason">{reason_text(report)}</small>
+        if failed_fix(report, log.all) is some(fixed) {
+          <small class="returned">{return_text(report.day, fixed)}</small>
+        }
+      </span>
+    </button>
+  </li>
+}
+
+fn reason_text(report: Report) -> Text {
+  step = inquiry.chain[1..].first_where(it => it.report.id == report.id)
+    else return "The report you picked"
+  from = inquiry.chain[step.from].report
+  gap = report.day - from.day
+  when = if gap == 0 {
+    "the same day as"
+  } else if gap < 0 {
+    "{days(-gap)} before"
+  } else {
+    "{days(gap)} after"
+  }
+
+  if from.home.id == report.home.id { return "Same household · {when} another of its reports" }
+  parts = inquiry.search.shared_parts(from, report).map(it => it.label()).join(" + ")
+  "{parts} · {when} door {from.home.door}"
+}
