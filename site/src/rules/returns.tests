@@ -1,4 +1,5 @@
 import ./helpers { report }
+import ./reports { ReportId }
 
 test "a fault returns only after the day on which it was marked fixed" {
   log = [report("703", 10, :mold, fixed_on: 20)]
@@ -27,4 +28,11 @@ test "the latest repair before the report is named, whatever the log's order" {
 test "a report with a mistyped repair date isn't a return of itself" {
   mistyped = report("703", 30, :mold, fixed_on: 3)
   expect failed_fix(mistyped, [mistyped]) is none
+}
+
+test "one failed repair is one return, however often it's chased" {
+  first = report("703", 30, :mold)
+  same_day = Report { ..first, id: ReportId(Int(first.id) + 1) }
+  log = [report("703", 10, :mold, fixed_on: 20), same_day, first, report("703", 33, :mold)]
+  expect log.map(it => failed_fix(it, log)) == [none, none, some(20), none]
 }
