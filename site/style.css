@@ -23,6 +23,8 @@
 .stage > header { padding: 1.1rem 1.5rem 0 }
 .stage h1 { margin: 0; font-size: 1.65rem }
 .stage > header p { margin: 0.2rem 0 0; color: var(--night-text) }
+.picture { position: relative; min-height: 0; aspect-ratio: 700 / 680 }
+.stage > footer { margin: 0; padding: 0 1.5rem 0.7rem; background: var(--night-ground) }
 
 .paperwork { display: flex; flex-direction: column; min-height: 0 }
 .panel { display: grid; grid-template-columns: minmax(0, 1fr); grid-auto-rows: max-content; gap: 1.1rem; margin: 0; padding: 1.25rem 1.5rem 2rem; overflow-y: auto }
@@ -44,4 +46,5 @@ h1, h2, h3 { letter-spacing: 0 }
 
 @media screen and (min-width: 60rem) {
   .desk { grid-template-columns: minmax(0, 1fr) minmax(31rem, 43%); height: 100dvh }
+  .picture { aspect-ratio: auto }
 }

@@ -1,5 +1,6 @@
 // Where things go in the drawing, which shows the tower twice, from opposite corners. Between them
 // the two views show every wall.
+import ../rules/cases { Link }
 import ../rules/layout { Facing, Home, Part, Stack }
 import ../sample/tower
 
@@ -86,3 +87,21 @@ pub fn waste_pipe(home: Home) -> Text {
   (start, end) = (window_center(home), junction(home))
   "M{start.x} {start.y}V{end.y}H{end.x}"
 }
+
+// A link is drawn along the part that carries it.
+pub fn link_path(link: Link) -> Text {
+  (start, end) = (window_center(link.from), window_center(link.to))
+  match link.part {
+    :drain(_) => "{waste_pipe(link.from)}V{junction(link.to).y}H{end.x}V{end.y}"
+    :floor_of(_) => line(start.plus(-12, 0), end.plus(-12, 0))
+    :wall(_) | :roof(_) => Viewpoint.all.filter_map(it => it.line_across(link)).join("")
+  }
+}
+
+fn Viewpoint.line_across(self, link: Link) -> Text? {
+  start = try @faces(link.from).first_where(it => it.part == link.part)
+  end = try @faces(link.to).first_where(it => it.part == link.part)
+  line(start.center(), end.center())
+}
+
+fn line(start: Point, end: Point) -> Text { "M{start.x} {start.y}L{end.x} {end.y}" }

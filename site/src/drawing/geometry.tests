@@ -19,3 +19,13 @@ test "a waste pipe runs to the stack beside it, but for the five replumbed homes
   far = tower.homes.filter(it => (junction(it).x - window_center(it).x).abs() > bay_width)
   expect far.map(it => it.door) == ["306", "406", "702", "903", "1202"]
 }
+
+test "a link runs along its part, from one home to the other" {
+  drain = Link { from: home("701"), to: home("102"), part: :drain(:a) }
+  expect link_path(drain) == "M73 344V361H102V589H131V572"
+
+  // 1101 faces south, but its piece of the west wall is at the back of the other view.
+  west = home("1101").end_wall else panic("it's on a corner")
+  expect link_path(Link { from: home("1106"), to: home("1101"), part: :wall(west) })
+    == "M633 187L660 172"
+}

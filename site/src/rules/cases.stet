@@ -1,21 +1,29 @@
 // A case is a set of related reports that the council could put to the landlord.
 import ./chains { Step }
-import ./layout { Part }
+import ./layout { Home, Part }
 import ./links { Search }
 import ./reports { Report, households }
+
+pub data Link { from: Home, to: Home, part: Part }
 
 pub data Case {
   // These are in order of date.
   reports: List<Report> = [],
+  links: List<Link> = [],
   // The one part whose fault would explain the most households, if any would explain two.
   suspect: Part? = none,
 }
 
 pub fn of_chain(steps: [Step], search: Search) -> Case {
   reports = steps.map(it => it.report).sorted_by(it => (it.day, Int(it.id)))
-  parts = steps[1..].flat_map(step => search.shared_parts(steps[step.from].report, step.report))
-  suspects = parts.filter(part => explained_by(part, reports) >= 2)
-  Case { reports, suspect: suspects.min_by(part => -explained_by(part, reports)) }
+  links = steps[1..].flat_map(step => {
+    from = steps[step.from].report
+    search.shared_parts(from, step.report)
+      .map(part => Link { from: from.home, to: step.report.home, part })
+  })
+
+  suspects = links.map(it => it.part).filter(part => explained_by(part, reports) >= 2)
+  Case { reports, links, suspect: suspects.min_by(part => -explained_by(part, reports)) }
 }
 
 // How many households made a report that a fault in this part could explain.

@@ -1,6 +1,7 @@
 // Two years of made-up repair reports.
 import ../rules/layout { HomeId }
 import ../rules/reports { Day, Report, ReportId, Symptom }
+import ../rules/returns { failed_fix }
 import ./calendar
 import ./everyday
 import ./tower
@@ -9,6 +10,10 @@ const faults: Str = embed "faults.txt"
 
 // These are in order of date, and numbered from 1.
 pub const all: List<Report> = numbered(from_faults() + everyday.reports(360))
+
+// The reports of faults that had been marked fixed.
+pub const returned: List<ReportId> =
+  all.filter(it => failed_fix(it, all) is not none).map(it => it.id)
 
 // The page opens on this damp ceiling.
 pub const opening_report: Report = all.first_where(
