@@ -26,16 +26,20 @@
 .picture { position: relative; min-height: 0; aspect-ratio: 700 / 680 }
 .stage > footer { margin: 0; padding: 0 1.5rem 0.7rem; background: var(--night-ground) }
 
-.paperwork { display: flex; flex-direction: column; min-height: 0 }
+.paperwork { display: flex; flex-direction: column; min-height: 0; outline: none }
+.paperwork [role=tablist] { flex: none; margin: 0; padding: 0.5rem 1.5rem 0 }
+.paperwork [role=tab] { font-size: 1rem }
 .panel { display: grid; grid-template-columns: minmax(0, 1fr); grid-auto-rows: max-content; gap: 1.1rem; margin: 0; padding: 1.25rem 1.5rem 2rem; overflow-y: auto }
 .panel :where(h2, h3, p) { margin: 0 }
-.panel h2 { font-size: 1.45rem }
-h1, h2, h3 { letter-spacing: 0 }
+.panel h2 { font-size: 1.5rem }
+.panel h3 { font-size: 1.15rem }
+h1, h2, h3 { font-family: var(--font-heading); letter-spacing: 0 }
 
 .eyebrow { font-size: 0.8rem; color: var(--muted-foreground) }
 .returned { color: var(--returned); font-weight: 600 }
-.span { display: grid; grid-template-columns: 7.5rem 1fr; align-items: center }
-.span input { width: 100% }
+.span { display: flex; align-items: center }
+.span span { flex: 0 0 7rem }
+.span input { flex: 1 }
 
 /* Each kind of connection has one color, on the paperwork and on the building. */
 .route-drain { --route: light-dark(#0b7f83, #4fe3dc) }

@@ -1,23 +1,29 @@
-import extra/zoomable { Zoomable }
-import ./drawing/building { Building, Legend }
-import ./inquiry
-import ./sample/tower
+import widgets/tabs
+import ./inquiry { Panel }
+import ./views/browse { Browse }
+import ./views/stage { Stage }
 import ./views/trace { Trace }
 
 view Page() {
   <div class="desk">
-    <section class="stage dark" aria-label="The building">
-      <header>
-        <h1>"Complaints Along the Same Pipe"</h1>
-        <p>"The landlord of {tower.name} sees separate cases. See which of them connect."</p>
-      </header>
-      <div class="picture">
-        <Zoomable label="Drawing of the building" fills most={4.0}>
-          <Building case={inquiry.case} marked={inquiry.picked.home.id}/>
-        </Zoomable>
-      </div>
-      <footer><Legend/></footer>
-    </section>
-    <main class="paperwork"><div class="panel"><Trace/></div></main>
+    <Stage/>
+    <main class="paperwork" tabindex="-1">
+      <tabs.Tabs
+        id="panels"
+        aria-label="Panels"
+        items={Panel.all}
+        selected={inquiry.panel}
+        on.select={inquiry.show(value)}
+      >
+        view label(panel) { {panel.label} }
+      </tabs.Tabs>
+      // The key starts each panel at its top, wherever the last one was scrolled to.
+      <tabs.Panel id="panels" class="panel" key={inquiry.panel}>
+        match inquiry.panel {
+          :reports => <Browse/>
+          :trace => <Trace/>
+        }
+      </tabs.Panel>
+    </main>
   </div>
 }

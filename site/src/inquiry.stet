@@ -6,6 +6,12 @@ import ./rules/links { Search }
 import ./rules/reports { ReportId }
 import ./sample/log
 
+pub table Panel | label: Str {
+  reports       | "Reports"
+  trace         | "Trace"
+}
+
+pub var panel = Panel.trace
 pub var picked = log.opening_report
 pub var search = Search {}
 pub var follows_chain = true
@@ -18,7 +24,12 @@ pub live chain = if @follows_chain {
 
 pub live case = cases.of_chain(@chain, @search)
 
-pub fn pick(id: ReportId) { @picked = log.report(id) }
+pub fn show(next: Panel) { @panel = next }
+
+pub fn pick(id: ReportId) {
+  @picked = log.report(id)
+  show(:trace)
+}
 
 pub fn set_route(route: Route, is_on: Bool) {
   @search.routes.retain(it => it != route)

@@ -21,6 +21,9 @@ text { text-anchor: middle; font-size: 11px; fill: var(--night-text); font-varia
 .link .core { stroke: var(--route); stroke-width: 3; stroke-dasharray: 1; animation: spread 0.9s ease-out }
 @keyframes spread { from { stroke-dashoffset: 1 } }
 
+.window { cursor: pointer }
+.window:hover .pane { stroke: white }
+.reach { fill: transparent }
 .pane, .end-pane { fill: #151d31; transition: fill 0.4s }
 .door { fill: #8493b0 }
 .lit .pane, .end-pane.lit, .roof-spot { fill: var(--lamp); filter: drop-shadow(0 0 5px #ffbe3db0) }

@@ -7,7 +7,7 @@ import ../sample/tower
 import ./geometry { Face, Viewpoint, ceiling_y, ground }
 
 // `marked` is a home to draw a ring around.
-pub view Building(case: Case, marked: HomeId?) {
+pub view Building(case: Case, marked: HomeId?, on.choose: HomeId) {
   live lit = households(case.reports)
   live links = case.links.filter(it => it.from.id != it.to.id)
   live shared = Set.of(@links.map(it => it.part))
@@ -31,6 +31,7 @@ pub view Building(case: Case, marked: HomeId?) {
         home={home}
         reports={case.reports.filter(it => it.home.id == home.id)}
         is_marked={marked == home.id}
+        on.choose={on.choose(home.id)}
       />
     }
   </svg>
@@ -96,15 +97,17 @@ view Links(route: Route, links: [Link]) {
   </g>
 }
 
-view HomeWindow(home: Home, reports: [Report], is_marked: Bool) {
+view HomeWindow(home: Home, reports: [Report], is_marked: Bool, on.choose) {
   center = geometry.window_center(home)
 
   <g
     class="window"
     class.lit={not reports.is_empty()}
     class.marked={is_marked}
+    on.click={on.choose()}
     transform="translate({center.x} {center.y})"
   >
+    <rect class="reach" x="-29" y="-16" width={geometry.bay_width} height={geometry.floor_height}/>
     if is_marked {
       <rect class="ring" x="-23" y="-14" width="46" height="28" rx="5"/>
     }

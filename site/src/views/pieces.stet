@@ -1,9 +1,10 @@
 // Small views that several panels share.
 import icons { Icon }
 import ../inquiry
-import ../rules/layout { Route }
+import ../rules/layout { Home, Route }
 import ../rules/reports { Day }
 import ../sample/calendar { date_text }
+import ../sample/tower
 
 pub view RouteIcon(route: Route) {
   <span class="route-icon route-{route.name}">
@@ -28,6 +29,18 @@ pub view SpanSlider() {
       on.input={inquiry.set_span(value)}
     />
   </label>
+}
+
+// What the layout records for this home.
+pub fn connection_text(home: Home, route: Route) -> Text {
+  if route is :above {
+    over = home.above.map(id => tower.home(id).door) else "None"
+    under = tower.homes.first_where(it => it.above == home.id)?.door else "none"
+    return "{over} above, {under} below"
+  }
+
+  labels = home.parts().filter(it => it.route() == route).map(it => it.label())
+  if labels.is_empty() { "Not under a roof" } else { labels.join("; ") }
 }
 
 pub fn days(count: Int) -> Text { count.with_noun("day", "days") }

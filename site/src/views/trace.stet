@@ -1,12 +1,11 @@
 // The panel in which a member narrows the log around one report.
 import ../inquiry
-import ../rules/layout { Home, Route }
+import ../rules/layout { Route }
 import ../rules/reports { Report }
 import ../rules/returns { failed_fix }
 import ../sample/calendar { date_text }
 import ../sample/log
-import ../sample/tower
-import ./pieces { RouteIcon, SpanSlider, days, repair_text, return_text }
+import ./pieces { RouteIcon, SpanSlider, connection_text, days, repair_text, return_text }
 
 pub view Trace() {
   <Picked report={inquiry.picked}/>
@@ -28,7 +27,10 @@ view Picked(report: Report) {
     <p class="eyebrow">
       "Report {Int(report.id)} · {date_text(report.day)} · {repair_text(report.fixed_on)}"
     </p>
-    <h2>"{report.symptom.label} at door {report.home.door}"</h2>
+    <div class="row">
+      <h2>"{report.symptom.label} at door {report.home.door}"</h2>
+      <button class="small end" on.click={inquiry.show(:reports)}>"Pick another"</button>
+    </div>
     <p><q>{report.description}</q></p>
   </section>
 }
@@ -71,18 +73,6 @@ view Controls() {
       </label>
     </div>
   </section>
-}
-
-// What the layout records for this home.
-pub fn connection_text(home: Home, route: Route) -> Text {
-  if route is :above {
-    over = home.above.map(id => tower.home(id).door) else "None"
-    under = tower.homes.first_where(it => it.above == home.id)?.door else "none"
-    return "{over} above, {under} below"
-  }
-
-  labels = home.parts().filter(it => it.route() == route).map(it => it.label())
-  if labels.is_empty() { "Not under a roof" } else { labels.join("; ") }
 }
 
 view Funnel() {

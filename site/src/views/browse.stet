@@ -1,0 +1,121 @@
+// The whole log as a table, from which a member picks a report.
+import fields
+import time
+import extra/data_table { Query, column }
+import ../inquiry
+import ../rules/layout { Home, HomeId, Route }
+import ../rules/reports { Report, ReportId, households }
+import ../sample/calendar
+import ../sample/log
+import ../sample/tower
+import ./pieces { RouteIcon, connection_text }
+
+data Line {
+  id: Int,
+  date: time.Date,
+  date_text: Text,
+  door: Text,
+  problem: Text,
+  description: Text,
+  status: Text,
+  has_returned: Bool,
+}
+
+pub Line is fields.Fields
+
+// The home whose window was clicked, to which the table is limited.
+pub var home: Home? = none
+var query = Query {}
+
+live columns = [
+  column("problem", "Problem", filter: true, cell_class: "wrap", also_shows: ["description"]),
+  column("door", "Door"),
+  column("date", "Reported", also_shows: ["date_text"]),
+  column("status", "Status", filter: true),
+]
+
+live lines = log.all.filter(it => @home is none or @home?.id == it.home.id).map(line_for)
+
+live table = data_table.table(
+  @lines,
+  line => "{line.id}",
+  @columns,
+  @query,
+  default_sort: "-date",
+  on.query: @query = value,
+)
+
+// The reports on every page of the table.
+pub live matching = @table.matching_rows().map(line => log.report(ReportId(line.id)))
+
+// An earlier search is dropped, or it could hide this home's reports.
+pub fn open_home(id: HomeId) {
+  @home = tower.home(id)
+  @query = Query {}
+  inquiry.show(:reports)
+}
+
+fn line_for(report: Report) -> Line {
+  Line {
+    id: Int(report.id),
+    date: calendar.date_of(report.day),
+    date_text: calendar.date_text(report.day),
+    door: report.home.door,
+    problem: report.symptom.label,
+    description: report.description,
+    status: if report.fixed_on is none { "Still open" } else { "Marked fixed" },
+    has_returned: log.returned.has(report.id),
+  }
+}
+
+pub view Browse() {
+  <header>
+    <h2>"Pick a report to trace"</h2>
+    <p class="muted tally">
+      "{@matching.size.with_noun("report", "reports")} from "
+      "{households(@matching).size.with_noun("household", "households")}"
+    </p>
+  </header>
+  if @home is some(home) { <HomeCard shown={home}/> }
+  <div class="row filters">
+    <data_table.Search table={@table}/>
+    <data_table.Filter table={@table} field="problem"/>
+    <data_table.Filter table={@table} field="status"/>
+  </div>
+  <data_table.Table table={@table} label="Repair reports" empty="This home has reported nothing.">
+    view cell(line, field) {
+      match field {
+        "problem" => <Problem line={line}/>
+        "date" => "{line.date_text}"
+        else => "{@table.cell_text(line, field)}"
+      }
+    }
+  </data_table.Table>
+  <data_table.Footer table={@table}/>
+}
+
+view Problem(line: Line) {
+  <button
+    class="link row-link"
+    aria-label="{line.problem} at {line.door}, {line.date_text}"
+    on.click={inquiry.pick(ReportId(line.id))}
+  >
+    {line.problem}
+  </button>
+  if line.has_returned { <small class="returned">" · came back"</small> }
+  <small class="description">{line.description}</small>
+}
+
+view HomeCard(shown: Home) {
+  <section class="home-card">
+    <header class="row">
+      <h3>"Door {shown.door}, on floor {shown.floor}"</h3>
+      <button class="small end" on.click={@home = none}>"Show every home"</button>
+    </header>
+    <ul aria-label="Its recorded layout">
+      for route in Route.all {
+        <li><RouteIcon route={route}/>{connection_text(shown, route)}</li>
+      }
+    </ul>
+  </section>
+}
