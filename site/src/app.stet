@@ -1,6 +1,7 @@
 import widgets/tabs
 import ./inquiry { Panel }
 import ./views/browse { Browse }
+import ./views/ranking { Ranking }
 import ./views/stage { Stage }
 import ./views/trace { Trace }
 
@@ -22,6 +23,7 @@ view Page() {
         match inquiry.panel {
           :reports => <Browse/>
           :trace => <Trace/>
+          :clusters => <Ranking/>
         }
       </tabs.Panel>
     </main>

@@ -1,7 +1,8 @@
 // What the member is looking into.
-import ./rules/cases
+import ./rules/cases { Case }
 import ./rules/chains
-import ./rules/layout { Route }
+import ./rules/clusters { Cluster }
+import ./rules/layout { Part, Route }
 import ./rules/links { Search }
 import ./rules/reports { ReportId }
 import ./sample/log
@@ -9,12 +10,17 @@ import ./sample/log
 pub table Panel | label: Str {
   reports       | "Reports"
   trace         | "Trace"
+  clusters      | "Clusters"
 }
+
+type Subject = chain | cluster
 
 pub var panel = Panel.trace
 pub var picked = log.opening_report
 pub var search = Search {}
 pub var follows_chain = true
+var subject = Subject.chain
+var opened_part: Part? = none
 
 pub live chain = if @follows_chain {
   chains.follow(@picked, log.all, @search)
@@ -22,13 +28,35 @@ pub live chain = if @follows_chain {
   chains.first_links(@picked, log.all, @search)
 }
 
-pub live case = cases.of_chain(@chain, @search)
+pub live ranking = clusters.rank(log.all, @search.span)
 
-pub fn show(next: Panel) { @panel = next }
+// A change of span can dissolve the cluster that was opened, and then the first stands in for it.
+pub live cluster: Cluster? = @ranking.get(@ranking.find_where(it => @opened_part == it.part) else 0)
+
+// The chain or the cluster, whichever was looked at last.
+pub live case = match @subject {
+  :chain => cases.of_chain(@chain, @search)
+  :cluster => @cluster.map(cases.of_cluster) else Case {}
+}
+
+pub fn show(next: Panel) {
+  @panel = next
+  if next is :trace { @subject = :chain }
+  if next is :clusters { @subject = :cluster }
+}
 
 pub fn pick(id: ReportId) {
   @picked = log.report(id)
   show(:trace)
+}
+
+pub fn open_cluster(part: Part) { @opened_part = part }
+
+// Sets the search to the one that found the outbreak, and picks its first report.
+pub fn trace_outbreak(part: Part, first: ReportId) {
+  @search = Search { routes: [part.route()], span: @search.span }
+  @follows_chain = true
+  pick(first)
 }
 
 pub fn set_route(route: Route, is_on: Bool) {

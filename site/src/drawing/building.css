@@ -19,6 +19,7 @@ text { text-anchor: middle; font-size: 11px; fill: var(--night-text); font-varia
 .link { fill: none; stroke-linecap: round; stroke-linejoin: round; pointer-events: none }
 .link .glow { stroke: var(--route); stroke-width: 9; opacity: 0.14 }
 .link .core { stroke: var(--route); stroke-width: 3; stroke-dasharray: 1; animation: spread 0.9s ease-out }
+.link:is(.route-wall, .route-roof) .core { stroke-width: 1.8 }
 @keyframes spread { from { stroke-dashoffset: 1 } }
 
 .window { cursor: pointer }

@@ -1,5 +1,6 @@
 // A case is a set of related reports that the council could put to the landlord.
 import ./chains { Step }
+import ./clusters { Cluster }
 import ./layout { Home, Part }
 import ./links { Search }
 import ./reports { Report, households }
@@ -24,6 +25,17 @@ pub fn of_chain(steps: [Step], search: Search) -> Case {
 
   suspects = links.map(it => it.part).filter(part => explained_by(part, reports) >= 2)
   Case { reports, links, suspect: suspects.min_by(part => -explained_by(part, reports)) }
+}
+
+pub fn of_cluster(cluster: Cluster) -> Case {
+  var links = List<Link>()
+  for outbreak in cluster.outbreaks {
+    for at in 1..outbreak.size {
+      links.push(Link { from: outbreak[at - 1].home, to: outbreak[at].home, part: cluster.part })
+    }
+  }
+
+  Case { reports: cluster.reports(), links, suspect: cluster.part }
 }
 
 // How many households made a report that a fault in this part could explain.

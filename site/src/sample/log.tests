@@ -1,3 +1,8 @@
+import ../rules/chains
+import ../rules/clusters
+import ../rules/layout { Route }
+import ../rules/links { Search }
+
 test "the log has 417 reports, each found by its number" {
   expect all.size == 417
   expect all.all(it => report(it.id) == it)
@@ -5,4 +10,23 @@ test "the log has 417 reports, each found by its number" {
 
 test "no description has a digit, so none can give away a neighbor's door" {
   expect all.all(it => not it.description.bytes.any(byte => byte.is_digit()))
+}
+
+// Chains are proved complete, and are found in quite another way than outbreaks are. A floor is
+// left out, since a chain can run on through several floors and an outbreak has just one.
+test "the outbreaks on drains and roofs are exactly the chains with enough households" {
+  (route, least) = each((Route.drain, 3), (Route.roof, 2))
+  search = Search { routes: [route], span: each(0, 3, 10, 30) }
+  var expected = Set<List<Int>>()
+  for picked in all {
+    steps = chains.follow(picked, all, search)
+    if Set.of(steps.map(it => it.report.home.door)).size >= least {
+      expected.add(steps.map(it => Int(it.report.id)).sorted())
+    }
+  }
+
+  ranked = clusters.rank(all, search.span).filter(it => it.part.route() == route)
+  outbreaks = ranked.flat_map(it => it.outbreaks)
+  expect outbreaks.size == expected.size
+  expect outbreaks.all(outbreak => expected.has(outbreak.map(it => Int(it.id))))
 }

@@ -16,6 +16,7 @@ live lit = if inquiry.panel is :reports {
 live marked: HomeId? = match inquiry.panel {
   :reports => browse.home?.id
   :trace => inquiry.picked.home.id
+  else => none
 }
 
 pub view Stage() {
