@@ -52,3 +52,11 @@ h1, h2, h3 { font-family: var(--font-heading); letter-spacing: 0 }
   .desk { grid-template-columns: minmax(0, 1fr) minmax(31rem, 43%); height: 100dvh }
   .picture { aspect-ratio: auto }
 }
+
+.printout { display: none }
+
+@media print {
+  :root, body { background: white }
+  .desk { display: none }
+  .printout { display: block }
+}

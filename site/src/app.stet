@@ -1,6 +1,7 @@
 import widgets/tabs
 import ./inquiry { Panel }
 import ./views/browse { Browse }
+import ./views/printing { Printing, Printout }
 import ./views/ranking { Ranking }
 import ./views/stage { Stage }
 import ./views/trace { Trace }
@@ -24,8 +25,12 @@ view Page() {
           :reports => <Browse/>
           :trace => <Trace/>
           :clusters => <Ranking/>
+          :evidence => <Printing/>
         }
       </tabs.Panel>
     </main>
   </div>
+
+  // The desk shows every door, so on paper it's replaced by this, however the printing was started.
+  <div class="printout"><Printout/></div>
 }

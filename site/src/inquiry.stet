@@ -11,6 +11,7 @@ pub table Panel | label: Str {
   reports       | "Reports"
   trace         | "Trace"
   clusters      | "Clusters"
+  evidence      | "Evidence"
 }
 
 type Subject = chain | cluster

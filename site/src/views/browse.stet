@@ -8,7 +8,8 @@ import ../rules/reports { Report, ReportId, households }
 import ../sample/calendar
 import ../sample/log
 import ../sample/tower
-import ./pieces { RouteIcon, connection_text }
+import ./pieces { RouteIcon }
+import ./wording { connection_text }
 
 data Line {
   id: Int,

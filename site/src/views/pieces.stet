@@ -2,9 +2,7 @@
 import icons { Icon }
 import ../inquiry
 import ../rules/layout { Home, Route }
-import ../rules/reports { Day }
-import ../sample/calendar { date_text }
-import ../sample/tower
+import ./wording { days }
 
 pub view RouteIcon(route: Route) {
   <span class="route-icon route-{route.name}">
@@ -31,24 +29,6 @@ pub view SpanSlider() {
   </label>
 }
 
-// What the layout records for this home.
-pub fn connection_text(home: Home, route: Route) -> Text {
-  if route is :above {
-    over = home.above.map(id => tower.home(id).door) else "None"
-    under = tower.homes.first_where(it => it.above == home.id)?.door else "none"
-    return "{over} above, {under} below"
-  }
-
-  labels = home.parts().filter(it => it.route() == route).map(it => it.label())
-  if labels.is_empty() { "Not under a roof" } else { labels.join("; ") }
-}
-
-pub fn days(count: Int) -> Text { count.with_noun("day", "days") }
-
-pub fn repair_text(fixed_on: Day?) -> Text {
-  if fixed_on is some(day) { "Marked fixed {date_text(day)}" } else { "Still open" }
-}
-
-pub fn return_text(day: Day, failed_fix: Day) -> Text {
-  "Back {days(day - failed_fix)} after it was marked fixed"
+pub view EvidenceButton() {
+  <button class="primary" on.click={inquiry.show(:evidence)}>"Make the evidence list"</button>
 }

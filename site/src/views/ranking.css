@@ -11,3 +11,4 @@
 
 .outbreaks { display: flex; flex-wrap: wrap; gap: 0.35rem; padding: 0 0.9rem 0.8rem 3.4rem }
 .outbreaks p { flex-basis: 100% }
+.outbreaks .next { margin-top: 0.3rem }

@@ -4,7 +4,8 @@ import ../rules/clusters { Cluster, Outbreak }
 import ../rules/reports { households, log_days }
 import ../sample/calendar { date_text }
 import ../sample/tower
-import ./pieces { RouteIcon, SpanSlider, days }
+import ./pieces { EvidenceButton, RouteIcon, SpanSlider }
+import ./wording { days }
 
 pub view Ranking() {
   <header>
@@ -74,6 +75,7 @@ view Outbreaks(cluster: Cluster) {
         "{date_text(outbreak[0].day)} · {households(outbreak).size} homes"
       </button>
     }
+    <p class="next"><EvidenceButton/></p>
   </div>
 }
 

@@ -5,7 +5,8 @@ import ../rules/reports { Report }
 import ../rules/returns { failed_fix }
 import ../sample/calendar { date_text }
 import ../sample/log
-import ./pieces { RouteIcon, SpanSlider, connection_text, days, repair_text, return_text }
+import ./pieces { EvidenceButton, RouteIcon, SpanSlider }
+import ./wording { connection_text, days, reference, repair_text, return_text }
 
 pub view Trace() {
   <Picked report={inquiry.picked}/>
@@ -16,6 +17,7 @@ pub view Trace() {
       <h2>{inquiry.case.title()}</h2>
       <p>{inquiry.case.finding()}</p>
     </div>
+    <EvidenceButton/>
   </section>
   <ol class="chain" aria-label="The chain, by date">
     for report in inquiry.case.reports { <ChainRow report={report}/> }
@@ -25,7 +27,7 @@ pub view Trace() {
 view Picked(report: Report) {
   <section class="picked">
     <p class="eyebrow">
-      "Report {Int(report.id)} · {date_text(report.day)} · {repair_text(report.fixed_on)}"
+      "Report {reference(report.id)} · {date_text(report.day)} · {repair_text(report.fixed_on)}"
     </p>
     <div class="row">
       <h2>"{report.symptom.label} at door {report.home.door}"</h2>

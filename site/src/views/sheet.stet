@@ -1,0 +1,80 @@
+// The evidence list as it's printed. It's given entries from which the private details have already
+// been taken, and mustn't import the log or the inquiry.
+import ../rules/evidence { Entry, Evidence, household_letters }
+import ../sample/calendar { date_text }
+import ../sample/tower
+import ./wording { days, reference, repair_text, return_text }
+
+pub view Sheet(title: Str, finding: Str, span: Int, listed: Evidence) {
+  <article class="sheet light">
+    <header>
+      <p class="eyebrow">"{tower.name} Tenants' Council · Evidence list · Made-up data"</p>
+      <h2>{title}</h2>
+    </header>
+    if listed.entries.is_empty() {
+      <p>"There are no reports to list. Trace a report, or try a longer span of days."</p>
+    } else {
+      <p class="verdict">{finding}</p>
+      <Totals listed={listed}/>
+      <Returns entries={listed.returns()}/>
+      <h3>"Every report, by date"</h3>
+      <ol class="entries">
+        for at, entry in listed.entries key at { <Item entry={entry}/> }
+      </ol>
+      <p class="method">
+        "Reports are linked when they were made within {days(span)} of each other, in homes that the "
+        "building's recorded layout connects. A link is a reason to inspect, and not proof of a "
+        "cause. Each home counts as one household, however often it reported. Door numbers and "
+        "descriptions appear only where the household has agreed."
+      </p>
+    }
+  </article>
+}
+
+view Totals(listed: Evidence) {
+  <dl class="totals">
+    <div><dt>"Households"</dt><dd>"{listed.households}"</dd></div>
+    <div><dt>"Reports"</dt><dd>"{listed.entries.size}"</dd></div>
+    <div><dt>"Came back"</dt><dd>"{listed.returns().size}"</dd></div>
+    <div><dt>"Still open"</dt><dd>"{listed.entries.count(it => it.fixed_on is none)}"</dd></div>
+  </dl>
+}
+
+view Returns(entries: [Entry]) {
+  <h3>"Faults that returned after being marked fixed"</h3>
+  if entries.is_empty() { <p>"There are none among these reports."</p> }
+  <ul class="returns">
+    for at, entry in entries key at {
+      fixed = entry.failed_fix else continue
+      <li>
+        <strong>"{who(entry)}: "</strong>
+        "{entry.symptom.label}, marked fixed {date_text(fixed)}, reported again {date_text(entry.day)}."
+      </li>
+    }
+  </ul>
+}
+
+view Item(entry: Entry) {
+  <li>
+    <time>{date_text(entry.day)}</time>
+    <div>
+      <strong>"{who(entry)}: {entry.symptom.label}"</strong>
+      if entry.details is some(details) {
+        <p><q>{details.description}</q>" ({reference(details.report)})"</p>
+      } else {
+        <p class="withheld">"Door number and description withheld."</p>
+      }
+      <small>
+        "{repair_text(entry.fixed_on)}. "
+        if entry.failed_fix is some(fixed) {
+          <span class="returned">"{return_text(entry.day, fixed)} on {date_text(fixed)}."</span>
+        }
+      </small>
+    </div>
+  </li>
+}
+
+fn who(entry: Entry) -> Text {
+  household = "Household {household_letters(entry.household)}"
+  if entry.details is some(details) { "{household}, door {details.door}" } else { household }
+}
