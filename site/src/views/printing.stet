@@ -1,11 +1,16 @@
 // The panel in which the evidence list is checked and printed.
 import icons { Icon }
+import ../consent
 import ../inquiry
 import ../rules/evidence
+import ../rules/reports { households }
 import ../sample/log
+import ../sample/tower
 import ./sheet { Sheet }
 
-live listed = evidence.compile(inquiry.case.reports, log.all, log.agreed_at_first)
+const few_homes = 10
+
+live listed = evidence.compile(inquiry.case.reports, log.all, consent.agreed)
 
 pub view Printing() {
   <header class="row">
@@ -14,6 +19,8 @@ pub view Printing() {
       <Icon name={icons.printer}/>"Print"
     </button>
   </header>
+  <Agreements/>
+  <GuessWarning/>
   <Printout/>
 }
 
@@ -24,4 +31,42 @@ pub view Printout() {
     span={inquiry.search.span}
     listed={@listed}
   />
+}
+
+view Agreements() {
+  <section class="consent">
+    <h3>"Who has agreed to be named?"</h3>
+    <p class="muted">
+      "Tick a household only once it has said yes. The rest still count, and their dates and kinds "
+      "of problem are printed, but not their door numbers or descriptions."
+    </p>
+    <div class="households">
+      for at, id in households(inquiry.case.reports) key id {
+        door = tower.home(id).door
+        <label>
+          <input
+            type="checkbox"
+            aria-label="Door {door} has agreed"
+            checked={consent.agreed.has(id)}
+            on.change={consent.record(id, checked)}
+          />
+          <strong>{door}</strong>
+          <span class="letters">{evidence.household_letters(at)}</span>
+        </label>
+      }
+    </div>
+  </section>
+}
+
+// The sheet names the suspected part, which narrows down who is on it.
+view GuessWarning() {
+  part = inquiry.case.suspect else return
+  sharing = tower.homes.count(it => it.touches(part))
+
+  if sharing <= few_homes and @listed.entries.any(it => it.details is none) {
+    <p class="alert warning">
+      "Only {sharing} homes share this part of the building, so a reader might work out a withheld "
+      "door. Ask those households before you hand the list over."
+    </p>
+  }
 }
