@@ -1,6 +1,8 @@
 // The night scene, which lights whatever the open panel is about.
 import extra/zoomable { Zoomable }
+import widgets/tooltips
 import ../drawing/building { Building, Legend }
+import ../drawing/timeline { Timeline }
 import ../inquiry
 import ../rules/cases { Case }
 import ../rules/layout { HomeId }
@@ -32,6 +34,10 @@ pub view Stage() {
         <Building case={@lit} marked={@marked} on.choose={browse.open_home(value)}/>
       </Zoomable>
     </div>
-    <footer><Legend/></footer>
+    <footer>
+      <Legend/>
+      <Timeline lit={@lit.reports} on.pick={inquiry.pick(value)}/>
+      <tooltips.Tooltips/>
+    </footer>
   </section>
 }
