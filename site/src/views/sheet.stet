@@ -1,5 +1,6 @@
 // The evidence list as it's printed. It's given entries from which the private details have already
 // been taken, and mustn't import the log or the inquiry.
+import ../drawing/lanes { Lanes }
 import ../rules/evidence { Entry, Evidence, household_letters }
 import ../sample/calendar { date_text }
 import ../sample/tower
@@ -16,6 +17,7 @@ pub view Sheet(title: Str, finding: Str, span: Int, listed: Evidence) {
     } else {
       <p class="verdict">{finding}</p>
       <Totals listed={listed}/>
+      <Lanes listed={listed}/>
       <Returns entries={listed.returns()}/>
       <h3>"Every report, by date"</h3>
       <ol class="entries">

@@ -1,0 +1,15 @@
+import test_tabs { css, open_tab }
+
+expect Period { first: 5, last: 5 }.x(5) == 30
+
+test "the chart has a lane for each household, and a mark for each report" with test_tabs {
+  tab = open_tab("/")
+  tab.click("Clusters")
+  tab.click(css("strong", text: "Floor under door 602"))
+  tab.click("Evidence")
+  expect tab.texts(css(".panel .lanes text")) == ["A", "B", "6 May 2025", "31 Dec 2026"]
+  expect tab.count(css(".panel .lanes circle")) == 3 and tab.count(css(".panel .again")) == 4
+
+  // B's last report is 481 days into the chart's 604, and is still open.
+  expect tab.count(css(".panel .wait[d='M412 22H510']")) == 1
+}
