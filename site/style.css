@@ -20,10 +20,10 @@
   color: #eef2fa;
   background: linear-gradient(#0c1428, #16233f 45%, #3a3f60 82%);
 }
-.stage > header { padding: 1.1rem 1.5rem 0 }
+.stage > header { padding: 1.1rem 1.5rem 0.4rem }
 .stage h1 { margin: 0; font-size: 1.65rem }
 .stage > header p { margin: 0.2rem 0 0; color: var(--night-text) }
-.picture { position: relative; min-height: 0; aspect-ratio: 700 / 680 }
+.picture { position: relative; min-height: 0; height: min(95vw + 2.5rem, 85vh) }
 .stage > footer { margin: 0; padding: 0 1.5rem 0.7rem; background: var(--night-ground) }
 
 .paperwork { display: flex; flex-direction: column; min-height: 0; outline: none }
@@ -50,7 +50,7 @@ h1, h2, h3 { font-family: var(--font-heading); letter-spacing: 0 }
 
 @media screen and (min-width: 60rem) {
   .desk { grid-template-columns: minmax(0, 1fr) minmax(31rem, 43%); height: 100dvh }
-  .picture { aspect-ratio: auto }
+  .picture { height: auto }
 }
 
 .printout { display: none }

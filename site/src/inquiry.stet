@@ -41,6 +41,8 @@ pub live case = match @subject {
 }
 
 pub fn show(next: Panel) {
+  // On a phone the whole page scrolls, and would otherwise stay partway down the new panel.
+  if next != @panel { Window.scroll_into_view("panels") }
   @panel = next
   if next is :trace { @subject = :chain }
   if next is :clusters { @subject = :cluster }

@@ -38,6 +38,11 @@ text { text-anchor: middle; font-size: 11px; fill: var(--night-text); font-varia
 .legend li { display: flex; align-items: center; gap: 0.35rem; margin: 0 }
 .legend svg { width: 20px; height: 16px; overflow: visible }
 
+/* This keeps the zoom buttons off the caption. */
+@media (max-width: 40rem) {
+  .building { box-sizing: content-box; padding-bottom: 2.5rem }
+}
+
 @media (prefers-reduced-motion: reduce) {
   .link .core { animation: none }
 }

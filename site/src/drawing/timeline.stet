@@ -1,22 +1,23 @@
-// Every report as a dot, in a column for its week.
+// Every report as a brick, in a column for its week.
 import ../rules/reports { Day, Report, ReportId, log_days }
 import ../sample/calendar
 import ../sample/log
 
 const pitch = 7
+const rise = 4
 
-data Dot { key id: ReportId, week: Int, level: Int, tip: Text }
+data Brick { key id: ReportId, week: Int, level: Int, tip: Text }
 
-const dots: List<Dot> = stack_by_week(log.all)
-const baseline = pitch * ((dots.map(it => it.level).max() else 0) + 1)
+const bricks: List<Brick> = stack_by_week(log.all)
+const baseline = rise * ((bricks.map(it => it.level).max() else 0) + 1)
 
-fn stack_by_week(by_date: [Report]) -> List<Dot> {
-  var stacked = List<Dot>()
+fn stack_by_week(by_date: [Report]) -> List<Brick> {
+  var stacked = List<Brick>()
   for report in by_date {
     week = report.day / 7
     level = stacked.count(it => it.week == week)
     tip = "{report.symptom.label} at {report.home.door}, {calendar.date_text(report.day)}"
-    stacked.push(Dot { id: report.id, week, level, tip })
+    stacked.push(Brick { id: report.id, week, level, tip })
   }
 
   stacked
@@ -36,14 +37,20 @@ pub view Timeline(lit: [Report], on.pick: ReportId) {
     role="img"
     aria-label="Reports by week"
   >
-    for dot in dots {
-      <circle
-        class.lit={@lit_ids.has(dot.id)}
-        cx={pitch * dot.week + 3}
-        cy={baseline - pitch * dot.level - 3}
-        r="2.7"
-        data-tip={dot.tip}
-        on.click={on.pick(dot.id)}
+    <text class="title" x={pitch * (log_days / 7)} y="20" text-anchor="end">
+      "Every report, week by week"
+    </text>
+    for brick in bricks {
+      <rect
+        class.lit={@lit_ids.has(brick.id)}
+        x={pitch * brick.week}
+        y={baseline - rise * (brick.level + 1)}
+        width="6"
+        height="3.2"
+        rx="1"
+        data-tip={brick.tip}
+        data-tip-side="top"
+        on.click={on.pick(brick.id)}
       />
     }
     for day in 0..log_days if starts_quarter(day) {

@@ -7,9 +7,9 @@ test "the reports of one week are piled up" {
   expect stacked.map(it => (it.week, it.level)) == [(0, 0), (0, 1), (1, 0)]
 }
 
-test "the chain's reports are lit among all the rest, and a dot picks its report" with test_tabs {
+test "the chain's reports are lit among all the rest, and a brick picks its report" with test_tabs {
   tab = open_tab("/")
-  expect tab.count(css(".timeline circle")) == 417 and tab.count(css(".timeline .lit")) == 12
+  expect tab.count(css(".timeline rect")) == 417 and tab.count(css(".timeline .lit")) == 12
   tab.click(css("[data-tip='Damp ceiling at 1401, 12 Jun 2025']"))
   expect tab.is_visible("Damp ceiling at door 1401")
   expect tab.count(css(".timeline .lit")) == 5

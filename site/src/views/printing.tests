@@ -18,6 +18,11 @@ test "a cluster's list has its totals, its returns, and details only by agreemen
   ]
   expect tab.texts(css(".panel .entries time")).join(", ")
     == "6 May 2025, 9 May 2025, 12 Jan 2026, 15 Jan 2026, 24 Aug 2026, 27 Aug 2026, 30 Aug 2026"
+  expect tab.texts(css(".panel .entries small"))[3..6] == [
+    "Back 244 days after it was marked fixed. This time: Marked fixed 29 Jan 2026.",
+    "Back 207 days after it was marked fixed. This time: Still open.",
+    "Still open.",
+  ]
   expect tab.count(css(".panel .withheld")) == 3
   printed = tab.texts(css(".panel .sheet"))[0]
   expect printed.contains("Nobody has come.")

@@ -67,10 +67,10 @@ view Item(entry: Entry) {
         <p class="withheld">"Door number and description withheld."</p>
       }
       <small>
-        "{repair_text(entry.fixed_on)}. "
         if entry.failed_fix is some(fixed) {
-          <span class="returned">"{return_text(entry.day, fixed)} on {date_text(fixed)}."</span>
+          <span class="returned">"{return_text(entry.day, fixed)}. "</span>"This time: "
         }
+        "{repair_text(entry.fixed_on)}."
       </small>
     </div>
   </li>

@@ -1,3 +1,5 @@
+.picked header { display: flex; align-items: center; justify-content: space-between; gap: 0.5rem }
+.picked button { flex: none }
 .picked h2 { margin: 0.15rem 0 }
 .picked q { font: italic 1.1rem var(--font-heading) }
 
@@ -40,5 +42,6 @@
 time, .reason { color: var(--muted-foreground) }
 
 @media (max-width: 30rem) {
-  .routes { grid-template-columns: 1fr }
+  .route { gap: 0.3rem; padding-inline: 0.5rem }
+  .route :global(.route-icon) { display: none }
 }

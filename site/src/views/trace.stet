@@ -26,13 +26,13 @@ pub view Trace() {
 
 view Picked(report: Report) {
   <section class="picked">
-    <p class="eyebrow">
-      "Report {reference(report.id)} · {date_text(report.day)} · {repair_text(report.fixed_on)}"
-    </p>
-    <div class="row">
-      <h2>"{report.symptom.label} at door {report.home.door}"</h2>
-      <button class="small end" on.click={inquiry.show(:reports)}>"Pick another"</button>
-    </div>
+    <header>
+      <p class="eyebrow">
+        "{reference(report.id)} · {date_text(report.day)} · {repair_text(report.fixed_on)}"
+      </p>
+      <button class="small" on.click={inquiry.show(:reports)}>"Pick another"</button>
+    </header>
+    <h2>"{report.symptom.label} at door {report.home.door}"</h2>
     <p><q>{report.description}</q></p>
   </section>
 }
