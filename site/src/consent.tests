@@ -61,3 +61,10 @@ test "a member is warned when a withheld door could be worked out" {
   tab.click("Door 602 has agreed")
   expect not tab.is_visible(css(".alert"))
 }
+
+test "each tick has the letter that its household has on the sheet" {
+  tab = open_list()
+  expect tab.texts(css(".households strong"))[..3] == ["1406", "104", "207"]
+  expect tab.texts(css(".letters")).join("") == "ABCDEFGHIJ"
+  expect prints(tab, "Household A, door 1406") and prints(tab, "Household C, door 207")
+}

@@ -30,3 +30,15 @@ test "a drain isn't blamed for broken locks" {
   found = from_first(log, search: Search { needs_fitting_symptom: false })
   expect found.finding() == "No single part of the building explains two of these households."
 }
+
+test "a cluster's links go from report to report, but not from one outbreak to the next" {
+  log = [
+    report("1401", 1, :damp_ceiling),
+    report("1402", 2, :damp_ceiling),
+    report("1405", 3, :damp_ceiling),
+    report("1406", 50, :damp_ceiling),
+    report("1401", 51, :damp_ceiling),
+  ]
+  links = of_cluster(clusters.rank(log, 10)[0]).links
+  expect links.map(it => "{it.from.door}>{it.to.door}") == ["1401>1402", "1402>1405", "1406>1401"]
+}
