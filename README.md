@@ -13,13 +13,14 @@ written in Stet, whose pages are experimental, and has been tried only in Chromi
 ## Using it
 
 1. **Reports.** Pick one from the table or the timeline. Click a window to see that home's reports.
+   From the keyboard, use the table and its search.
 2. **Trace.** Choose which connections to follow, and a span of days. The chain of related reports
    lights up on the building, and the page names the part that could explain the most households.
 3. **Clusters.** See the parts around which complaints gather, with the recurring ones first.
 4. **Evidence.** Tick the households that have agreed to be named, and print the list for the chain
    or the cluster that you looked at last. The ticks are kept in this browser.
 
-Six real faults are hidden among 360 random reports, so some links and clusters are coincidences.
+Six shared faults are hidden among 360 random reports, so some links and clusters are coincidences.
 
 ## Its rules, and how they're checked
 

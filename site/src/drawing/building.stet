@@ -97,6 +97,7 @@ view Links(route: Route, links: [Link]) {
   </g>
 }
 
+// A click here is a shortcut. From the keyboard, the table's search finds a home's reports.
 view HomeWindow(home: Home, reports: [Report], is_marked: Bool, on.choose) {
   center = geometry.window_center(home)
 
@@ -104,6 +105,7 @@ view HomeWindow(home: Home, reports: [Report], is_marked: Bool, on.choose) {
     class="window"
     class.lit={not reports.is_empty()}
     class.marked={is_marked}
+    role="presentation"
     on.click={on.choose()}
     transform="translate({center.x} {center.y})"
   >

@@ -28,6 +28,7 @@ fn starts_quarter(day: Day) -> Bool {
   date.day == 1 and date.month % 3 == 1
 }
 
+// A click on a brick is a shortcut. From the keyboard, the same report is picked in the table.
 pub view Timeline(lit: [Report], on.pick: ReportId) {
   live lit_ids = Set.of(lit.map(it => it.id))
 
@@ -50,6 +51,7 @@ pub view Timeline(lit: [Report], on.pick: ReportId) {
         rx="1"
         data-tip={brick.tip}
         data-tip-side="top"
+        role="presentation"
         on.click={on.pick(brick.id)}
       />
     }
