@@ -23,7 +23,7 @@ test "an agreement and a withdrawal each change the list at once, and outlast a 
       expect not prints(tab, private)
     }
 
-    expect tab.texts(css(".panel .totals dd")) == ["10", "12", "8", "0"]
+    expect tab.texts(css(".panel .totals dd")) == ["10", "12", "10", "0"]
     tab.reload()
     tab.click("Evidence")
   }

@@ -32,7 +32,7 @@ test "a cluster's list has its totals, its returns, and details only by agreemen
 test "the list is of the chain or the cluster, whichever was looked at last" {
   tab = open_tab("/")
   tab.click("Make the evidence list")
-  expect tab.texts(css(".panel .totals dd")) == ["10", "12", "8", "0"]
+  expect tab.texts(css(".panel .totals dd")) == ["10", "12", "10", "0"]
   for panel in ["Clusters", "Reports", "Evidence"] { tab.click(panel) }
   expect tab.texts(css(".panel .totals dd"))[..3] == ["16", "35", "16"]
 }

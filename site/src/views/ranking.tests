@@ -8,13 +8,13 @@ test "the clusters are ranked, with the recurring ones first" {
   (names, figures) = (tab.texts(css(".summary strong")), tab.texts(css(".figures")))
   expect List.filled_by(names.size, at => "{names[at]}: {figures[at]}") == [
     "Drain stack B: 16 households · 6 outbreaks · 35 reports · 16 came back",
-    "West wall, floors 11–14: 6 households · 3 outbreaks · 12 reports · 6 came back",
+    "West wall, floors 11–14: 6 households · 3 outbreaks · 12 reports · 7 came back",
     "North wall, floors 1–5: 4 households · 2 outbreaks · 6 reports · 4 came back",
-    "Main roof: 4 households · 2 outbreaks · 7 reports · 3 came back",
-    "Drain stack A: 4 households · 2 outbreaks · 6 reports · 1 came back",
+    "Main roof: 4 households · 2 outbreaks · 7 reports · 4 came back",
+    "Drain stack A: 4 households · 2 outbreaks · 6 reports · 2 came back",
     "Floor under door 602: 2 households · 3 outbreaks · 7 reports · 4 came back",
+    "South wall, floors 11–14: 4 households · 1 outbreak · 4 reports · 5 came back",
     "Drain stack C: 4 households · 1 outbreak · 5 reports · 3 came back",
-    "South wall, floors 11–14: 4 households · 1 outbreak · 4 reports · 2 came back",
     "South wall, floors 6–10: 3 households · 1 outbreak · 3 reports · 0 came back",
     "Terrace roof: 2 households · 1 outbreak · 2 reports · 0 came back",
   ]

@@ -1,0 +1,89 @@
+import test_tabs { BrowserTab, css, open_tab }
+
+with test_tabs
+
+fn list_for_report(problem: Str, door: Str, date: Str) -> BrowserTab {
+  tab = open_tab("/")
+  tab.click(css(".door", text: door))
+  tab.click("{problem} at {door}, {date}")
+  tab.click("Make the evidence list")
+  tab
+}
+
+fn list_for_cluster(name: Str) -> BrowserTab {
+  tab = open_tab("/")
+  tab.click("Clusters")
+  tab.click(css("strong", text: name))
+  tab.click("Make the evidence list")
+  tab
+}
+
+// These are Households, Reports, Came back and Still open.
+fn totals(tab: BrowserTab) -> Text { tab.texts(css(".panel .totals dd")).join(", ") }
+
+fn return_lines(tab: BrowserTab) -> List<Text> { tab.texts(css(".panel .returns li")) }
+
+fn prints(tab: BrowserTab, words: Str) -> Bool { tab.has_text(css(".panel .sheet"), words) }
+
+test "a listed repair that failed later has a line, however much later that was" {
+  tab = list_for_report("Leaking window", "1301", "24 Jan 2025")
+  expect totals(tab) == "3, 3, 3, 0"
+  expect return_lines(tab) == [
+    "Household A, door 1301: Leaking window, marked fixed 31 Jan 2025, reported again 14 Nov 2025 (not listed below).",
+    "Household C, door 1101: Mold, marked fixed 14 Feb 2025, reported again 1 Dec 2025 (not listed below).",
+    "Household B, door 1203: Damp wall, marked fixed 11 Feb 2025, reported again 26 Nov 2026 (not listed below).",
+  ]
+  expect not prints(tab, "There are none")
+}
+
+test "a later return names its household only by agreement" {
+  tab = list_for_report("Damp ceiling", "506", "6 May 2025")
+  expect totals(tab) == "2, 2, 2, 0"
+  expect return_lines(tab) == [
+    "Household B: Water on the floor, marked fixed 14 May 2025, reported again 12 Jan 2026 (not listed below).",
+    "Household A, door 506: Damp ceiling, marked fixed 16 May 2025, reported again 15 Jan 2026 (not listed below).",
+  ]
+  expect not prints(tab, "602")
+  tab.click("Door 506 has agreed")
+  expect totals(tab) == "2, 2, 2, 0" and not prints(tab, "506")
+}
+
+test "a return that's listed along with its repair has just one line" {
+  tab = open_tab("/")
+  tab.click("Make the evidence list")
+  expect totals(tab) == "10, 12, 10, 0"
+  expect return_lines(tab) == [
+    "Household B, door 104: Drain backing up, marked fixed 11 Sep 2025, reported again 16 Feb 2026.",
+    "Household C, door 207: Sewage smell, marked fixed 15 Mar 2025, reported again 20 Feb 2026.",
+    "Household D: Drain backing up, marked fixed 15 Mar 2025, reported again 25 Feb 2026.",
+    "Household E: Sewage smell, marked fixed 24 Aug 2025, reported again 1 Mar 2026.",
+    "Household G, door 703: Damp ceiling, marked fixed 29 Mar 2025, reported again 5 Mar 2026.",
+    "Household H, door 808: Drain backing up, marked fixed 2 Sep 2025, reported again 9 Mar 2026.",
+    "Household G, door 703: Damp ceiling, marked fixed 9 Mar 2026, reported again 13 Mar 2026.",
+    "Household E: Sewage smell, marked fixed 9 Mar 2026, reported again 18 Mar 2026.",
+    "Household A, door 1406: Drain backing up, marked fixed 26 Feb 2026, reported again 5 Sep 2026 (not listed below).",
+    "Household B, door 104: Drain backing up, marked fixed 18 Feb 2026, reported again 14 Sep 2026 (not listed below).",
+  ]
+}
+
+test "a later return gives the latest repair before it, even one that isn't listed" {
+  tab = list_for_report("Drain backing up", "808", "22 Aug 2025")
+  expect totals(tab) == "1, 1, 1, 0"
+  expect return_lines(tab) == [
+    "Household A, door 808: Drain backing up, marked fixed 2 Sep 2025, reported again 9 Mar 2026 (not listed below).",
+  ]
+}
+
+test "a cluster's returns go by date, whether or not they're listed" {
+  tab = list_for_cluster("West wall, floors 11–14")
+  expect totals(tab) == "6, 12, 7, 3"
+  expect return_lines(tab).size == 7
+  expect return_lines(tab)[2]
+    == "Household E: Damp wall, marked fixed 4 Dec 2025, reported again 6 Jan 2026 (not listed below)."
+}
+
+test "a list whose repairs all held says that none came back" {
+  tab = list_for_cluster("Terrace roof")
+  expect totals(tab) == "2, 2, 0, 0"
+  expect return_lines(tab).is_empty() and prints(tab, "There are none among these reports.")
+}
