@@ -2,7 +2,7 @@
 // isn't here can't be printed.
 import ./layout { Home, HomeId }
 import ./reports { Day, Report, ReportId, Symptom, households }
-import ./returns { failed_fix }
+import ./returns { failed_fix, follows_fix_of }
 
 // The report's number is private too, since the landlord could look up the door by it.
 pub data Details { door: Text, description: Text, report: ReportId }
@@ -38,6 +38,19 @@ pub fn compile(chosen: [Report], log: [Report], agreed: [HomeId]) -> Evidence {
         agreed.has(report.home.id)
           and details.door == report.home.door
           and details.description == report.description
+      }
+    }
+  }
+
+  // A listed repair never seems to have held if the fault was reported again, anywhere in the log.
+  claim every repaired in chosen {
+    every later in log {
+      if log.has(repaired) and follows_fix_of(later, repaired) {
+        any entry in result.returns() {
+          households(chosen)[entry.household] == repaired.home.id
+            and entry.symptom == repaired.symptom
+            and (repaired.fixed_on else 0) < entry.day <= later.day
+        }
       }
     }
   }

@@ -25,3 +25,51 @@ test "a return is listed even if the repair that failed isn't among the chosen r
   expect compile(log[..2], log, []).returns().map(it => "{it.day} {it.failed_fix else 0}")
     == ["40 20"]
 }
+
+// With so few homes, problems and days, reports often tie, overlap, or have a mistyped repair date.
+type EarlyDay = Int where 0 <= it <= 7
+
+data Drawn { is_upstairs: Bool, is_mold: Bool, day: EarlyDay, fixed_on: EarlyDay?, is_listed: Bool }
+
+// The numbers run backward, so that the log's order is neither that of its days nor of its numbers.
+fn log_of(drawn: [Drawn]) -> List<Report> {
+  List.filled_by(drawn.size, at => {
+    door = if drawn[at].is_upstairs { "703" } else { "104" }
+    symptom: Symptom = if drawn[at].is_mold { :mold } else { :pests }
+    made = report(door, drawn[at].day, symptom, fixed_on: drawn[at].fixed_on.map(day => Day(day)))
+    Report { ..made, id: ReportId(drawn.size - at) }
+  })
+}
+
+// This model works forward from each repair, where the code works back from each report.
+fn next_after_repair(repaired: Report, whole: [Report]) -> ReportId? {
+  fixed = try repaired.fixed_on
+  if fixed < repaired.day { return none }
+  again = whole.filter(it => it.home == repaired.home and it.symptom == repaired.symptom)
+  again.filter(it => it.day > fixed).min_by(it => (it.day, Int(it.id)))?.id
+}
+
+fn expected_returns(chosen: [Report], whole: [Report], agreed_door: Str) -> List<Entry> {
+  doors = Set.of(chosen.map(it => it.home.door)).keys()
+  whole.sorted_by(it => (it.day, Int(it.id))).filter_map(again => {
+    repairs = whole.filter(it => next_after_repair(it, whole) == again.id)
+    latest = try repairs.filter_map(it => it.fixed_on).max()
+    if not chosen.has(again) and not repairs.any(it => chosen.has(it)) { return none }
+    details = Details { door: again.home.door, description: again.description, report: again.id }
+    Entry {
+      household: doors.find(again.home.door) else panic("its home has a listed report"),
+      day: again.day,
+      symptom: again.symptom,
+      fixed_on: again.fixed_on,
+      failed_fix: latest,
+      details: if again.home.door == agreed_door { details } else { none },
+    }
+  })
+}
+
+test "any list's returns agree with a plain model" (drawn: List<Drawn>) {
+  whole = log_of(drawn)
+  chosen = whole.filter(it => drawn[drawn.size - Int(it.id)].is_listed)
+  expect compile(chosen, whole, [home("104").id]).returns()
+    == expected_returns(chosen, whole, "104")
+}

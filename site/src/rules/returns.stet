@@ -2,7 +2,7 @@
 import ./reports { Day, Report }
 
 // A report made on the very day of the repair may have come before it, so that doesn't count.
-spec fn follows_fix_of(later: Report, earlier: Report) -> Bool {
+pub spec fn follows_fix_of(later: Report, earlier: Report) -> Bool {
   fixed = earlier.fixed_on else return false
   earlier.home.id == later.home.id
     and earlier.symptom == later.symptom
