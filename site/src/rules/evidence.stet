@@ -2,7 +2,7 @@
 // isn't here can't be printed.
 import ./layout { Home, HomeId }
 import ./reports { Day, Report, ReportId, Symptom, households }
-import ./returns { failed_fix, follows_fix_of }
+import ./returns { failed_fix, follows_fix_of, returns_of }
 
 // The report's number is private too, since the landlord could look up the door by it.
 pub data Details { door: Text, description: Text, report: ReportId }
@@ -17,7 +17,10 @@ pub data Entry {
   details: Details?,
 }
 
-pub data Evidence { entries: List<Entry>, households: Size }
+// A report of a fault that came back. It `is_listed` if it's also one of the list's own entries.
+pub data Return { entry: Entry, is_listed: Bool }
+
+pub data Evidence { entries: List<Entry>, returns: List<Return>, households: Size }
 
 // Lists the chosen reports in the order given. `agreed` has the homes that have agreed to share
 // their details, and silence isn't agreement.
@@ -31,6 +34,15 @@ pub fn compile(chosen: [Report], log: [Report], agreed: [HomeId]) -> Evidence {
 
   claim result.households == households(chosen).size
 
+  claim result.returns.size == returns_of(chosen, log).size
+  claim every at, line in result.returns {
+    report = returns_of(chosen, log)[at]
+    is_fair_copy(line.entry, report, agreed)
+      and line.entry.failed_fix == failed_fix(report, log)
+      and households(chosen)[line.entry.household] == report.home.id
+      and line.is_listed == chosen.any(it => it.id == report.id)
+  }
+
   // No detail is printed unless it's from a household that agreed.
   claim every entry in result.entries {
     if entry.details is some(details) {
@@ -42,26 +54,31 @@ pub fn compile(chosen: [Report], log: [Report], agreed: [HomeId]) -> Evidence {
     }
   }
 
+  claim every line in result.returns {
+    line.entry.details is none or agreed.has(households(chosen)[line.entry.household])
+  }
+
   // A listed repair never seems to have held if the fault was reported again, anywhere in the log.
   claim every repaired in chosen {
     every later in log {
       if log.has(repaired) and follows_fix_of(later, repaired) {
-        any entry in result.returns() {
-          households(chosen)[entry.household] == repaired.home.id
-            and entry.symptom == repaired.symptom
-            and (repaired.fixed_on else 0) < entry.day <= later.day
+        any line in result.returns {
+          households(chosen)[line.entry.household] == repaired.home.id
+            and line.entry.symptom == repaired.symptom
+            and (repaired.fixed_on else 0) < line.entry.day <= later.day
         }
       }
     }
   }
 
   homes = households(chosen)
-  entries = chosen.map(report => {
-    household = homes.find(report.home.id) else panic("every report's home is listed")
-    entry_for(report, household, failed_fix(report, log), agreed)
+  entries = chosen.map(report => entry_for(report, homes, log, agreed))
+  returns = returns_of(chosen, log).map(report => Return {
+    entry: entry_for(report, homes, log, agreed),
+    is_listed: chosen.any(it => it.id == report.id),
   })
 
-  Evidence { entries, households: homes.size }
+  Evidence { entries, returns, households: homes.size }
 }
 
 spec fn is_fair_copy(entry: Entry, report: Report, agreed: [HomeId]) -> Bool {
@@ -73,19 +90,17 @@ spec fn is_fair_copy(entry: Entry, report: Report, agreed: [HomeId]) -> Bool {
     }
 }
 
-fn entry_for(report: Report, household: Size, failed_on: Day?, agreed: [HomeId]) -> Entry {
+fn entry_for(report: Report, homes: [HomeId], log: [Report], agreed: [HomeId]) -> Entry {
   details = Details { door: report.home.door, description: report.description, report: report.id }
   Entry {
-    household,
+    household: homes.find(report.home.id) else panic("every report's home is listed"),
     day: report.day,
     symptom: report.symptom,
     fixed_on: report.fixed_on,
-    failed_fix: failed_on,
+    failed_fix: failed_fix(report, log),
     details: if agreed.has(report.home.id) { details } else { none },
   }
 }
-
-pub fn Evidence.returns(self) -> List<Entry> { @entries.filter(it => it.failed_fix is not none) }
 
 // Households go by letters, as a spreadsheet's columns do, so that none looks like a door number.
 pub fn household_letters(household: Size) -> Text {

@@ -6,7 +6,7 @@ const log: List<Report> = [
   report("703", 10, :slow_drain, fixed_on: 20),
 ]
 
-expect compile([], log, []) == Evidence { entries: [], households: 0 }
+expect compile([], log, []) == Evidence { entries: [], returns: [], households: 0 }
 expect [0, 25, 26, 27, 103].map(it => household_letters(it)) == ["A", "Z", "AA", "AB", "CZ"]
 
 test "a household keeps one number whether or not it agreed" {
@@ -22,8 +22,30 @@ test "only a household that agreed has its details listed" {
 }
 
 test "a return is listed even if the repair that failed isn't among the chosen reports" {
-  expect compile(log[..2], log, []).returns().map(it => "{it.day} {it.failed_fix else 0}")
+  expect compile(log[..2], log, []).returns.map(it => "{it.entry.day} {it.entry.failed_fix else 0}")
     == ["40 20"]
+}
+
+test "a listed repair brings in its next report, but no reminder, and nothing further on" {
+  whole = [
+    report("703", 10, :mold, fixed_on: 20),
+    report("703", 11, :mold, fixed_on: 21),
+    report("703", 20, :mold),
+    report("703", 700, :mold, fixed_on: 710),
+    report("703", 701, :mold),
+    report("703", 729, :mold),
+  ]
+  lines = compile(whole[..each(1, 2, 3)], whole, []).returns
+  expect lines.map(it => "{it.entry.day} {it.entry.failed_fix else 0}") == ["700 21"]
+}
+
+test "a repair that's dated before its own report brings in no other repair's return" {
+  whole = [
+    report("703", 30, :mold, fixed_on: 3),
+    report("703", 1, :mold, fixed_on: 2),
+    report("703", 10, :mold),
+  ]
+  expect compile(whole[..1], whole, []).returns.is_empty()
 }
 
 // With so few homes, problems and days, reports often tie, overlap, or have a mistyped repair date.
@@ -49,14 +71,14 @@ fn next_after_repair(repaired: Report, whole: [Report]) -> ReportId? {
   again.filter(it => it.day > fixed).min_by(it => (it.day, Int(it.id)))?.id
 }
 
-fn expected_returns(chosen: [Report], whole: [Report], agreed_door: Str) -> List<Entry> {
+fn expected_returns(chosen: [Report], whole: [Report], agreed_door: Str) -> List<Return> {
   doors = Set.of(chosen.map(it => it.home.door)).keys()
   whole.sorted_by(it => (it.day, Int(it.id))).filter_map(again => {
     repairs = whole.filter(it => next_after_repair(it, whole) == again.id)
     latest = try repairs.filter_map(it => it.fixed_on).max()
     if not chosen.has(again) and not repairs.any(it => chosen.has(it)) { return none }
     details = Details { door: again.home.door, description: again.description, report: again.id }
-    Entry {
+    entry = Entry {
       household: doors.find(again.home.door) else panic("its home has a listed report"),
       day: again.day,
       symptom: again.symptom,
@@ -64,12 +86,13 @@ fn expected_returns(chosen: [Report], whole: [Report], agreed_door: Str) -> List
       failed_fix: latest,
       details: if again.home.door == agreed_door { details } else { none },
     }
+
+    Return { entry, is_listed: chosen.has(again) }
   })
 }
 
 test "any list's returns agree with a plain model" (drawn: List<Drawn>) {
   whole = log_of(drawn)
   chosen = whole.filter(it => drawn[drawn.size - Int(it.id)].is_listed)
-  expect compile(chosen, whole, [home("104").id]).returns()
-    == expected_returns(chosen, whole, "104")
+  expect compile(chosen, whole, [home("104").id]).returns == expected_returns(chosen, whole, "104")
 }

@@ -30,9 +30,68 @@ pub fn failed_fix(report: Report, log: [Report]) -> Day? {
   claim if result is some(day) { day < report.day }
 
   fixed = try latest_fix(report, log)
-  is_reminder =
-    log.any(it => is_same_fault(it, report) and fixed < it.day and comes_before(it, report))
-  if is_reminder { none } else { fixed }
+  if is_reminder(report, fixed, log) { none } else { fixed }
+}
+
+// The returns that bear on some listed reports: those among them, and the next report after each of
+// their repairs, however much later. It looks no further on from a report that isn't listed.
+pub fn returns_of(listed: [Report], log: [Report]) -> List<Report> {
+  claim is_permutation(result, log.filter(it => is_return_of(it, listed, log)))
+  claim every at in 1..result.size { not comes_before(result[at], result[at - 1]) }
+
+  // No failed repair goes unmentioned, and no return is counted twice.
+  claim every repaired in listed {
+    every later in log {
+      if log.has(repaired) and follows_fix_of(later, repaired) {
+        any report in result { follows_fix_of(report, repaired) and report.day <= later.day }
+      }
+    }
+  } by {
+    failed_repair_has_return(repaired, later, log)
+  }
+
+  claim if log.all_distinct(it => it.id) { result.all_distinct(it => it.id) }
+
+  found = log.filter(report => {
+    listed.any(it => it.id == report.id or is_next_after_fix(report, it, log))
+      and failed_fix(report, log) is not none
+  })
+
+  found.sorted_by(it => (it.day, Int(it.id)))
+}
+
+spec fn is_return_of(report: Report, listed: [Report], log: [Report]) -> Bool {
+  if failed_fix(report, log) is none { return false }
+  any chosen in listed {
+    chosen.id == report.id
+      or (follows_fix_of(report, chosen) and is_first_since(chosen.fixed_on else 0, report, log))
+  }
+}
+
+// Of the reports that follow a repair, the earliest is a return.
+proof fn failed_repair_has_return(repaired: Report, later: Report, log: [Report]) {
+  claim if log.has(repaired) and log.has(later) and follows_fix_of(later, repaired) {
+    any report in log {
+      is_next_after_fix(report, repaired, log)
+        and report.day <= later.day
+        and failed_fix(report, log) is not none
+    }
+  }
+
+  first =
+    log.filter(it => follows_fix_of(it, repaired)).min_by(it => (it.day, Int(it.id))) else return
+  prove is_next_after_fix(first, repaired, log)
+}
+
+fn is_next_after_fix(report: Report, earlier: Report, log: [Report]) -> Bool {
+  fixed = earlier.fixed_on else return false
+  is_same_fault(earlier, report)
+    and earlier.day <= fixed < report.day
+    and not is_reminder(report, fixed, log)
+}
+
+fn is_reminder(report: Report, fixed: Day, log: [Report]) -> Bool {
+  log.any(it => is_same_fault(it, report) and fixed < it.day and comes_before(it, report))
 }
 
 fn latest_fix(report: Report, log: [Report]) -> Day? {

@@ -1,7 +1,7 @@
 // The evidence list as it's printed. It's given entries from which the private details have already
 // been taken, and mustn't import the log or the inquiry.
 import ../drawing/lanes { Lanes }
-import ../rules/evidence { Entry, Evidence, household_letters }
+import ../rules/evidence { Entry, Evidence, Return, household_letters }
 import ../sample/calendar { date_text }
 import ../sample/tower
 import ./wording { days, reference, repair_text, return_text }
@@ -18,7 +18,7 @@ pub view Sheet(title: Str, finding: Str, span: Int, listed: Evidence) {
       <p class="verdict">{finding}</p>
       <Totals listed={listed}/>
       <Lanes listed={listed}/>
-      <Returns entries={listed.returns()}/>
+      <Returns lines={listed.returns}/>
       <h3>"Every report, by date"</h3>
       <ol class="entries">
         for at, entry in listed.entries key at { <Item entry={entry}/> }
@@ -37,20 +37,22 @@ view Totals(listed: Evidence) {
   <dl class="totals">
     <div><dt>"Households"</dt><dd>"{listed.households}"</dd></div>
     <div><dt>"Reports"</dt><dd>"{listed.entries.size}"</dd></div>
-    <div><dt>"Came back"</dt><dd>"{listed.returns().size}"</dd></div>
+    <div><dt>"Came back"</dt><dd>"{listed.returns.size}"</dd></div>
     <div><dt>"Still open"</dt><dd>"{listed.entries.count(it => it.fixed_on is none)}"</dd></div>
   </dl>
 }
 
-view Returns(entries: [Entry]) {
+view Returns(lines: [Return]) {
   <h3>"Faults that returned after being marked fixed"</h3>
-  if entries.is_empty() { <p>"There are none among these reports."</p> }
+  if lines.is_empty() { <p>"There are none among these reports."</p> }
   <ul class="returns">
-    for at, entry in entries key at {
+    for at, line in lines key at {
+      entry = line.entry
       fixed = entry.failed_fix else continue
       <li>
         <strong>"{who(entry)}: "</strong>
-        "{entry.symptom.label}, marked fixed {date_text(fixed)}, reported again {date_text(entry.day)}."
+        "{entry.symptom.label}, marked fixed {date_text(fixed)}, reported again {date_text(entry.day)}"
+        if line.is_listed { "." } else { " (not listed below)." }
       </li>
     }
   </ul>
