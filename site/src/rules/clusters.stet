@@ -1,7 +1,7 @@
 // Clusters: the parts of the building around which several households complain at once.
 import ./layout { Part, Route }
 import ./reports { Report, households }
-import ./returns { failed_fix }
+import ./returns { returns_of }
 
 // A run of reports about one part, from the oldest to the newest.
 pub type Outbreak = List<Report>
@@ -21,6 +21,7 @@ pub fn Cluster.is_recurring(self) -> Bool { @outbreaks.size > 1 }
 // Every part that has had an outbreak, with the strongest case first.
 pub fn rank(log: [Report], span: Int) -> List<Cluster> {
   claim every at in 1..result.size { not outranks(result[at], result[at - 1]) }
+  claim every cluster in result { cluster.returns == returns_of(cluster.reports(), log).size }
 
   var found = List<Cluster>()
   for part in Set.of(log.flat_map(it => it.home.parts())) {
@@ -52,7 +53,7 @@ fn around(part: Part, log: [Report], span: Int) -> Cluster {
     part,
     outbreaks,
     households: households(reports).size,
-    returns: reports.count(it => failed_fix(it, log) is not none),
+    returns: returns_of(reports, log).size,
   }
 }
 

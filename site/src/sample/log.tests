@@ -1,5 +1,7 @@
+import ../rules/cases
 import ../rules/chains
 import ../rules/clusters
+import ../rules/evidence
 import ../rules/layout { Route }
 import ../rules/links { Search }
 
@@ -29,4 +31,11 @@ test "the outbreaks on drains and roofs are exactly the chains with enough house
   outbreaks = ranked.flat_map(it => it.outbreaks)
   expect outbreaks.size == expected.size
   expect outbreaks.all(outbreak => expected.has(outbreak.map(it => Int(it.id))))
+}
+
+test "each cluster has as many returns as its evidence list" {
+  for cluster in clusters.rank(all, each(3, 10, 60)) {
+    listed = evidence.compile(cases.of_cluster(cluster).reports, all, [])
+    expect cluster.returns == listed.returns.size
+  }
 }
