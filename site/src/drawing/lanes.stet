@@ -48,8 +48,8 @@ pub view Lanes(listed: Evidence) {
       <text x={left + width} y={bottom} text-anchor="end">{date_text(period.last)}</text>
     </svg>
     <figcaption>
-      "Each household has a line. A dot is a report, a diamond is a fault that came back, and a bar "
-      "is the wait for a repair."
+      "The chart shows only the listed reports. Each household has a line. A dot is a report, a "
+      "diamond is a fault that came back, and a bar is the wait for a repair."
     </figcaption>
   </figure>
 }

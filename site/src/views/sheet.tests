@@ -87,3 +87,11 @@ test "a list whose repairs all held says that none came back" {
   expect totals(tab) == "2, 2, 0, 0"
   expect return_lines(tab).is_empty() and prints(tab, "There are none among these reports.")
 }
+
+test "later returns stay off the chart and the list of reports, and the caption says so" {
+  tab = list_for_report("Leaking window", "1301", "24 Jan 2025")
+  expect tab.count(css(".panel .entries li")) == 3
+  expect tab.count(css(".panel .lanes circle")) == 3 and tab.count(css(".panel .again")) == 0
+  expect tab.texts(css(".panel .lanes text")) == ["A", "B", "C", "24 Jan 2025", "14 Feb 2025"]
+  expect tab.has_text(css(".panel figcaption"), "The chart shows only the listed reports.")
+}
