@@ -32,17 +32,28 @@ printed or saved is only tested.
 | Homes are linked by the recorded layout | Two reports are linked exactly when they're within the span, and their homes touch the same part of a chosen kind, which both symptoms fit if that's asked for. Changing a door number never changes a link. | The sample layout, what it means to touch a part, and which symptoms fit it. |
 | Related reports are chained | A chain has every report that links lead to from the picked one, once each, and no other. | The shorter list when "Follow links of links" is off, the counts above it, and the choice of the suspected part. |
 | One home is one household | The households of some reports are just their homes, once each. The evidence list and each part's cluster count them so, and no outbreak is from one home alone. | Finding the outbreaks, which for drains and roofs is compared with the proved chains. |
-| Clusters are ranked | Recurring ones come first, then those with more households, then those with more returns. | That none is left out, and each one's count of returns. |
-| Faults that returned are listed | A report is marked as a return exactly when it's the first of its symptom from its home since the latest day on which that was marked fixed. | The sheet's section that lists them. |
-| Nobody is named without agreeing | The list has an entry for each report, which has a door number and a description if and only if that home agreed. | That the sheet shows no other door, that the browser prints only the sheet from any panel, and the saving of ticks. |
+| Clusters are ranked | Recurring ones come first, then those with more households, then those with more returns. A cluster has as many returns as a list of its reports would. | That none is left out, and that its list is made from those reports. |
+| Faults that returned are listed | A report is marked as a return exactly when it's the first of its symptom from its home since the latest day on which that was marked fixed. A list has just the returns described below, in that order. If a listed fault was marked fixed and then reported again, the list has its return, once. | The wording of the lines, and the "Came back" total. The proofs take it that a list's reports are from the log, and that no two reports share a number. |
+| Nobody is named without agreeing | The list has an entry for each report and each return, which has a door number, a description and a report number if and only if that home agreed. | That the sheet shows no other door, that the browser prints only the sheet from any panel, and the saving of ticks. |
 
 No test checks that the Print button opens the browser's dialog.
 
+## Which returns a list has
+
+- Its returns are the listed reports that are returns, and also, for each listed report that was
+  marked fixed, the first report of that problem from that home after the day of the repair, however
+  much later. It looks no further on from a report that isn't listed.
+- Each return has one line, with the latest repair before it. Lines go by the day reported again,
+  then by report number. If the returning report isn't listed, its line ends "(not listed below)."
+- "Came back" counts those lines, so it can be more than "Reports". A cluster's "came back" is the
+  same as on its list, and the ranking uses it.
+- The chart, "Every report, by date" and the other three totals cover only the listed reports.
+
 ## Choices that the brief left open
 
-- **Withheld isn't anonymous.** A withheld entry keeps its dates and its kind of problem, which a
-  landlord could match against the log. Its report number is left out, and the building isn't
-  printed. The page warns when ten homes or fewer share the suspected part.
+- **Withheld isn't anonymous.** A withheld entry or return keeps its dates and its kind of problem,
+  which a landlord could match against the log. Its report number is left out, and the building
+  isn't printed. The page warns when ten homes or fewer share the suspected part.
 - **The screen is for the council,** and shows every door and description.
 - **Agreement** is by household, and covers all its reports. Fourteen have agreed in the sample. If
   the saved ticks can't be read, nobody has. Clearing the browser's data restores those fourteen.
@@ -52,7 +63,8 @@ No test checks that the Print button opens the browser's dialog.
 - **An outbreak** takes three households on a drain or a wall, or two on a roof or a floor. A
   cluster is all of one part's outbreaks, and is recurring if it has two or more.
 - **A return** has no time limit, and its gap is shown. A report on the day of the repair isn't one,
-  and nor is a reminder about a fault that has already come back.
+  and nor is a reminder about a fault that has already come back. A repair that's dated before its
+  own report is taken for a typing mistake, and has no return.
 
 ## The code
 
