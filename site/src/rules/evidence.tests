@@ -53,6 +53,9 @@ type EarlyDay = Int where 0 <= it <= 7
 
 data Drawn { is_upstairs: Bool, is_mold: Bool, day: EarlyDay, fixed_on: EarlyDay?, is_listed: Bool }
 
+// The model's time grows with the cube of this size.
+type DrawnLog = List<Drawn> where it.size <= 32
+
 // The numbers run backward, so that the log's order is neither that of its days nor of its numbers.
 fn log_of(drawn: [Drawn]) -> List<Report> {
   List.filled_by(drawn.size, at => {
@@ -91,7 +94,7 @@ fn expected_returns(chosen: [Report], whole: [Report], agreed_door: Str) -> List
   })
 }
 
-test "any list's returns agree with a plain model" (drawn: List<Drawn>) {
+test "any list's returns agree with a plain model" (drawn: DrawnLog) {
   whole = log_of(drawn)
   chosen = whole.filter(it => drawn[drawn.size - Int(it.id)].is_listed)
   expect compile(chosen, whole, [home("104").id]).returns == expected_returns(chosen, whole, "104")
