@@ -55,8 +55,13 @@ No test checks that the Print button opens the browser's dialog.
   which a landlord could match against the log. Its report number is left out, and the building
   isn't printed. The page warns when ten homes or fewer share the suspected part.
 - **The screen is for the council,** and shows every door and description.
-- **Agreement** is by household, and covers all its reports. Fourteen have agreed in the sample. If
-  the saved ticks can't be read, nobody has. Clearing the browser's data restores those fourteen.
+- **Agreement** is by household, and covers all its reports. Fourteen have agreed in the sample.
+  Clearing the browser's data restores those fourteen, even one that had withdrawn.
+- **If a withdrawal may have been lost, nobody is named** until they're ticked again, and the page
+  says so. That's when the saved ticks can't be read, when the browser has never been able to save,
+  and after a withdrawal that couldn't be saved: in other tabs at once, and in its own after a
+  reload. Ticks that couldn't be saved last until then, or until another tab changes what's saved.
+  While nothing can be saved, two tabs that each have such ticks can't hear each other's withdrawals.
 - **The span** applies to each link, in both directions, so a chain can last longer than it.
 - **An outside wall** is one face of the tower between movement joints, above floors 5 and 10.
 - **The apartment above** links both ways, so a leaking bath also finds the ceiling below it.

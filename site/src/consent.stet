@@ -1,8 +1,10 @@
 // Which households have agreed to have their door numbers and descriptions printed.
 import json { Json }
 import storage
+import ./rules/agreements
 import ./rules/layout { HomeId }
 import ./sample/log
+import ./seal
 
 data Register { agreed: List<Int> }
 Register is Json
@@ -14,18 +16,32 @@ live register = storage.slot(
   area: :unsent,
 )
 
-// A register that can't be read may have held a withdrawal, so then nobody is taken to have agreed.
-pub live agreed: List<HomeId> = if @register.is_unreadable {
+// Whether this tab's ticks are sure to have every withdrawal.
+var is_trusted = seal.check_on_arrival()
+
+// After a failed save, this tab goes on with ticks that only it has, and takes in no other tab's.
+pub live is_unsaved = @register.has_failed
+
+live other_tabs =
+  storage.watch("consent", on.outside_change: @is_trusted = seal.is_intact() and not @is_unsaved)
+
+// A register that can't be read may have held a withdrawal too.
+pub live is_in_doubt = @register.is_unreadable or not @is_trusted
+
+pub live agreed: List<HomeId> = if @is_in_doubt {
   []
 } else {
   @register.value.agreed.map(id => HomeId(id))
 }
 
 pub fn record(home: HomeId, has_agreed: Bool) {
-  starts_over = @register.is_unreadable
+  // A tab that was frozen may not have heard the seal break.
+  starts_over = @is_in_doubt or not (@is_unsaved or seal.is_intact())
   @register.change(it => {
     if starts_over { it.agreed.clear() }
-    it.agreed.retain(id => id != Int(home))
-    if has_agreed { it.agreed.push(Int(home)) }
+    agreements.record(edit it.agreed, Int(home), has_agreed)
   })
+
+  if not @is_unsaved { seal.renew() } else if not has_agreed { seal.break_open() }
+  @is_trusted = @is_unsaved or seal.is_intact()
 }

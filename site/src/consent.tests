@@ -1,4 +1,4 @@
-import test_tabs { BrowserTab, css, open_tab }
+import test_tabs { BrowserTab, css, open_blank_tab, open_tab, role }
 
 with test_tabs
 
@@ -7,6 +7,22 @@ fn open_list() -> BrowserTab {
   tab.click("Evidence")
   tab
 }
+
+const unsaved_warning = "These ticks couldn't be saved, and will be lost with this tab."
+
+const doubt_warning =
+  "This browser may have lost a withdrawal, so nobody is named until you tick them again."
+
+fn reload_list(tab: BrowserTab) {
+  tab.reload()
+  tab.click("Evidence")
+}
+
+fn ticked(tab: BrowserTab) -> Text {
+  tab.texts(css(".households input:checked + strong")).join(" ")
+}
+
+fn warnings(tab: BrowserTab) -> List<Text> { tab.texts(css(".consent .alert")) }
 
 fn prints(tab: BrowserTab, words: Str) -> Bool { tab.has_text(css(".panel .sheet"), words) }
 
@@ -49,6 +65,91 @@ test "a withdrawal takes effect even when the register can't be saved" {
   tab.set_storage_full(true)
   tab.click("Door 703 has agreed")
   expect not tab.is_checked("Door 703 has agreed") and not prints(tab, "703")
+  expect ticked(tab) == "1406 104 207 808"
+  expect tab.has_text(role(:alert), "Your changes couldn't be saved on this device.")
+  expect warnings(tab) == [unsaved_warning]
+}
+
+test "a withdrawal that couldn't be saved still holds after a reload, and in another tab" {
+  set_time_limit(120s)
+  (tab, other) = (open_list(), open_list())
+  if each(false, true) { tab.click("Door 406 has agreed") }
+  tab.set_storage_full(true)
+  tab.click("Door 703 has agreed")
+  tab.set_storage_full(each(true, false))
+  reload_list(tab)
+  for shown in [tab, other] {
+    expect ticked(shown) == "" and not prints(shown, "703")
+    expect shown.count(css(".panel .withheld")) == 12
+    expect warnings(shown) == [doubt_warning]
+  }
+
+  tab.set_storage_full(false)
+  other.click("Door 104 has agreed")
+  reload_list(tab)
+  for shown in [tab, other] { expect ticked(shown) == "104" and warnings(shown).is_empty() }
+}
+
+test "once there's room again, the next tick saves the withdrawal and keeps the rest" {
+  tab = open_list()
+  tab.set_storage_full(true)
+  tab.click("Door 703 has agreed")
+  tab.set_storage_full(false)
+  tab.click("Door 406 has agreed")
+  reload_list(tab)
+  expect ticked(tab) == "1406 104 207 406 808" and warnings(tab).is_empty()
+}
+
+test "an agreement that couldn't be saved costs nobody else theirs" {
+  tab = open_list()
+  tab.set_storage_full(true)
+  tab.click("Door 406 has agreed")
+  expect ticked(tab) == "1406 104 207 406 703 808"
+  reload_list(tab)
+  expect ticked(tab) == "1406 104 207 703 808"
+}
+
+test "a tab with unsaved ticks hears of another's withdrawal, and doesn't undo it" {
+  set_time_limit(120s)
+  (tab, other) = (open_list(), open_list())
+  tab.set_storage_full(true)
+  tab.click("Door 406 has agreed")
+
+  // A slot that holds unsaved ticks never saves over another tab's.
+  (is_still_full, saved_in_the_end) = each((true, "504"), (false, "1406 104 207 808"))
+  tab.set_storage_full(is_still_full)
+  other.click("Door 703 has agreed")
+  expect not prints(tab, "703")
+  tab.set_storage_full(false)
+  tab.click("Door 504 has agreed")
+  reload_list(other)
+  expect ticked(tab) == "504" and ticked(other) == saved_in_the_end
+}
+
+test "a tab that didn't hear the seal break can't save the old ticks again" {
+  tab = open_list()
+  tab.store(:local, seal.key, none, is_heard: false)
+  tab.click("Door 406 has agreed")
+  reload_list(tab)
+  expect ticked(tab) == "406"
+}
+
+test "a browser that can save nothing starts with nobody named, and can still tick" {
+  tab = open_blank_tab()
+  tab.set_storage_full(true)
+  tab.visit("/")
+  tab.click("Evidence")
+  expect ticked(tab) == "" and warnings(tab) == [doubt_warning]
+  tab.click("Door 406 has agreed")
+  expect ticked(tab) == "406" and warnings(tab) == [unsaved_warning]
+}
+
+test "ticks that were saved before there was a seal are kept" {
+  tab = open_tab("/")
+  tab.store(:unsent, "consent", `{"agreed":[25,50]}`)
+  for key in ["consent-seal", "consent-visited"] { tab.store(:local, key, none) }
+  reload_list(tab)
+  expect ticked(tab) == "406 703" and warnings(tab).is_empty()
 }
 
 test "a member is warned when a withheld door could be worked out" {

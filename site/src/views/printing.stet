@@ -40,6 +40,13 @@ view Agreements() {
       "Tick a household only once it has said yes. The rest still count, and their dates and kinds "
       "of problem are printed, but not their door numbers or descriptions."
     </p>
+    if consent.is_in_doubt {
+      <p class="alert warning">
+        "This browser may have lost a withdrawal, so nobody is named until you tick them again."
+      </p>
+    } else if consent.is_unsaved {
+      <p class="alert warning">"These ticks couldn't be saved, and will be lost with this tab."</p>
+    }
     <div class="households">
       for at, id in households(inquiry.case.reports) key id {
         door = tower.home(id).door
