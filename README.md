@@ -38,6 +38,20 @@ printed or saved is only tested.
 
 No test checks that the Print button opens the browser's dialog.
 
+## Which symptoms fit which part
+
+A home touches the drain stack, the one or two outside walls and any roof that its record names,
+its own floor, and the floor of the home above it.
+
+| Symptom | Drain | Wall | Roof | Floor |
+|-|-|-|-|-|
+| Damp ceiling | yes | | yes | the one above, or its own |
+| Damp wall, mold | | yes | yes | |
+| Leaking window | | yes | | |
+| Drain backing up, sewage smell | yes | | | |
+| Water on the floor | yes | | | its own |
+| No heating, electrical fault, door or lock, pests | | | | |
+
 ## Which returns a list has
 
 - Its returns are the listed reports that are returns, and also, for each listed report that was

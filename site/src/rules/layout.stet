@@ -52,6 +52,9 @@ pub table Route | label: Str {
 }
 
 pub fn Part.route(self) -> Route {
+  claim (result is :drain) == (self is :drain(_)) and (result is :wall) == (self is :wall(_))
+  claim (result is :roof) == (self is :roof(_)) and (result is :above) == (self is :floor_of(_))
+
   match self {
     :drain(_) => :drain
     :wall(_) => :wall
@@ -77,8 +80,20 @@ table wall_name(facing: Facing) -> Str {
   :west  => "West wall"
 }
 
+// A home's parts are those that its record names, and no others.
+spec fn is_in_layout(part: Part, home: Home) -> Bool {
+  part == Part.drain(home.stack)
+    or part == Part.wall(home.front_wall)
+    or part == Part.floor_of(home.id)
+    or (home.end_wall is some(wall) and part == Part.wall(wall))
+    or (home.roof is some(roof) and part == Part.roof(roof))
+    or (home.above is some(upper) and part == Part.floor_of(upper))
+}
+
 // A floor is touched by the home that stands on it, and by the one whose ceiling it is.
 pub fn Home.touches(self, part: Part) -> Bool {
+  claim result == is_in_layout(part, self)
+
   match part {
     :drain(stack) => @stack == stack
     :wall(wall) => @front_wall == wall or @end_wall == wall

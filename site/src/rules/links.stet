@@ -50,6 +50,19 @@ pub proof fn links_go_both_ways(search: Search, a: Report, b: Report) {
   claim search.links(a, b) == search.links(b, a)
 }
 
+// Two homes are never linked unless their records give a reason, whatever the search.
+pub proof fn strangers_are_never_linked(search: Search, a: Report, b: Report) {
+  require a.home.id != b.home.id and a.home.stack != b.home.stack
+  require a.home.above != b.home.id and b.home.above != a.home.id
+  require a.home.above is none or a.home.above != b.home.above
+  require a.home.roof is none or a.home.roof != b.home.roof
+  require a.home.front_wall != b.home.front_wall
+  require a.home.end_wall != b.home.front_wall and b.home.end_wall != a.home.front_wall
+  require a.home.end_wall is none or a.home.end_wall != b.home.end_wall
+
+  claim not search.links(a, b)
+}
+
 // How many other reports are left after each step of narrowing them around a picked one.
 pub data Narrowing { others: Int, in_span: Int, linked: Int }
 

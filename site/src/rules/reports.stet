@@ -31,9 +31,23 @@ pub data Report {
   fixed_on: Day? = none,
 }
 
+// README.md's table of which symptoms fit which part. It goes by symptom, and the code by part.
+spec fn could_cause(part: Part, symptom: Symptom, home: HomeId) -> Bool {
+  match symptom {
+    :damp_ceiling => part is :drain(_) | :roof(_) | :floor_of(_)
+    :damp_wall | :mold => part is :wall(_) | :roof(_)
+    :window_leak => part is :wall(_)
+    :slow_drain | :sewage_smell => part is :drain(_)
+    :wet_floor => part is :drain(_) or part == Part.floor_of(home)
+    :heating | :electrics | :door | :pests => false
+  }
+}
+
 // Whether a fault in this part could cause what was reported. Water on a floor may go down through
 // it, but didn't come from the floor above, whereas what drips from a ceiling can go on down.
 pub fn Report.fits(self, part: Part) -> Bool {
+  claim result == could_cause(part, @symptom, @home.id)
+
   match part {
     :drain(_) => @symptom is :damp_ceiling | :slow_drain | :sewage_smell | :wet_floor
     :wall(_) => @symptom is :damp_wall | :mold | :window_leak
@@ -42,7 +56,11 @@ pub fn Report.fits(self, part: Part) -> Bool {
   }
 }
 
-pub fn Report.points_to(self, part: Part) -> Bool { @home.touches(part) and @fits(part) }
+pub fn Report.points_to(self, part: Part) -> Bool {
+  claim result == (@home.parts().has(part) and could_cause(part, @symptom, @home.id))
+
+  @home.touches(part) and @fits(part)
+}
 
 // The homes that made these reports, in the order in which each first appears.
 pub fn households(reports: [Report]) -> List<HomeId> {

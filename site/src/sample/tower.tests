@@ -29,3 +29,28 @@ test "the terrace covers the east bay, and the main roof the top floor" {
   expect homes.filter(it => it.touches(:roof(:terrace))).map(it => it.door) == ["1008", "1001"]
   expect homes.filter(it => it.touches(:roof(:main))) == homes.filter(it => it.floor == 14)
 }
+
+test "a floor is touched by just the home on it and the one under it" {
+  for upper in homes {
+    floors_touching = homes.filter(it => it.touches(:floor_of(upper.id))).map(it => it.floor)
+    expect floors_touching == if upper.floor == 1 { [1] } else { [upper.floor - 1, upper.floor] }
+  }
+}
+
+test "no wall reaches across a movement joint, and only a corner has two" {
+  for each in homes {
+    band = each.front_wall.band
+    expect band
+      == if each.floor <= 5 { :lower } else if each.floor <= 10 { :middle } else { :upper }
+    last_bay = if each.floor <= 10 { 3 } else { 2 }
+    facing: Facing? = if each.bay == 0 {
+      :west
+    } else if each.bay == last_bay {
+      :east
+    } else {
+      none
+    }
+
+    expect each.end_wall == facing.map(it => Wall { facing: it, band })
+  }
+}
