@@ -44,8 +44,27 @@ pub fn follow(picked: Report, log: [Report], search: Search) -> List<Step> {
 
 // The picked report, and then just those that are linked straight to it.
 pub fn first_links(picked: Report, log: [Report], search: Search) -> List<Step> {
+  claim result.size > 0 and result[0].report == picked
+  claim every step in result { step.from == 0 }
+  claim every at in 1..result.size { is_linked_back(result, at, log, search) }
+  claim every other in log {
+    if search.links(picked, other) { result.any(it => it.report.id == other.id) }
+  }
+
+  claim if log.all_distinct(it => it.id) { result.all_distinct(it => it.report.id) }
+
+  // The count that's shown above this list is of just these reports.
+  claim result.size == 1 + search.narrow(picked, log).linked
+
   linked = log.filter(it => it.id != picked.id and search.links(picked, it))
   [Step { report: picked, from: 0 }] + linked.map(report => Step { report, from: 0 })
+}
+
+// So the count "along the chain", which is the difference of these two, is never below zero.
+pub proof fn first_links_are_in_the_chain(picked: Report, log: [Report], search: Search) {
+  spec near = first_links(picked, log, search)
+  spec whole = follow(picked, log, search)
+  claim every step in near { whole.any(it => it.report.id == step.report.id) }
 }
 
 spec fn is_linked_back(steps: [Step], at: Int, log: [Report], search: Search) -> Bool {

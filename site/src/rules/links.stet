@@ -67,6 +67,14 @@ pub proof fn strangers_are_never_linked(search: Search, a: Report, b: Report) {
 pub data Narrowing { others: Int, in_span: Int, linked: Int }
 
 pub fn Search.narrow(self, picked: Report, log: [Report]) -> Narrowing {
+  claim result.others == log.count(it => it.id != picked.id)
+  claim result.in_span
+    == log.count(it => it.id != picked.id and -@span <= it.day - picked.day <= @span)
+  claim result.linked == log.count(it => it.id != picked.id and @links(picked, it))
+
+  // The counts only ever narrow.
+  claim result.linked <= result.in_span <= result.others
+
   others = log.filter(it => it.id != picked.id)
   Narrowing {
     others: others.size,

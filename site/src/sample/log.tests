@@ -44,3 +44,12 @@ test "each cluster has as many returns as its evidence list" {
     expect cluster.returns == listed.returns.size
   }
 }
+
+test "the count along the chain is of the reports that aren't linked straight to the picked one" {
+  search = Search { span: each(0, 10) }
+  for picked in all {
+    steps = chains.follow(picked, all, search)
+    further = steps[1..].count(it => not search.links(picked, it.report))
+    expect steps.size - 1 - search.narrow(picked, all).linked == further
+  }
+}

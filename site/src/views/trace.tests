@@ -47,6 +47,7 @@ test "the chain can be held to its first links, and opened to any symptom" {
   tab.click("Only symptoms that fit")
   expect tab.texts(css(".funnel strong")) == ["416", "14", "7", "+81"]
   tab.click("Follow links of links")
+  expect tab.texts(css(".funnel strong")) == ["416", "14", "7"]
   expect tab.texts(css(".door-plate")).join(" ") == "406 1007 504 703 605 808 1303 703"
 }
 
