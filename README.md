@@ -79,6 +79,8 @@ its own floor, and the floor of the home above it.
 - **The span** applies to each link, in both directions, so a chain can last longer than it.
 - **An outside wall** is one face of the tower between movement joints, above floors 5 and 10.
 - **The apartment above** links both ways, so a leaking bath also finds the ceiling below it.
+- **The suspected part** of a chain is the one, of the ticked kinds, that could explain the most of
+  its households, if that's two or more. No link has to go through it, but one that does wins a tie.
 - **An outbreak** takes three households on a drain or a wall, or two on a roof or a floor. A
   cluster is all of one part's outbreaks, and is recurring if it has two or more.
 - **A return** has no time limit, and its gap is shown. A report on the day of the repair isn't one,

@@ -1,7 +1,7 @@
 // A case is a set of related reports that the council could put to the landlord.
 import ./chains { Step }
 import ./clusters { Cluster }
-import ./layout { Home, Part }
+import ./layout { Home, Part, Route }
 import ./links { Search }
 import ./reports { Report, households }
 
@@ -11,11 +11,18 @@ pub data Case {
   // These are in order of date.
   reports: List<Report> = [],
   links: List<Link> = [],
-  // The one part whose fault would explain the most households, if any would explain two.
+  // The part that's put to the landlord as the likely cause.
   suspect: Part? = none,
 }
 
 pub fn of_chain(steps: [Step], search: Search) -> Case {
+  claim is_permutation(result.reports, steps.map(it => it.report))
+  claim every at in 1..result.reports.size { result.reports[at - 1].day <= result.reports[at].day }
+  claim is_right_suspect(result.suspect, result.reports, search.routes)
+
+  // Nothing is lit between two homes unless they share it.
+  claim every link in result.links { link.from.touches(link.part) and link.to.touches(link.part) }
+
   reports = steps.map(it => it.report).sorted_by(it => (it.day, Int(it.id)))
   links = steps[1..].flat_map(step => {
     from = steps[step.from].report
@@ -23,8 +30,58 @@ pub fn of_chain(steps: [Step], search: Search) -> Case {
       .map(part => Link { from: from.home, to: step.report.home, part })
   })
 
-  suspects = links.map(it => it.part).filter(part => explained_by(part, reports) >= 2)
-  Case { reports, links, suspect: suspects.min_by(part => -explained_by(part, reports)) }
+  Case { reports, links, suspect: likeliest(reports, search.routes, links.map(it => it.part)) }
+}
+
+// Of all parts of the chosen kinds, it explains the most households, and at least two.
+spec fn is_right_suspect(suspect: Part?, reports: [Report], routes: [Route]) -> Bool {
+  most = match suspect {
+    some(part) if not routes.has(part.route()) or explained_by(part, reports) < 2 => return false
+    some(part) => explained_by(part, reports)
+    none => 1
+  }
+
+  every other: Part {
+    not routes.has(other.route()) or explained_by(other, reports) <= most
+  }
+}
+
+// Two reports can point to a part that none of the chain's links goes through, so every part of
+// their homes is tried. A tie goes to the first of `preferred`.
+fn likeliest(reports: [Report], routes: [Route], preferred: [Part]) -> Part? {
+  claim is_right_suspect(result, reports, routes)
+
+  parts = Set.of(preferred + reports.flat_map(it => it.home.parts())).keys()
+  prove every report in reports {
+    every part: Part {
+      if report.points_to(part) { parts.has(part) }
+    }
+  }
+
+  prove every part: Part {
+    if explained_by(part, reports) > 0 { parts.has(part) }
+  }
+
+  var suspect: Part? = none, most = 1
+  for at, part in parts {
+    invariant match suspect {
+      some(best) => routes.has(best.route()) and most == explained_by(best, reports) and most >= 2
+      none => most == 1
+    }
+
+    invariant every other in parts[..at] {
+      not routes.has(other.route()) or explained_by(other, reports) <= most
+    }
+
+    if not routes.has(part.route()) { continue }
+    explained = explained_by(part, reports)
+    if explained > most {
+      suspect = part
+      most = explained
+    }
+  }
+
+  suspect
 }
 
 pub fn of_cluster(cluster: Cluster) -> Case {
@@ -40,6 +97,15 @@ pub fn of_cluster(cluster: Cluster) -> Case {
 
 // How many households made a report that a fault in this part could explain.
 pub fn explained_by(part: Part, reports: [Report]) -> Size {
+  claim (result > 0) == reports.any(it => it.points_to(part))
+
+  // One home's reports never make a part look shared, and two homes' always do.
+  claim (result >= 2) == any a in reports {
+    any b in reports {
+      a.points_to(part) and b.points_to(part) and a.home.id != b.home.id
+    }
+  }
+
   households(reports.filter(it => it.points_to(part))).size
 }
 

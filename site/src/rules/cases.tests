@@ -42,3 +42,19 @@ test "a cluster's links go from report to report, but not from one outbreak to t
   links = of_cluster(clusters.rank(log, 10)[0]).links
   expect links.map(it => "{it.from.door}>{it.to.door}") == ["1401>1402", "1402>1405", "1406>1401"]
 }
+
+test "a part is suspected even if no link of the chain goes through it" {
+  log = [report("301", 9, :heating), report("606", 1, :window_leak), report("806", 14, :mold)]
+  found = from_first(log, search: Search { needs_fitting_symptom: false })
+  expect found.links.all(it => it.part == Part.drain(:a))
+  expect found.title() == "South wall, floors 6–10"
+  expect found.finding() == "One fault here could explain reports from 2 of these 3 households."
+}
+
+test "only a chosen kind of part is suspected, and a tie goes to the roof that's linked first" {
+  log = [report("1404", 1, :damp_ceiling), report("1405", 2, :damp_ceiling)]
+  expect log[0].home.stack == log[1].home.stack
+  expect from_first(log).title() == "Main roof"
+  expect from_first(log, search: Search { routes: [:drain] }).suspect
+    == Part.drain(log[0].home.stack)
+}

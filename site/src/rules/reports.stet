@@ -72,6 +72,11 @@ pub fn households(reports: [Report]) -> List<HomeId> {
   // However often one home complains, it never passes for several.
   claim if reports.all(it => it.home.id == reports[0].home.id) { result.size <= 1 }
 
+  // And two homes are never taken for one.
+  claim every a in reports {
+    every b in reports { a.home.id == b.home.id or result.size >= 2 }
+  }
+
   var found = List<HomeId>()
   for report in reports {
     if not found.has(report.home.id) { found.push(report.home.id) }

@@ -53,3 +53,25 @@ test "the count along the chain is of the reports that aren't linked straight to
     expect steps.size - 1 - search.narrow(picked, all).linked == further
   }
 }
+
+test "no followed part explains more of a chain's households than its suspect" {
+  search = Search {
+    routes: each(Route.all, [:wall, :above]),
+    needs_fitting_symptom: each(true, false),
+    span: each(3, 10),
+  }
+
+  for picked in all {
+    case = cases.of_chain(chains.first_links(picked, all, search), search)
+    explained = case.reports
+      .flat_map(it => it.home.parts())
+      .filter(it => search.routes.has(it.route()))
+      .map(part => {
+        Set.of(case.reports.filter(it => it.points_to(part)).map(it => it.home.door)).size
+      })
+
+    most = explained.max() else 0
+    expect case.suspect.map(it => cases.explained_by(it, case.reports))
+      == if most >= 2 { some(most) } else { none }
+  }
+}
