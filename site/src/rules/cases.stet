@@ -109,20 +109,34 @@ pub fn explained_by(part: Part, reports: [Report]) -> Size {
   households(reports.filter(it => it.points_to(part))).size
 }
 
-pub fn Case.household_count(self) -> Size { households(@reports).size }
+// What's printed under the title. It holds only counts, so it can't name a door.
+pub type Finding = one_household | no_part | no_chosen_part | shared(explained: Size, total: Size)
 
-// This is printed, so it names no door.
-pub fn Case.finding(self) -> Text {
-  total = @household_count()
-  if total < 2 { return "No other household's report is linked to this one." }
-  part = @suspect else return "No single part of the building explains two of these households."
-  explained = explained_by(part, @reports)
-  share = if explained < total {
-    "{explained} of these {total}"
-  } else if total == 2 {
-    "both"
-  } else {
-    "all {total}"
+pub fn Case.finding(self) -> Finding {
+  claim (result is :one_household) == (households(@reports).size < 2)
+  claim match result {
+    :one_household => true
+    :no_part => @suspect is none and every part: Part { explained_by(part, @reports) < 2 }
+    :no_chosen_part => @suspect is none and any part: Part { explained_by(part, @reports) >= 2 }
+    :shared(explained, total) => @suspect is some(part)
+      and explained == explained_by(part, @reports)
+      and total == households(@reports).size
+  }
+
+  total = households(@reports).size
+  if total < 2 { return :one_household }
+  if @suspect is some(part) { return :shared(explained_by(part, @reports), total) }
+  if likeliest(@reports, Route.all, []) is none { :no_part } else { :no_chosen_part }
+}
+
+pub fn Finding.sentence(self) -> Text {
+  share = match self {
+    :one_household => return "No other household's report is linked to this one."
+    :no_part => return "No single part of the building explains two of these households."
+    :no_chosen_part => return "No connection that was followed explains two of these households."
+    :shared(explained, total) if explained < total => "{explained} of these {total}"
+    :shared(_, 2) => "both"
+    :shared(_, total) => "all {total}"
   }
 
   "One fault here could explain reports from {share} households."

@@ -16,19 +16,21 @@ test "the suspect explains the most households, and not the most reports" {
   ])
   expect doors(found.reports) == ["1403", "1403", "1403", "303", "104", "1406"]
   expect found.title() == "Drain stack B"
-  expect found.finding() == "One fault here could explain reports from 3 of these 4 households."
+  expect found.finding().sentence()
+    == "One fault here could explain reports from 3 of these 4 households."
 }
 
 test "one home's repeated reports point to no shared fault" {
   found = from_first([report("104", 1, :slow_drain), report("104", 2, :slow_drain)])
   expect found.reports.size == 2 and found.suspect is none
-  expect found.finding() == "No other household's report is linked to this one."
+  expect found.finding().sentence() == "No other household's report is linked to this one."
 }
 
 test "a drain isn't blamed for broken locks" {
   log = [report("104", 1, :door), report("703", 2, :door)]
   found = from_first(log, search: Search { needs_fitting_symptom: false })
-  expect found.finding() == "No single part of the building explains two of these households."
+  expect found.finding().sentence()
+    == "No single part of the building explains two of these households."
 }
 
 test "a cluster's links go from report to report, but not from one outbreak to the next" {
@@ -48,7 +50,8 @@ test "a part is suspected even if no link of the chain goes through it" {
   found = from_first(log, search: Search { needs_fitting_symptom: false })
   expect found.links.all(it => it.part == Part.drain(:a))
   expect found.title() == "South wall, floors 6–10"
-  expect found.finding() == "One fault here could explain reports from 2 of these 3 households."
+  expect found.finding().sentence()
+    == "One fault here could explain reports from 2 of these 3 households."
 }
 
 test "only a chosen kind of part is suspected, and a tie goes to the roof that's linked first" {
@@ -57,4 +60,19 @@ test "only a chosen kind of part is suspected, and a tie goes to the roof that's
   expect from_first(log).title() == "Main roof"
   expect from_first(log, search: Search { routes: [:drain] }).suspect
     == Part.drain(log[0].home.stack)
+}
+
+test "a part of a kind that wasn't chosen isn't suspected, and isn't denied either" {
+  log = [report("606", 1, :window_leak), report("806", 2, :mold)]
+  found = from_first(log, search: Search { routes: [:drain], needs_fitting_symptom: false })
+  expect found.title() == "No shared fault found"
+  expect found.finding().sentence()
+    == "No connection that was followed explains two of these households."
+}
+
+test "the finding says \"both\" or \"all\" only if every household is explained" {
+  (explained, total, share) =
+    each((2, 2, "both"), (2, 3, "2 of these 3"), (3, 3, "all 3"), (9, 10, "9 of these 10"))
+  expect Finding.shared(explained, total).sentence()
+    == "One fault here could explain reports from {share} households."
 }

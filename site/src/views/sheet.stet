@@ -1,12 +1,13 @@
 // The evidence list as it's printed. It's given entries from which the private details have already
 // been taken, and mustn't import the log or the inquiry.
 import ../drawing/lanes { Lanes }
+import ../rules/cases { Finding }
 import ../rules/evidence { Entry, Evidence, Return, household_letters }
 import ../sample/calendar { date_text }
 import ../sample/tower
 import ./wording { days, reference, repair_text, return_text }
 
-pub view Sheet(title: Str, finding: Str, span: Int, listed: Evidence) {
+pub view Sheet(title: Str, finding: Finding, span: Int, listed: Evidence) {
   <article class="sheet light">
     <header>
       <p class="eyebrow">"{tower.name} Tenants' Council · Evidence list · Made-up data"</p>
@@ -15,7 +16,7 @@ pub view Sheet(title: Str, finding: Str, span: Int, listed: Evidence) {
     if listed.entries.is_empty() {
       <p>"There are no reports to list. Trace a report, or try a longer span of days."</p>
     } else {
-      <p class="verdict">{finding}</p>
+      <p class="verdict">{finding.sentence()}</p>
       <Totals listed={listed}/>
       <Lanes listed={listed}/>
       <Returns lines={listed.returns}/>

@@ -15,7 +15,7 @@ pub view Trace() {
   <section class="finding" aria-live="polite">
     <div>
       <h2>{inquiry.case.title()}</h2>
-      <p>{inquiry.case.finding()}</p>
+      <p>{inquiry.case.finding().sentence()}</p>
     </div>
     <EvidenceButton/>
   </section>
