@@ -143,3 +143,11 @@ pub fn Finding.sentence(self) -> Text {
 }
 
 pub fn Case.title(self) -> Text { @suspect?.label() else "No shared fault found" }
+
+// A title comes from the suspected part alone, and if that's a floor, it doesn't tell whose.
+pub proof fn title_names_no_home(a: Case, b: Case) {
+  require a.suspect == b.suspect
+    or (a.suspect is some(:floor_of(_)) and b.suspect is some(:floor_of(_)))
+
+  claim a.title() == b.title()
+}

@@ -50,6 +50,7 @@ pub fn compile(chosen: [Report], log: [Report], agreed: [HomeId]) -> Evidence {
         agreed.has(report.home.id)
           and details.door == report.home.door
           and details.description == report.description
+          and details.report == report.id
       }
     }
   }
@@ -81,13 +82,17 @@ pub fn compile(chosen: [Report], log: [Report], agreed: [HomeId]) -> Evidence {
   Evidence { entries, returns, households: homes.size }
 }
 
+// This compares whole records, so a field that's added later can't carry anything unnoticed.
 spec fn is_fair_copy(entry: Entry, report: Report, agreed: [HomeId]) -> Bool {
-  (entry.day, entry.symptom, entry.fixed_on) == (report.day, report.symptom, report.fixed_on)
-    and match entry.details {
-      none => not agreed.has(report.home.id)
-      some(details) => agreed.has(report.home.id)
-        and (details.door, details.description) == (report.home.door, report.description)
-    }
+  own = Details { door: report.home.door, description: report.description, report: report.id }
+  entry == Entry {
+    household: entry.household,
+    day: report.day,
+    symptom: report.symptom,
+    fixed_on: report.fixed_on,
+    failed_fix: entry.failed_fix,
+    details: if agreed.has(report.home.id) { some(own) } else { none },
+  }
 }
 
 fn entry_for(report: Report, homes: [HomeId], log: [Report], agreed: [HomeId]) -> Entry {

@@ -2,7 +2,7 @@ import ../rules/cases
 import ../rules/chains
 import ../rules/clusters
 import ../rules/evidence
-import ../rules/layout { Route }
+import ../rules/layout { Home, Route }
 import ../rules/links { Search }
 
 test "the log has 417 reports, each found by its number" {
@@ -74,4 +74,31 @@ test "no followed part explains more of a chain's households than its suspect" {
     expect case.suspect.map(it => cases.explained_by(it, case.reports))
       == if most >= 2 { some(most) } else { none }
   }
+}
+
+// The numbers are spread out, so that a withheld one can change and still keep its place.
+fn respelled(hides: Bool) -> List<Report> {
+  all.map(it => {
+    if not hides or agreed_at_first.has(it.home.id) {
+      return Report { ..it, id: ReportId(2 * Int(it.id)) }
+    }
+
+    home = Home { ..it.home, door: "{1000 - Int(it.home.id)}" }
+    Report { ..it, id: ReportId(2 * Int(it.id) + 1), home, description: "Other words" }
+  })
+}
+
+// All that the sheet is given, for every cluster and for the chain from every report.
+fn sheets(whole: [Report], search: Search) -> List<(Text, cases.Finding, evidence.Evidence)> {
+  found = whole.map(it => cases.of_chain(chains.follow(it, whole, search), search))
+    + clusters.rank(whole, search.span).map(cases.of_cluster)
+  found.map(it => (it.title(), it.finding(), evidence.compile(it.reports, whole, agreed_at_first)))
+}
+
+test "no sheet changes when the withheld doors, words and report numbers do" {
+  set_time_limit(120s)
+  search = each(Search {}, Search { span: 30 }, Search { span: 3, needs_fitting_symptom: false })
+  (plain, hidden) = (sheets(respelled(false), search), sheets(respelled(true), search))
+  expect plain.size == hidden.size
+  for at, sheet in plain { expect sheet == hidden[at] }
 }

@@ -1,4 +1,9 @@
-import test_tabs { css, open_tab }
+import test_tabs { BrowserTab, css, open_tab }
+import ../rules/chains
+import ../rules/clusters
+import ../rules/links { Search }
+import ../rules/reports { Report, ReportId }
+import ../sample/log
 import ../sample/tower
 
 with test_tabs
@@ -69,5 +74,71 @@ test "the browser's own Print gives only the list, whichever panel is open" {
     expect printed.contains("Black sludge") and not printed.contains("cooking fat")
     expect not tab.is_visible(css(".building"))
     tab.set_printing(false)
+  }
+}
+
+// Whatever on the sheet could be a door's number or a report's. Years and counts of days aren't.
+fn numbers_in(text: Str) -> List<Text> {
+  var words: List<Text> = [""]
+  for byte in text.replace("Back ", "Back").bytes {
+    if byte is '0'..='9' | 'A'..='Z' | 'a'..='z' {
+      words[words.size - 1].push(byte)
+    } else {
+      words.push("")
+    }
+  }
+
+  found = words.filter(word => {
+    digits = word.strip_prefix("R") else word
+    digits.size >= 3 and digits.to_int() is not none and digits != "2025" and digits != "2026"
+  })
+
+  Set.of(found).keys().sorted()
+}
+
+fn expect_only_agreed_details(tab: BrowserTab, listed: [Report]) {
+  printed = tab.texts(css(".panel .sheet"))[0]
+  named = listed.filter(it => log.agreed_at_first.has(it.home.id))
+  allowed = named.flat_map(it => [it.home.door, "R{Int(it.id).zero_pad(4)}"])
+  expect numbers_in(printed) == Set.of(allowed).keys().sorted()
+  expect tab.texts(css(".panel .entries li p")) == listed.map(it => {
+    if named.has(it) {
+      "{it.description} (R{Int(it.id).zero_pad(4)})"
+    } else {
+      "Door number and description withheld."
+    }
+  })
+
+  // Many homes use the same words, so each description is counted.
+  for words in Set.of(log.all.map(it => it.description)) {
+    expect printed.split_text(words).list().size - 1
+      == named.count(it => it.description.contains(words))
+  }
+}
+
+test "every cluster's sheet has the doors, words and numbers of just those who agreed" {
+  set_time_limit(120s)
+  tab = open_tab("/")
+  for at, cluster in clusters.rank(log.all, 10) {
+    tab.click("Clusters")
+    tab.click(css(".rank", text: "{at + 1}"))
+    tab.click("Evidence")
+    expect_only_agreed_details(tab, cluster.reports())
+  }
+}
+
+test "and so has the sheet of every chain of two or more reports" {
+  set_time_limit(300s)
+  tab = open_tab("/")
+  var seen = Set<ReportId>()
+  for picked in log.all {
+    if seen.has(picked.id) { continue }
+    chain =
+      chains.follow(picked, log.all, Search {}).map(it => it.report).sorted_by(it => Int(it.id))
+    if chain.size == 1 { continue }
+    for report in chain { seen.add(report.id) }
+    tab.click(css(".timeline rect:nth-of-type({Int(picked.id)})"))
+    tab.click("Evidence")
+    expect_only_agreed_details(tab, chain)
   }
 }
