@@ -85,6 +85,8 @@ fn likeliest(reports: [Report], routes: [Route], preferred: [Part]) -> Part? {
 }
 
 pub fn of_cluster(cluster: Cluster) -> Case {
+  claim result.reports == cluster.reports() and result.suspect == cluster.part
+
   var links = List<Link>()
   for outbreak in cluster.outbreaks {
     for at in 1..outbreak.size {

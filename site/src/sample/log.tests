@@ -19,8 +19,7 @@ test "no description has a digit, so none can give away a neighbor's door" {
   expect all.all(it => not it.description.bytes.any(byte => byte.is_digit()))
 }
 
-// Chains are proved complete, and are found in quite another way than outbreaks are. A floor is
-// left out, since a chain can run on through several floors and an outbreak has just one.
+// Chains are proved complete, and are found in quite another way than outbreaks are.
 test "the outbreaks on drains and roofs are exactly the chains with enough households" {
   (route, least) = each((Route.drain, 3), (Route.roof, 2))
   search = Search { routes: [route], span: each(0, 3, 10, 30) }
@@ -36,6 +35,34 @@ test "the outbreaks on drains and roofs are exactly the chains with enough house
   outbreaks = ranked.flat_map(it => it.outbreaks)
   expect outbreaks.size == expected.size
   expect outbreaks.all(outbreak => expected.has(outbreak.map(it => Int(it.id))))
+}
+
+// A chain can turn a corner or go down several floors, so here it's given only one part's reports.
+test "the outbreaks on each wall and floor are exactly its chains with enough households" {
+  (route, least) = each((Route.wall, 3), (Route.above, 2))
+  search = Search { routes: [route], span: each(0, 3, 10, 30, 60) }
+  ranked = clusters.rank(all, search.span)
+  for part in Set.of(tower.homes.flat_map(it => it.parts()).filter(it => it.route() == route)) {
+    about = all.filter(it => it.points_to(part))
+    var expected = Set<List<Int>>()
+    for picked in about {
+      steps = chains.follow(picked, about, search)
+      if Set.of(steps.map(it => it.report.home.door)).size >= least {
+        expected.add(steps.map(it => Int(it.report.id)).sorted())
+      }
+    }
+
+    outbreaks = ranked.filter(it => it.part == part).flat_map(it => it.outbreaks)
+    expect outbreaks.map(outbreak => outbreak.map(it => Int(it.id))) == expected.keys()
+  }
+}
+
+test "a cluster's list is in order of date, and its finding is of all its households" {
+  for cluster in clusters.rank(all, each(3, 10, 60)) {
+    case = cases.of_cluster(cluster)
+    expect case.reports == all.filter(it => case.reports.has(it))
+    expect case.finding() == :shared(cluster.households, cluster.households)
+  }
 }
 
 test "each cluster has as many returns as its evidence list" {
