@@ -7,6 +7,10 @@ const left = 30
 const width = 480
 const lane_height = 14
 
+// A picture that's taller than the paper is cut wherever the page ends, so a long chart is in
+// blocks.
+const lanes_in_block = 26
+
 data Period { first: Day, last: Day }
 
 fn Period.x(self, day: Day) -> Int { left + width * (day - @first) / max(@last - @first, 1) }
@@ -14,7 +18,7 @@ fn Period.x(self, day: Day) -> Int { left + width * (day - @first) / max(@last -
 // A report that's still open runs to the end of the log.
 fn end_of(entry: Entry) -> Day { entry.fixed_on else (log_days - 1) }
 
-fn lane_y(household: Int) -> Int { lane_height * household + 8 }
+fn lane_y(lane: Int) -> Int { lane_height * lane + 8 }
 
 pub view Lanes(listed: Evidence) {
   period = Period {
@@ -22,34 +26,41 @@ pub view Lanes(listed: Evidence) {
     last: listed.entries.map(end_of).max() else return,
   }
 
-  bottom = lane_y(listed.households) + 6
-
   <figure>
-    <svg
-      class="lanes"
-      viewBox="0 0 {left + width + 8} {bottom + 4}"
-      role="img"
-      aria-label="Each household's reports over time"
-    >
-      for household in 0..listed.households {
-        <text x="0" y={lane_y(household) + 3}>{household_letters(household)}</text>
-        <path class="lane" d="M{left} {lane_y(household)}h{width}"/>
-      }
-      for at, entry in listed.entries key at {
-        (x, y) = (period.x(entry.day), lane_y(entry.household))
-        <path class="wait" d="M{x} {y}H{period.x(end_of(entry))}"/>
-        if entry.failed_fix is none {
-          <circle cx={x} cy={y} r="3.5"/>
-        } else {
-          <path class="again" d="M{x} {y - 6}l6 6l-6 6l-6 -6z"/>
-        }
-      }
-      <text x={left} y={bottom}>{date_text(period.first)}</text>
-      <text x={left + width} y={bottom} text-anchor="end">{date_text(period.last)}</text>
-    </svg>
+    for block in 0..listed.households.ceil_div(lanes_in_block) {
+      <Block listed={listed} period={period} first={block * lanes_in_block}/>
+    }
     <figcaption>
       "The chart shows only the listed reports. Each household has a line. A dot is a report, a "
       "diamond is a fault that came back, and a bar is the wait for a repair."
     </figcaption>
   </figure>
+}
+
+view Block(listed: Evidence, period: Period, first: Int) {
+  end = min(first + lanes_in_block, listed.households)
+  bottom = lane_y(end - first) + 6
+
+  <svg
+    class="lanes"
+    viewBox="0 0 {left + width + 8} {bottom + 4}"
+    role="img"
+    aria-label="Each household's reports over time"
+  >
+    for household in first..end {
+      <text x="0" y={lane_y(household - first) + 3}>{household_letters(household)}</text>
+      <path class="lane" d="M{left} {lane_y(household - first)}h{width}"/>
+    }
+    for at, entry in listed.entries if first <= entry.household < end key at {
+      (x, y) = (period.x(entry.day), lane_y(entry.household - first))
+      <path class="wait" d="M{x} {y}H{period.x(end_of(entry))}"/>
+      if entry.failed_fix is none {
+        <circle cx={x} cy={y} r="3.5"/>
+      } else {
+        <path class="again" d="M{x} {y - 6}l6 6l-6 6l-6 -6z"/>
+      }
+    }
+    <text x={left} y={bottom}>{date_text(period.first)}</text>
+    <text x={left + width} y={bottom} text-anchor="end">{date_text(period.last)}</text>
+  </svg>
 }

@@ -1,4 +1,4 @@
-import test_tabs { BrowserTab, css, open_tab }
+import test_tabs { BrowserTab, css, open_tab, role, wait }
 import ../rules/chains
 import ../rules/clusters
 import ../rules/links { Search }
@@ -75,6 +75,16 @@ test "the browser's own Print gives only the list, whichever panel is open" {
     expect not tab.is_visible(css(".building"))
     tab.set_printing(false)
   }
+}
+
+test "a tooltip that's open isn't printed" {
+  set_time_limit(120s)
+  tab = open_tab("/")
+  tab.hover(css("rect[data-tip='Water on the floor at 602, 9 May 2025']"))
+  wait(2s)
+  expect doors_in(tab.texts(role(:tooltip)).join("")) == "602"
+  tab.set_printing(true)
+  expect doors_in(tab.screen()) == "104 207 703 808 1406"
 }
 
 // Whatever on the sheet could be a door's number or a report's. Years and counts of days aren't.

@@ -11,6 +11,7 @@ header { margin-bottom: 0.7rem; padding-bottom: 0.5rem; border-bottom: 3px doubl
 .totals dd { margin: 0; font: 700 1.7rem var(--font-heading) }
 
 .returns { margin: 0; padding-left: 1.1rem }
+.returns li { break-inside: avoid }
 .returns li::marker { color: var(--returned) }
 .entries { margin: 0 0 1rem; padding: 0 }
 .entries li { display: grid; grid-template-columns: 6.2rem 1fr; margin: 0; padding: 0.4rem 0; border-top: 1px solid #ddd; break-inside: avoid }

@@ -1,0 +1,82 @@
+#!/usr/bin/env node
+// Presses Print in Chromium, and reads back the pages of the PDF. A page test can do neither.
+import assert from "node:assert/strict";
+import { existsSync, readFileSync, writeFileSync } from "node:fs";
+import { createServer } from "node:http";
+import { extname, join } from "node:path";
+import { findChromium, withTab } from "./support/chromium.mjs";
+import { pageTexts } from "./support/pdf.mjs";
+
+const papers = { A4: { paperWidth: 8.27, paperHeight: 11.69 }, Letter: { paperWidth: 8.5, paperHeight: 11 } };
+const types = { ".html": "text/html", ".js": "text/javascript", ".css": "text/css" };
+
+const chromium = findChromium();
+if (!chromium) {
+  writeFileSync(process.env.SKIP_FILE, "Chromium wasn't found.");
+  process.exit(0);
+}
+
+setTimeout(() => assert.fail("this took over three minutes"), 180_000).unref();
+
+const server = createServer((request, response) => {
+  const path = new URL(request.url, "http://localhost").pathname;
+  const file = join(process.env.SITE, path === "/" ? "index.html" : path);
+  if (!existsSync(file)) return response.writeHead(404).end();
+  response.writeHead(200, { "content-type": types[extname(file)] ?? "" }).end(readFileSync(file));
+}).listen(process.env.PORT, "127.0.0.1").unref();
+
+// A PDF has no spaces at the ends of lines, and has the quotation marks that a style adds.
+const squeezed = (text) => text.normalize("NFKC").replace(/[\s“”"]/g, "");
+
+await withTab(chromium, async ({ call, run }) => {
+  const texts = async (selector) =>
+    (await run((selector) => [...document.querySelectorAll(selector)].map((it) => it.textContent), selector)).map(squeezed);
+
+  const click = (label) => run(async (label) => {
+    const find = () => [...document.querySelectorAll("button, label, [role=tab]")].find((it) => it.textContent.trim() === label);
+    while (!find()) await new Promise(requestAnimationFrame);
+    find().click();
+    await new Promise(requestAnimationFrame);
+  }, label);
+
+  async function checkPrintout(name, reports) {
+    const [preview] = await texts(".panel .sheet");
+    const pieces = await texts(".panel .sheet :is(li, .lanes)");
+    assert.equal((await texts(".panel .entries li")).length, reports);
+    for (const [paper, size] of Object.entries(papers)) {
+      const { data } = await call("Page.printToPDF", size);
+      const pages = pageTexts(Buffer.from(data, "base64")).map(squeezed);
+      const about = `${name}, on ${paper}`;
+      assert.ok(pages.length > 1, `${about}, should need several pages`);
+      assert.ok(!pages.includes(""), `${about}, has a blank page`);
+      assert.ok(pages.join("") === preview, `${about}, should have just the preview's text, once`);
+      for (const piece of pieces) assert.ok(pages.some((page) => page.includes(piece)), `${about}, splits ${piece}`);
+    }
+  }
+
+  await call("Page.navigate", { url: `http://127.0.0.1:${process.env.PORT}/` });
+  await click("Evidence");
+  await checkPrintout("The opening chain", 12);
+
+  await click("Clusters");
+  await click("Evidence");
+  await checkPrintout("The first cluster", 35);
+
+  await click("Trace");
+  await click("Only symptoms that fit");
+  await run(() => {
+    const slider = document.querySelector("[aria-label='Span of days']");
+    slider.value = 60;
+    slider.dispatchEvent(new Event("input", { bubbles: true }));
+  });
+  await click("Evidence");
+  await checkPrintout("The whole log", 417);
+
+  // This comes last, since nothing more can be printed while the browser's dialog is open.
+  await run(() => {
+    window.printouts = 0;
+    addEventListener("beforeprint", () => window.printouts++);
+  });
+  await click("Print");
+  assert.equal(await run(() => window.printouts), 1, "the Print button should start one printout");
+});
