@@ -111,21 +111,7 @@ pub proof fn no_outbreak_is_missed(run: [Report], part: Part, log: [Report], spa
   }
 
   whole = runs_about(part, log, span).first_where(it => it.has(run[0])) else return
-  stays_inside(run, whole, part, log, span)
   more_reports_have_more_households(run, whole)
-}
-
-proof fn stays_inside(run: [Report], whole: [Report], part: Part, log: [Report], span: Int) {
-  require is_run(run, part, log, span)
-    and is_whole_run(whole, part, log, span)
-    and whole.has(run[0])
-
-  claim every report in run { whole.has(report) }
-
-  if run.size > 1 {
-    prove whole.has(run[1])
-    stays_inside(run[1..], whole, part, log, span)
-  }
 }
 
 proof fn more_reports_have_more_households(fewer: [Report], more: [Report]) {
@@ -209,12 +195,6 @@ fn runs(reports: [Report], span: Int) -> List<Outbreak> {
   var found = List<Outbreak>(), start = 0
   for end in 1..reports.size + 1 {
     invariant 0 <= start < end and (end > reports.size) == (start == reports.size)
-    invariant every at in start + 1..end { reports[at].day - reports[at - 1].day <= span }
-    invariant are_apart(found, span)
-    invariant every run in found {
-      is_unbroken(run, span) and every report in run { reports.has(report) }
-    }
-
     invariant every run in found {
       every report in run {
         every at in start..reports.size { reports[at].day - report.day > span }
@@ -223,10 +203,6 @@ fn runs(reports: [Report], span: Int) -> List<Outbreak> {
 
     invariant every at in 0..start {
       any run in found { run.has(reports[at]) }
-    }
-
-    invariant if reports.all_distinct(it => it.id) {
-      every run in found { run.all_distinct(it => it.id) }
     }
 
     if end == reports.size or reports[end].day - reports[end - 1].day > span {
