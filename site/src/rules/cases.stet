@@ -99,6 +99,8 @@ pub fn of_cluster(cluster: Cluster) -> Case {
 
 // How many households made a report that a fault in this part could explain.
 pub fn explained_by(part: Part, reports: [Report]) -> Size {
+  claim result == households(reports.filter(it => it.points_to(part))).size
+  claim result <= households(reports).size
   claim (result > 0) == reports.any(it => it.points_to(part))
 
   // One home's reports never make a part look shared, and two homes' always do.
@@ -108,7 +110,9 @@ pub fn explained_by(part: Part, reports: [Report]) -> Size {
     }
   }
 
-  households(reports.filter(it => it.points_to(part))).size
+  explained = households(reports.filter(it => it.points_to(part)))
+  proof pigeonhole(explained, id => id, households(reports))
+  explained.size
 }
 
 // What's printed under the title. It holds only counts, so it can't name a door.

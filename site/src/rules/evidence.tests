@@ -8,6 +8,7 @@ const log: List<Report> = [
 
 expect compile([], log, []) == Evidence { entries: [], returns: [], households: 0 }
 expect [0, 25, 26, 27, 103].map(it => household_letters(it)) == ["A", "Z", "AA", "AB", "CZ"]
+expect Set.of(List.filled_by(1000, at => household_letters(at))).size == 1000
 
 test "a household keeps one number whether or not it agreed" {
   evidence = compile(log, log, [home(each("104", "703")).id])
