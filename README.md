@@ -5,10 +5,10 @@ tenants' council narrow 417 made-up repair reports by how the tower's 104 homes 
 and find the handful that point to one shared fault. It runs in the browser, with no server. It's
 written in Stet, whose pages are experimental, and has been tried only in Chromium.
 
-    stet run --watch    # serves the page
-    stet test           # runs the tests, some of them in Chromium
-    stet prove          # proves the claims
-    stet release        # writes the site to site/dist
+    stet run --watch       # serves the page
+    stet test --scripts    # runs the tests, some of them in Chromium
+    stet prove             # proves the claims
+    stet release           # writes the site to site/dist
 
 ## Using it
 
@@ -24,19 +24,28 @@ Six shared faults are hidden among 360 random reports, so some links and cluster
 
 ## Its rules, and how they're checked
 
-The proofs are about the functions in site/src/rules, for calls that return. All that's drawn,
-printed or saved is only tested.
+The proofs are about the functions in site/src/rules, for calls that return. They take it that no
+two reports share a number, and that each has its home as the tower records it, which is tested of
+the sample. What the page passes to those functions, and all that's drawn, printed or saved, is only
+tested.
 
 | Rule | Proved | Only tested |
 |-|-|-|
-| Homes are linked by the recorded layout | Two reports are linked exactly when they're within the span, and their homes touch the same part of a chosen kind, which both symptoms fit if that's asked for. Changing a door number never changes a link. | The sample layout, what it means to touch a part, and which symptoms fit it. |
-| Related reports are chained | A chain has every report that links lead to from the picked one, once each, and no other. | The shorter list when "Follow links of links" is off, the counts above it, and the choice of the suspected part. |
-| One home is one household | The households of some reports are just their homes, once each. The evidence list and each part's cluster count them so, and no outbreak is from one home alone. | Finding the outbreaks, which for drains and roofs is compared with the proved chains. |
-| Clusters are ranked | Recurring ones come first, then those with more households, then those with more returns. A cluster has as many returns as a list of its reports would. | That none is left out, and that its list is made from those reports. |
-| Faults that returned are listed | A report is marked as a return exactly when it's the first of its symptom from its home since the latest day on which that was marked fixed. A list has just the returns described below, in that order. If a listed fault was marked fixed and then reported again, the list has its return, once. | The wording of the lines, and the "Came back" total. The proofs take it that a list's reports are from the log, and that no two reports share a number. |
-| Nobody is named without agreeing | The list has an entry for each report and each return, which has a door number, a description and a report number if and only if that home agreed. | That the sheet shows no other door, that the browser prints only the sheet from any panel, and the saving of ticks. |
+| Homes are linked by the recorded layout | Two reports are linked exactly when they're within the span, and their homes touch the same part of a chosen kind, which both symptoms fit if that's asked for. Touching and fitting are as in the next section. Changing a door number never changes a link. | The sample layout. Whether the table of symptoms suits a real building isn't checked at all. |
+| Related reports are chained | A chain has every report that links lead to from the picked one, once each, and no other. With "Follow links of links" off, it has just the picked one and those linked straight to it, all of which are in the full chain. The first three counts above it are of the other reports, those in the span, and those linked. | The count "along the chain", the reason beside each report, and which lines are drawn. |
+| The likeliest part is named | No part of a chosen kind explains more of a chain's households than its suspect, which explains at least two. There's no suspect only if none does. The finding's counts are of the households that the suspect explains, and of all on the list. It says that no part explains two only if that's so. | Which part wins a tie, and the wording of the title and the finding. |
+| One home is one household | The households of some reports are just their homes, once each. The evidence list, the finding and each cluster count them so, and no outbreak is from one home alone. | That no two households get the same letters. |
+| Clusters are ranked | An outbreak is a whole run of reports about one part, with its least number of households, and no such run is missed. Every part that has had one is ranked, once. Recurring clusters come first, then those with more households, then those with more returns. A cluster's list is made from its outbreaks' reports, and has as many returns as the cluster. | That tracing an outbreak shows it. The sample's outbreaks of all four kinds are also compared with the chains. |
+| Faults that returned are listed | A report is marked as a return exactly when it's the first of its symptom from its home since the latest day on which that was marked fixed. A list has just the returns described below, in that order. If a listed fault from the log was marked fixed and then reported again, the list has its return, once. | The wording of the lines, and the totals "Came back" and "Still open". |
+| Nobody is named without agreeing | The list has an entry for each report and each return, which has that report's own door number, description and number if and only if its home agreed. The title depends only on the suspected part, and is the same for every floor. The finding holds only counts, by its type. A tick changes the list of agreements for its own household alone. | That other withheld doors, words and numbers would change nothing that a sheet is given. That the sheet shows no more, which is read back for every cluster, and every chain of two or more, at the opening settings. That the browser prints only the sheet from any panel. The saving of ticks, with full or damaged storage and two tabs. |
+| The list can be printed | Nothing. | That the Print button starts a printout. That lists of 12, 35 and 417 reports, on A4 and Letter, have just the preview's text, with no entry, return or block of the chart split between pages. |
 
-No test checks that the Print button opens the browser's dialog.
+The compiler enforces the limits in package.stet: only consent.stet and seal.stet use the browser's
+storage, and the sheet can't read the inquiry. They don't cover constants, so only tests would
+notice if the sheet printed from the sample log itself.
+
+One condition is checked at run time: the ranking panics at a span below zero, which the slider
+can't give.
 
 ## Which symptoms fit which part
 
@@ -90,7 +99,8 @@ its own floor, and the floor of the home above it.
 ## The code
 
 In site/src, rules/ has the rules, sample/ has the tower and its log, drawing/ has the pictures, and
-views/ has the panels and the sheet. inquiry.stet and consent.stet hold the shared state.
+views/ has the panels and the sheet. inquiry.stet and consent.stet hold the shared state, and
+seal.stet notices a lost withdrawal. test/print.mjs prints to PDF in Chromium, and reads that back.
 
 It uses Stet's look, data_table, zoomable, tabs, tooltips and icons. These parts were left:
 
