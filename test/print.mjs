@@ -1,6 +1,7 @@
 #!/usr/bin/env node
 // Presses Print in Chromium, and reads back the pages of the PDF. A page test can do neither.
 import assert from "node:assert/strict";
+import { once } from "node:events";
 import { existsSync, readFileSync, writeFileSync } from "node:fs";
 import { createServer } from "node:http";
 import { extname, join } from "node:path";
@@ -23,7 +24,8 @@ const server = createServer((request, response) => {
   const file = join(process.env.SITE, path === "/" ? "index.html" : path);
   if (!existsSync(file)) return response.writeHead(404).end();
   response.writeHead(200, { "content-type": types[extname(file)] ?? "" }).end(readFileSync(file));
-}).listen(process.env.PORT, "127.0.0.1").unref();
+}).listen(0, "127.0.0.1").unref();
+await once(server, "listening");
 
 // A PDF has no spaces at the ends of lines, and has the quotation marks that a style adds.
 const squeezed = (text) => text.normalize("NFKC").replace(/[\s“”"]/g, "");
@@ -54,7 +56,7 @@ await withTab(chromium, async ({ call, run }) => {
     }
   }
 
-  await call("Page.navigate", { url: `http://127.0.0.1:${process.env.PORT}/` });
+  await call("Page.navigate", { url: `http://127.0.0.1:${server.address().port}/` });
   await click("Evidence");
   await checkPrintout("The opening chain", 12);
 
