@@ -79,7 +79,8 @@ its own floor, and the floor of the home above it.
   isn't printed. The page warns when ten homes or fewer share the suspected part.
 - **The screen is for the council,** and shows every door and description.
 - **Agreement** is by household, and covers all its reports. Fourteen have agreed in the sample.
-  Clearing the browser's data restores those fourteen, even one that had withdrawn.
+  Clearing the browser's data restores those fourteen, even one that had withdrawn. A browser that
+  has never been able to save starts from them too, once it can.
 - **If a withdrawal may have been lost, nobody is named** until they're ticked again, and the page
   says so. That's when the saved ticks can't be read, when the browser has never been able to save,
   and after a withdrawal that couldn't be saved: in other tabs at once, and in its own after a
