@@ -126,6 +126,21 @@ test "a tab with unsaved ticks hears of another's withdrawal, and doesn't undo i
   expect ticked(tab) == "504" and ticked(other) == saved_in_the_end
 }
 
+test "two tabs that both have unsaved ticks hear each other's withdrawals" {
+  set_time_limit(120s)
+  (tab, other) = (open_list(), open_list())
+  tab.set_storage_full(true)
+  tab.click("Door 703 has agreed")
+  other.click("Door 104 has agreed")
+  other.click("Door 104 has agreed")
+  expect ticked(tab) == "" and warnings(tab) == [doubt_warning]
+
+  tab.set_storage_full(false)
+  tab.click("Door 406 has agreed")
+  reload_list(other)
+  expect ticked(other) == "406" and not prints(other, "door 104")
+}
+
 test "a tab that didn't hear the seal break can't save the old ticks again" {
   tab = open_list()
   tab.store(:local, seal.key, none, is_heard: false)
