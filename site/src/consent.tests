@@ -1,3 +1,4 @@
+import random
 import test_tabs { BrowserTab, css, open_blank_tab, open_tab, role }
 
 with test_tabs
@@ -139,6 +140,39 @@ test "two tabs that both have unsaved ticks hear each other's withdrawals" {
   tab.click("Door 406 has agreed")
   reload_list(other)
   expect ticked(other) == "406" and not prints(other, "door 104")
+}
+
+// Each seed is a session in which three tabs tick, untick and reload, as storage fills and empties.
+test "no tab names a household whose last answer was no" {
+  set_time_limit(300s)
+  var rng = random.new(each(1, 2, 3, 4, 5, 6))
+  tabs = [open_list(), open_list(), open_list()]
+  doors = ["703", "406"]
+  var said_yes = [true, false], was_ever_full = false
+  for _ in 0..40 {
+    tab = tabs[rng.below(tabs.size)]
+    match rng.below(12) {
+      0 => reload_list(tab)
+      1..=3 => {
+        is_full = rng.chance(0.7)
+        was_ever_full = was_ever_full or is_full
+        tab.set_storage_full(is_full)
+      }
+      else => {
+        at = rng.below(doors.size)
+        said_yes[at] = not tab.is_checked("Door {doors[at]} has agreed")
+        tab.click("Door {doors[at]} has agreed")
+        expect prints(tab, "door {doors[at]}") == said_yes[at]
+      }
+    }
+
+    for shown in tabs {
+      for at, door in doors {
+        is_named = prints(shown, "door {door}")
+        expect if was_ever_full { said_yes[at] or not is_named } else { is_named == said_yes[at] }
+      }
+    }
+  }
 }
 
 test "a tab that didn't hear the seal break can't save the old ticks again" {
