@@ -4,8 +4,9 @@ stet 56 sha384:658c0ceddce032c2ec93ad0d6c2df790ca35b82e3f3ce2910de0543e517042ed5
 limits site
   may connect to self
 
-  // Only the register of agreements is kept, and nothing is sent anywhere.
+  // Only the register of agreements is kept, and nothing is sent but to this browser's other tabs.
   only site/src/consent, site/src/seal may use Storage
+  only site/src/consent may use Messages
   nobody may use Http, Nav, Dom.load, Dom.link
 
   // The printed sheet, its chart and its wording are left off this list, since the inquiry has every door.

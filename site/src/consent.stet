@@ -1,4 +1,5 @@
 // Which households have agreed to have their door numbers and descriptions printed.
+import browser
 import json { Json }
 import storage
 import ./rules/agreements
@@ -25,6 +26,13 @@ pub live is_unsaved = @register.has_failed
 live other_tabs =
   storage.watch("consent", on.outside_change: @is_trusted = seal.is_intact() and not @is_unsaved)
 
+// Not every withdrawal changes what's stored, since a seal breaks only once. So each is announced.
+var withdrawals = BroadcastChannel("withdrawals")
+
+task hear_withdrawals {
+  @withdrawals.on_message(_ => if @is_unsaved { @is_trusted = false })
+}
+
 // A register that can't be read may have held a withdrawal too.
 pub live is_in_doubt = @register.is_unreadable or not @is_trusted
 
@@ -44,4 +52,5 @@ pub fn record(home: HomeId, has_agreed: Bool) {
 
   if not @is_unsaved { seal.renew() } else if not has_agreed { seal.break_open() }
   @is_trusted = @is_unsaved or seal.is_intact()
+  if not has_agreed { @withdrawals.post_message(none) }
 }
