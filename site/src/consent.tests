@@ -142,6 +142,19 @@ test "two tabs that both have unsaved ticks hear each other's withdrawals" {
   expect ticked(other) == "406" and not prints(other, "door 104")
 }
 
+// Ticks that take no more room than the saved ones can be saved even when storage is full.
+test "a tick counts even if there's room for it but not for the seal" {
+  set_time_limit(120s)
+  tab = open_list()
+  tab.store(:unsent, "consent", `{"agreed":[25]}`)
+  tab.store(:local, seal.key, none)
+  tab.set_storage_full(true)
+  tab.click("Door 406 has agreed")
+  expect ticked(tab) == "406" and warnings(tab) == [unsaved_warning]
+  tab.click("Door 104 has agreed")
+  expect ticked(tab) == "104 406"
+}
+
 // Each seed is a session in which three tabs tick, untick and reload, as storage fills and empties.
 test "no tab names a household whose last answer was no" {
   set_time_limit(300s)
