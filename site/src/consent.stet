@@ -20,11 +20,19 @@ live register = storage.slot(
 // Whether this tab's ticks are sure to have every withdrawal.
 var is_trusted = seal.check_on_arrival()
 
-// After a failed save, this tab goes on with ticks that only it has, and takes in no other tab's.
-pub live is_unsaved = @register.has_failed
+// Whether there was room for this tab's last ticks but not for the seal, without which they won't
+// be believed after a reload.
+var is_unsealed = false
 
-live other_tabs =
-  storage.watch("consent", on.outside_change: @is_trusted = seal.is_intact() and not @is_unsaved)
+// After a failed save, this tab goes on with ticks that only it has, and takes in no other tab's.
+pub live is_unsaved = @register.has_failed or @is_unsealed
+
+live other_tabs = storage.watch("consent", on.outside_change: check_seal())
+
+fn check_seal() {
+  @is_unsealed = false
+  @is_trusted = seal.is_intact() and not @is_unsaved
+}
 
 // Not every withdrawal changes what's stored, since a seal breaks only once. So each is announced.
 var withdrawals = BroadcastChannel("withdrawals")
@@ -50,7 +58,8 @@ pub fn record(home: HomeId, has_agreed: Bool) {
     agreements.record(edit it.agreed, Int(home), has_agreed)
   })
 
-  if not @is_unsaved { seal.renew() } else if not has_agreed { seal.break_open() }
-  @is_trusted = @is_unsaved or seal.is_intact()
+  if not @register.has_failed { seal.renew() } else if not has_agreed { seal.break_open() }
+  @is_unsealed = not (@register.has_failed or seal.is_intact())
+  @is_trusted = true
   if not has_agreed { @withdrawals.post_message(none) }
 }
