@@ -155,6 +155,24 @@ test "a tick counts even if there's room for it but not for the seal" {
   expect ticked(tab) == "104 406"
 }
 
+test "a withdrawal holds when it brings a tab's unsaved ticks back to what they once were" {
+  set_time_limit(120s)
+  tab = open_list()
+  tab.store(:unsent, "consent", `{"agreed":[]}`)
+  tab.set_storage_full(true)
+  tab.click("Door 406 has agreed")
+
+  // Another tab saves that 703 has agreed.
+  tab.store(:unsent, "consent", `{"agreed":[50]}`)
+  tab.set_storage_full(each(false, true))
+  tab.click("Door 703 has agreed")
+  expect ticked(tab) == "703"
+  tab.click("Door 703 has agreed")
+  expect ticked(tab) == "" and not prints(tab, "703")
+  reload_list(tab)
+  expect ticked(tab) == ""
+}
+
 // Each seed is a session in which three tabs tick, untick and reload, as storage fills and empties.
 test "no tab names a household whose last answer was no" {
   set_time_limit(300s)
