@@ -53,13 +53,23 @@ pub live agreed: List<HomeId> = if @is_in_doubt {
 pub fn record(home: HomeId, has_agreed: Bool) {
   // A tab that was frozen may not have heard the seal break.
   starts_over = @is_in_doubt or not (@is_unsaved or seal.is_intact())
-  @register.change(it => {
-    if starts_over { it.agreed.clear() }
-    agreements.record(edit it.agreed, Int(home), has_agreed)
-  })
+  wanted = change_register(home, has_agreed, starts_over)
+
+  // If unsaved ticks come back to what the slot last read, it takes another tab's in their place.
+  @register.read_again()
+  if @register.value.agreed != wanted { _ = change_register(home, has_agreed, true) }
 
   if not @register.has_failed { seal.renew() } else if not has_agreed { seal.break_open() }
   @is_unsealed = not (@register.has_failed or seal.is_intact())
   @is_trusted = true
   if not has_agreed { @withdrawals.post_message(none) }
+}
+
+// Returns the ticks that the register should now have.
+fn change_register(home: HomeId, has_agreed: Bool, starts_over: Bool) -> List<Int> {
+  @register.change(it => {
+    if starts_over { it.agreed.clear() }
+    agreements.record(edit it.agreed, Int(home), has_agreed)
+    it.agreed
+  })
 }
