@@ -1,45 +1,23 @@
 #!/usr/bin/env node
 // Presses Print in Chromium, and reads back the pages of the PDF. A page test can do neither.
 import assert from "node:assert/strict";
-import { once } from "node:events";
-import { existsSync, readFileSync, writeFileSync } from "node:fs";
-import { createServer } from "node:http";
-import { extname, join } from "node:path";
-import { findChromium, withTab } from "./support/chromium.mjs";
+import { chromiumOrSkip, withProfile, withTab } from "./support/chromium.mjs";
 import { pageTexts } from "./support/pdf.mjs";
+import { serveSite } from "./support/site.mjs";
 
 const papers = { A4: { paperWidth: 8.27, paperHeight: 11.69 }, Letter: { paperWidth: 8.5, paperHeight: 11 } };
-const types = { ".html": "text/html", ".js": "text/javascript", ".css": "text/css" };
 
-const chromium = findChromium();
-if (!chromium) {
-  writeFileSync(process.env.SKIP_FILE, "Chromium wasn't found.");
-  process.exit(0);
-}
+const chromium = chromiumOrSkip();
+const url = await serveSite();
 
 setTimeout(() => assert.fail("this took over three minutes"), 180_000).unref();
-
-const server = createServer((request, response) => {
-  const path = new URL(request.url, "http://localhost").pathname;
-  const file = join(process.env.SITE, path === "/" ? "index.html" : path);
-  if (!existsSync(file)) return response.writeHead(404).end();
-  response.writeHead(200, { "content-type": types[extname(file)] ?? "" }).end(readFileSync(file));
-}).listen(0, "127.0.0.1").unref();
-await once(server, "listening");
 
 // A PDF has no spaces at the ends of lines, and has the quotation marks that a style adds.
 const squeezed = (text) => text.normalize("NFKC").replace(/[\s“”"]/g, "");
 
-await withTab(chromium, async ({ call, run }) => {
+await withProfile((profile) => withTab(chromium, profile, async ({ call, run, click }) => {
   const texts = async (selector) =>
     (await run((selector) => [...document.querySelectorAll(selector)].map((it) => it.textContent), selector)).map(squeezed);
-
-  const click = (label) => run(async (label) => {
-    const find = () => [...document.querySelectorAll("button, label, [role=tab]")].find((it) => it.textContent.trim() === label);
-    while (!find()) await new Promise(requestAnimationFrame);
-    find().click();
-    await new Promise(requestAnimationFrame);
-  }, label);
 
   async function checkPrintout(name, reports) {
     const [preview] = await texts(".panel .sheet");
@@ -56,7 +34,7 @@ await withTab(chromium, async ({ call, run }) => {
     }
   }
 
-  await call("Page.navigate", { url: `http://127.0.0.1:${server.address().port}/` });
+  await call("Page.navigate", { url });
   await click("Evidence");
   await checkPrintout("The opening chain", 12);
 
@@ -81,4 +59,4 @@ await withTab(chromium, async ({ call, run }) => {
   });
   await click("Print");
   assert.equal(await run(() => window.printouts), 1, "the Print button should start one printout");
-});
+}));

@@ -1,24 +1,37 @@
 // Drives one tab of a headless Chromium, by its DevTools protocol.
 import { spawn, spawnSync } from "node:child_process";
 import { once } from "node:events";
-import { mkdtempSync, rmSync } from "node:fs";
+import { mkdtempSync, rmSync, writeFileSync } from "node:fs";
 import { tmpdir } from "node:os";
 import { join } from "node:path";
 
-export function findChromium() {
+export function chromiumOrSkip() {
   const names = [process.env.CHROME, process.env.CHROME_PATH, "chromium", "chromium-browser", "google-chrome"];
-  return names.find((name) => name && spawnSync(name, ["--version"]).status === 0);
+  const found = names.find((name) => name && spawnSync(name, ["--version"]).status === 0);
+  if (found) return found;
+  writeFileSync(process.env.SKIP_FILE, "Chromium wasn't found.");
+  process.exit(0);
 }
 
-export async function withTab(chromium, use) {
-  const profile = mkdtempSync(join(tmpdir(), "print-test-"));
+// A profile is the folder in which the browser keeps what a page has stored.
+export async function withProfile(use) {
+  const profile = mkdtempSync(join(tmpdir(), "page-test-"));
+  try {
+    await use(profile);
+  } finally {
+    rmSync(profile, { recursive: true, force: true, maxRetries: 5 });
+  }
+}
+
+export async function withTab(chromium, profile, use, { endsInCrash = false } = {}) {
   const flags = ["--headless", "--remote-debugging-pipe", "--disable-background-networking", `--user-data-dir=${profile}`];
 
   // Chromium won't start as root with its sandbox on. It loads only this project's own page.
   if (process.getuid?.() === 0) flags.push("--no-sandbox");
 
-  // It quits when this pipe closes, so it can't outlive the script.
-  const browser = spawn(chromium, flags, { stdio: ["ignore", "ignore", "ignore", "pipe", "pipe"] });
+  // It quits when this pipe closes, so it can't outlive the script. It's detached so that its
+  // processes are a group, which a crash ends all at once.
+  const browser = spawn(chromium, flags, { detached: true, stdio: ["ignore", "ignore", "ignore", "pipe", "pipe"] });
   const exited = once(browser, "exit");
   const waiting = [];
   let unread = "";
@@ -50,10 +63,18 @@ export async function withTab(chromium, use) {
       return reply.result.value;
     };
 
-    await use({ call, run });
+    // Waits for a control with this text, and clicks it.
+    const click = (label) => run(async (label) => {
+      const find = () => [...document.querySelectorAll("button, label, [role=tab]")].find((it) => it.textContent.trim() === label);
+      while (!find()) await new Promise(requestAnimationFrame);
+      find().click();
+      await new Promise(requestAnimationFrame);
+    }, label);
+
+    await use({ call, run, click });
   } finally {
-    send("Browser.close");
+    if (endsInCrash) process.kill(-browser.pid, "SIGKILL");
+    else send("Browser.close");
     await exited;
-    rmSync(profile, { recursive: true, force: true, maxRetries: 5 });
   }
 }
