@@ -1,0 +1,58 @@
+#!/usr/bin/env node
+// Kills Chromium just after a household has withdrawn, and opens the page again. A page test can't.
+import assert from "node:assert/strict";
+import { setTimeout as sleep } from "node:timers/promises";
+import { chromiumOrSkip, withProfile, withTab } from "./support/chromium.mjs";
+import { serveSite } from "./support/site.mjs";
+
+const chromium = chromiumOrSkip();
+const url = await serveSite();
+
+setTimeout(() => assert.fail("this took over three minutes"), 180_000).unref();
+
+// These three run in the page.
+function fillStorage() {
+  for (let size = 1 << 22, at = 0; size >= 1; size >>= 1) {
+    try {
+      for (;;) localStorage.setItem(`filler-${at++}`, "x".repeat(size));
+    } catch {}
+  }
+}
+
+const withdraw = () => document.querySelector("[aria-label='Door 703 has agreed']").click();
+const namedDoors = () => [...new Set(document.querySelector(".printout").textContent.match(/(?<=door )\d+/g))].join(" ");
+
+async function checkCrash({ isFull, isFirstVisit }) {
+  const about = `on a ${isFirstVisit ? "first" : "later"} visit, with storage ${isFull ? "full" : "free"}`;
+  await withProfile(async (profile) => {
+    const visit = (use, options) => withTab(chromium, profile, async (tab) => {
+      await tab.call("Page.navigate", { url });
+      await tab.click("Evidence");
+      await use(tab);
+    }, options);
+
+    if (!isFirstVisit) await visit(() => sleep(1000));
+
+    await visit(async ({ run }) => {
+      assert.equal(await run(namedDoors), "104 207 703 808 1406");
+      if (isFull) await run(fillStorage);
+      await run(withdraw);
+
+      // That's long enough for Stet's copy to reach the disk, but not for the browser's own.
+      await sleep(2000);
+    }, { endsInCrash: true });
+
+    // What a crash took comes back a moment after the page opens.
+    await visit(async ({ run }) => {
+      const expected = isFull ? "" : "104 207 808 1406";
+      await sleep(1000);
+      for (let tries = 0; tries < 100 && (await run(namedDoors)) !== expected; tries++) await sleep(100);
+      assert.equal(await run(namedDoors), expected, `the doors that are printed after a crash ${about}`);
+    });
+  });
+}
+
+// A first visit with storage full is left out. That crash leaves no trace of the visit (README.md).
+await checkCrash({ isFull: false, isFirstVisit: true });
+await checkCrash({ isFull: false, isFirstVisit: false });
+await checkCrash({ isFull: true, isFirstVisit: false });
