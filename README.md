@@ -84,7 +84,7 @@ its own floor, and the floor of the home above it.
 - **If a withdrawal may have been lost, nobody is named** until they're ticked again, and the page
   says so. That's when the saved ticks can't be read, when the browser has never been able to save,
   and after a withdrawal that couldn't be saved: in other tabs at once, and in its own after a
-  reload. Ticks that couldn't be saved last until then, or until another tab changes what's saved or
+  reload or a crash. Ticks that couldn't be saved last until then, or until another tab changes what's saved or
   records a withdrawal.
 - **The span** applies to each link, in both directions, so a chain can last longer than it.
 - **An outside wall** is one face of the tower between movement joints, above floors 5 and 10.
@@ -102,6 +102,7 @@ its own floor, and the floor of the home above it.
 In site/src, rules/ has the rules, sample/ has the tower and its log, drawing/ has the pictures, and
 views/ has the panels and the sheet. inquiry.stet and consent.stet hold the shared state, and
 seal.stet notices a lost withdrawal. test/print.mjs prints to PDF in Chromium, and reads that back.
+test/crash.mjs kills Chromium after a withdrawal.
 
 It uses Stet's look, data_table, zoomable, tabs, tooltips and icons. These parts were left:
 

@@ -232,6 +232,17 @@ test "ticks that were saved before there was a seal are kept" {
   expect ticked(tab) == "406 703" and warnings(tab).is_empty()
 }
 
+test "a seal that an earlier version left is believed only if it was whole" {
+  set_time_limit(120s)
+  (old_seal, expected) = each((some("intact"), "406 703"), (none, ""))
+  tab = open_tab("/")
+  tab.store(:unsent, "consent", `{"agreed":[25,50]}`)
+  tab.store(:local, seal.key, old_seal)
+  for key in ["consent-seal", "consent-visited"] { tab.store(:unsent, key, none) }
+  reload_list(tab)
+  expect ticked(tab) == expected
+}
+
 test "a member is warned when a withheld door could be worked out" {
   tab = open_list()
   expect not tab.is_visible(css(".alert"))
