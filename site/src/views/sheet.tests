@@ -95,3 +95,18 @@ test "later returns stay off the chart and the list of reports, and the caption 
   expect tab.texts(css(".panel .lanes text")) == ["A", "B", "C", "24 Jan 2025", "14 Feb 2025"]
   expect tab.has_text(css(".panel figcaption"), "The chart shows only the listed reports.")
 }
+
+fn method(tab: BrowserTab) -> Text { tab.texts(css(".panel .method")).join("") }
+
+const fit_words = "if one fault could explain both"
+const narrowed_words = "Some kinds of connection weren't followed"
+
+test "a sheet that left out the drain doesn't say that nothing is linked by the layout" {
+  tab = open_tab("/")
+  tab.click("Shared drain")
+  tab.click("Evidence")
+  expect prints(tab, "No other household's report is linked to this one.")
+  expect method(tab).starts_with(
+    "Reports are linked when they were made within 10 days of each other, in homes that the building's recorded layout connects, {fit_words}. {narrowed_words}, so there may be other links. A link is a reason"
+  )
+}
