@@ -1,4 +1,8 @@
 import test_tabs { BrowserTab, css, open_tab }
+import ../rules/chains
+import ../rules/layout { Route }
+import ../rules/links { Search }
+import ../sample/log
 
 with test_tabs
 
@@ -109,4 +113,40 @@ test "a sheet that left out the drain doesn't say that nothing is linked by the 
   expect method(tab).starts_with(
     "Reports are linked when they were made within 10 days of each other, in homes that the building's recorded layout connects, {fit_words}. {narrowed_words}, so there may be other links. A link is a reason"
   )
+}
+
+// The search that a reader would take to have been made, unless the note says that it was narrower.
+fn search_as_told(tab: BrowserTab) -> Search? {
+  note = method(tab)
+  if note.contains(narrowed_words) { return none }
+  span = note.cut_text("within ").1?.cut(' ').0.to_int() else panic("the note gives a span")
+  Search { span, needs_fitting_symptom: note.contains(fit_words) }
+}
+
+test "a reader who follows a sheet's note finds the same chain, or is told that there may be more" {
+  set_time_limit(120s)
+  tab = open_tab("/")
+  tab.type("Span of days", each("3", "10"))
+  if each(false, true) { tab.click("Only symptoms that fit") }
+  for left_out in [none] + Route.all.map(it => some(it)) {
+    if left_out is some(route) { tab.click(route.label) }
+    tab.click("Evidence")
+    told = search_as_told(tab)
+    expect (told is none) == (left_out is not none)
+    if told is some(search) {
+      expect tab.count(css(".panel .entries li"))
+        == chains.follow(log.opening_report, log.all, search).size
+    }
+
+    tab.click("Trace")
+    if left_out is some(route) { tab.click(route.label) }
+  }
+}
+
+test "a cluster's note has the span, and none of the trace's other choices" {
+  tab = open_tab("/")
+  for control in ["Roof", "Only symptoms that fit", "Clusters"] { tab.click(control) }
+  tab.type("Span of days", "20")
+  tab.click("Evidence")
+  expect search_as_told(tab) == Search { span: 20 }
 }
