@@ -77,6 +77,8 @@ its own floor, and the floor of the home above it.
 - **Withheld isn't anonymous.** A withheld entry or return keeps its dates and its kind of problem,
   which a landlord could match against the log. Its report number is left out, and the building
   isn't printed. The page warns when ten homes or fewer share the suspected part.
+- **The sheet's closing note** gives the span, says whether symptoms had to fit, and says if any kind
+  of connection was left out. It doesn't say which, since that could give away a withheld door.
 - **The screen is for the council,** and shows every door and description.
 - **Agreement** is by household, and covers all its reports. Fourteen have agreed in the sample.
   Clearing the browser's data restores those fourteen, even one that had withdrawn. A browser that

@@ -40,6 +40,12 @@ pub live case = match @subject {
   :cluster => @cluster.map(cases.of_cluster) else Case {}
 }
 
+// How that case's reports were linked. The ranking takes only the span from the trace.
+pub live case_search = match @subject {
+  :chain => @search
+  :cluster => Search { span: @search.span }
+}
+
 pub fn show(next: Panel) {
   // On a phone the whole page scrolls, and would otherwise stay partway down the new panel.
   if next != @panel { Window.scroll_into_view("panels") }

@@ -28,7 +28,7 @@ pub view Printout() {
   <Sheet
     title={inquiry.case.title()}
     finding={inquiry.case.finding()}
-    span={inquiry.search.span}
+    search={inquiry.case_search}
     listed={@listed}
   />
 }

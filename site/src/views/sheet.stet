@@ -3,11 +3,13 @@
 import ../drawing/lanes { Lanes }
 import ../rules/cases { Finding }
 import ../rules/evidence { Entry, Evidence, Return, household_letters }
+import ../rules/layout { Route }
+import ../rules/links { Search }
 import ../sample/calendar { date_text }
 import ../sample/tower
 import ./wording { days, reference, repair_text, return_text }
 
-pub view Sheet(title: Str, finding: Finding, span: Int, listed: Evidence) {
+pub view Sheet(title: Str, finding: Finding, search: Search, listed: Evidence) {
   <article class="sheet light">
     <header>
       <p class="eyebrow">"{tower.name} Tenants' Council · Evidence list · Made-up data"</p>
@@ -25,10 +27,9 @@ pub view Sheet(title: Str, finding: Finding, span: Int, listed: Evidence) {
         for at, entry in listed.entries key at { <Item entry={entry}/> }
       </ol>
       <p class="method">
-        "Reports are linked when they were made within {days(span)} of each other, in homes that the "
-        "building's recorded layout connects. A link is a reason to inspect, and not proof of a "
-        "cause. Each home counts as one household, however often it reported. Door numbers and "
-        "descriptions appear only where the household has agreed."
+        "{linking_text(search)} A link is a reason to inspect, and not proof of a cause. Each home "
+        "counts as one household, however often it reported. Door numbers and descriptions appear "
+        "only where the household has agreed."
       </p>
     }
   </article>
@@ -77,6 +78,18 @@ view Item(entry: Entry) {
       </small>
     </div>
   </li>
+}
+
+// It doesn't say which connections were followed, since that could give away a withheld door.
+fn linking_text(search: Search) -> Text {
+  var text = "Reports are linked when they were made within {days(search.span)} of each other, "
+  text += "in homes that the building's recorded layout connects"
+  text += if search.needs_fitting_symptom { ", if one fault could explain both." } else { "." }
+  if not Route.all.all(route => search.routes.has(route)) {
+    text += " Some kinds of connection weren't followed, so there may be other links."
+  }
+
+  text
 }
 
 fn who(entry: Entry) -> Text {
