@@ -1,4 +1,4 @@
-import test_tabs { css, open_tab }
+import test_tabs { BrowserTab, css, open_tab }
 
 with test_tabs
 
@@ -34,4 +34,20 @@ test "a window opens its home's layout and all its reports, despite an earlier s
   expect tab.count(css("td", text: "Still open")) == 2
   tab.click("Show every home")
   expect tab.texts(css(".tally")) == ["417 reports from 102 households"]
+}
+
+fn open_by_keys(tab: BrowserTab, door: Str) {
+  tab.type("Go to door", door)
+  tab.press("enter")
+}
+
+test "the keyboard can open a home whose door is in every date, or that has no reports" {
+  tab = open_tab("/")
+  tab.press_in("Trace", "left")
+  open_by_keys(tab, "202")
+  expect tab.texts(css(".tally")) == ["8 reports from 1 household"]
+  open_by_keys(tab, "707")
+  expect tab.texts(css(".home-card li"))
+    == ["Drain stack D", "North wall, floors 6–10", "Not under a roof", "803 above, 603 below"]
+  expect tab.is_visible("This home has reported nothing.")
 }
