@@ -51,3 +51,15 @@ test "the keyboard can open a home whose door is in every date, or that has no r
     == ["Drain stack D", "North wall, floors 6–10", "Not under a roof", "803 above, 603 below"]
   expect tab.is_visible("This home has reported nothing.")
 }
+
+test "each door that's typed opens that home, with all its reports and no other's" {
+  set_time_limit(300s)
+  tab = open_tab("/")
+  tab.click("Reports")
+  for wanted in tower.homes {
+    open_by_keys(tab, wanted.door)
+    expect tab.texts(css(".home-card h3")) == ["Door {wanted.door}, on floor {wanted.floor}"]
+    expect tab.texts(css("tbody:has(.row-link) td:nth-child(2)"))
+      == log.all.filter(it => it.home.id == wanted.id).map(it => it.home.door)
+  }
+}
