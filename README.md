@@ -12,8 +12,8 @@ written in Stet, whose pages are experimental, and has been tried only in Chromi
 
 ## Using it
 
-1. **Reports.** Pick one from the table or the timeline. Click a window to see that home's reports.
-   From the keyboard, use the table and its search.
+1. **Reports.** Pick one from the table or the timeline. Click a window, or type its number in
+   "Go to door", to see that home's layout and reports.
 2. **Trace.** Choose which connections to follow, and a span of days. The chain of related reports
    lights up on the building, and the page names the part that could explain the most households.
 3. **Clusters.** See the parts around which complaints gather, with the recurring ones first.
@@ -106,7 +106,7 @@ views/ has the panels and the sheet. inquiry.stet and consent.stet hold the shar
 seal.stet notices a lost withdrawal. test/print.mjs prints to PDF in Chromium, and reads that back.
 test/crash.mjs kills Chromium after a withdrawal.
 
-It uses Stet's look, data_table, zoomable, tabs, tooltips and icons. These parts were left:
+It uses Stet's look, data_table, zoomable, combobox, tabs, tooltips and icons. These parts were left:
 
 - data_table for the printed list, which is a document to read, with nothing to sort or page.
 - dialog for the print preview, since an open dialog is printed in place of the page, and the sheet

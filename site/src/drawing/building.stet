@@ -97,7 +97,7 @@ view Links(route: Route, links: [Link]) {
   </g>
 }
 
-// A click here is a shortcut. From the keyboard, the table's search finds a home's reports.
+// A click here is a shortcut. From the keyboard, "Go to door" opens the same home.
 view HomeWindow(home: Home, reports: [Report], is_marked: Bool, on.choose) {
   center = geometry.window_center(home)
 

@@ -2,6 +2,7 @@
 import fields
 import time
 import extra/data_table { Query, column }
+import widgets/combobox
 import ../inquiry
 import ../rules/layout { Home, HomeId, Route }
 import ../rules/reports { Report, ReportId, households }
@@ -24,7 +25,7 @@ data Line {
 
 pub Line is fields.Fields
 
-// The home whose window was clicked, to which the table is limited.
+// The home that was opened, to which the table is limited.
 pub var home: Home? = none
 var query = Query {}
 
@@ -70,12 +71,15 @@ fn line_for(report: Report) -> Line {
 }
 
 pub view Browse() {
-  <header>
-    <h2>"Pick a report to trace"</h2>
-    <p class="muted tally">
-      "{@matching.size.with_noun("report", "reports")} from "
-      "{households(@matching).size.with_noun("household", "households")}"
-    </p>
+  <header class="row">
+    <div>
+      <h2>"Pick a report to trace"</h2>
+      <p class="muted tally">
+        "{@matching.size.with_noun("report", "reports")} from "
+        "{households(@matching).size.with_noun("household", "households")}"
+      </p>
+    </div>
+    <DoorField/>
   </header>
   if @home is some(home) { <HomeCard shown={home}/> }
   <div class="row filters">
@@ -93,6 +97,30 @@ pub view Browse() {
     }
   </data_table.Table>
   <data_table.Footer table={@table}/>
+}
+
+// The table's search can't single out a home, since it finds 202 in every year and 101 in 1101.
+view DoorField() {
+  var typed = ""
+  live offered = tower.homes.filter(it => it.door.starts_with(@typed.trim()))
+
+  <combobox.Combobox
+    class="door-field end"
+    aria-label="Go to door"
+    placeholder="Go to door"
+    inputmode="numeric"
+    mode={:auto_highlight}
+    no_options="No such door"
+    text={@typed}
+    options={@offered.sorted_by(it => (it.floor, it.door))}
+    on.input={@typed = value}
+    on.pick={
+      @typed = ""
+      open_home(value.id)
+    }
+  >
+    view row(option) { "{option.door}" }
+  </combobox.Combobox>
 }
 
 view Problem(line: Line) {

@@ -87,6 +87,16 @@ test "a tooltip that's open isn't printed" {
   expect doors_in(tab.screen()) == "104 207 703 808 1406"
 }
 
+test "nor is an open list of doors" {
+  set_time_limit(120s)
+  tab = open_tab("/")
+  tab.click("Reports")
+  tab.type("Go to door", "602")
+  expect tab.is_visible(role(:option, "602"))
+  tab.set_printing(true)
+  expect not tab.screen().contains("602")
+}
+
 // Whatever on the sheet could be a door's number or a report's. Years and counts of days aren't.
 fn numbers_in(text: Str) -> List<Text> {
   var words: List<Text> = [""]
