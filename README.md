@@ -41,11 +41,11 @@ tested.
 | The list can be printed | Nothing. | That the Print button starts a printout. That lists of 12, 35 and 417 reports, on A4 and Letter, have just the preview's text, with no entry, return or block of the chart split between pages. |
 
 The compiler enforces the limits in package.stet: only consent.stet and seal.stet use the browser's
-storage, and the sheet can't read the inquiry. They don't cover constants, so only tests would
-notice if the sheet printed from the sample log itself.
+storage, and the sheet can't use the inquiry, the log's reports or the views that show them. It can
+read the tower's layout, but isn't told which homes are on its list.
 
-One condition is checked at run time: the ranking panics at a span below zero, which the slider
-can't give.
+The ranking checks at run time that its span isn't below zero, which the slider can't give.
+`stet review --guards` lists the indexes and sums that are also checked as they run.
 
 ## Which symptoms fit which part
 

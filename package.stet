@@ -9,7 +9,10 @@ limits site
   only site/src/consent may use Messages
   nobody may use Http, Nav, Dom.load, Dom.link
 
-  // The printed sheet, its chart and its wording are left off this list, since the inquiry has every door.
+  // The printed sheet, its chart and its wording are left off these lists, since the inquiry, the log
+  // and the screen's views have every door and description.
   only site/src/app, site/src/views/browse, site/src/views/pieces, site/src/views/printing, site/src/views/ranking, site/src/views/stage, site/src/views/trace may use site/src/inquiry.stet
+  only site/src/inquiry, site/src/drawing/timeline, site/src/views/browse, site/src/views/printing, site/src/views/trace may use site/src/sample/log.stet
+  only site/src/app, site/src/views/stage may use site/src/views/browse.stet, site/src/views/printing.stet, site/src/views/ranking.stet, site/src/views/stage.stet, site/src/views/trace.stet, site/src/drawing/building.stet, site/src/drawing/timeline.stet
 
 ui site/

@@ -17,19 +17,19 @@ pub table Panel | label: Str {
 type Subject = chain | cluster
 
 pub var panel = Panel.trace
-pub var picked = log.opening_report
+pub var picked = log.opening_report()
 pub var search = Search {}
 pub var follows_chain = true
 var subject = Subject.chain
 var opened_part: Part? = none
 
 pub live chain = if @follows_chain {
-  chains.follow(@picked, log.all, @search)
+  chains.follow(@picked, log.all_reports(), @search)
 } else {
-  chains.first_links(@picked, log.all, @search)
+  chains.first_links(@picked, log.all_reports(), @search)
 }
 
-pub live ranking = clusters.rank(log.all, @search.span)
+pub live ranking = clusters.rank(log.all_reports(), @search.span)
 
 // A change of span can dissolve the cluster that was opened, and then the first stands in for it.
 pub live cluster: Cluster? = @ranking.get(@ranking.find_where(it => @opened_part == it.part) else 0)

@@ -8,7 +8,7 @@ const rise = 4
 
 data Brick { key id: ReportId, week: Int, level: Int, tip: Text }
 
-const bricks: List<Brick> = stack_by_week(log.all)
+const bricks: List<Brick> = stack_by_week(log.all_reports())
 const baseline = rise * ((bricks.map(it => it.level).max() else 0) + 1)
 
 fn stack_by_week(by_date: [Report]) -> List<Brick> {

@@ -69,7 +69,7 @@ fn wordings(symptom: Symptom) -> List<Text> {
 }
 
 // These are the same on every build. They get their numbers when they join the log.
-pub fn reports(count: Size) -> List<Report> {
+internal fn reports(count: Size) -> List<Report> {
   var rng = random.new(seed)
   List.filled_by(count, _ => invent(edit rng))
 }

@@ -9,22 +9,26 @@ import ./tower
 const faults: Str = embed "faults.txt"
 
 // These are in order of date, and numbered from 1.
-pub const all: List<Report> = numbered(from_faults() + everyday.reports(360))
+const all: List<Report> = numbered(from_faults() + everyday.reports(360))
 
 // The reports of faults that had been marked fixed.
 pub const returned: List<ReportId> =
   all.filter(it => failed_fix(it, all) is not none).map(it => it.id)
-
-// The page opens on this damp ceiling.
-pub const opening_report: Report = all.first_where(
-  it => it.home.door == "703" and calendar.parse_day("2026-03-05") == it.day
-) else panic("it's in faults.txt")
 
 // The homes that had agreed to share their details before the page was first opened.
 pub const agreed_at_first: List<HomeId> =
   "104 107 207 303 506 608 703 808 1001 1101 1203 1301 1401 1406".split(' ')
     .list()
     .map(door => { (tower.behind_door(door) else panic("no such door")).id })
+
+// Reports leave this file only by functions, since package.stet can't limit who reads a constant.
+pub fn all_reports() -> [Report] { all }
+
+// The page opens on this damp ceiling.
+pub fn opening_report() -> Report {
+  all.first_where(it => it.home.door == "703" and calendar.parse_day("2026-03-05") == it.day)
+    else panic("it's in faults.txt")
+}
 
 pub fn report(id: ReportId) -> Report { all[Int(id) - 1] }
 

@@ -36,7 +36,7 @@ live columns = [
   column("status", "Status", filter: true),
 ]
 
-live lines = log.all.filter(it => @home is none or @home?.id == it.home.id).map(line_for)
+live lines = log.all_reports().filter(it => @home is none or @home?.id == it.home.id).map(line_for)
 
 live table = data_table.table(
   @lines,

@@ -60,6 +60,6 @@ test "each door that's typed opens that home, with all its reports and no other'
     open_by_keys(tab, wanted.door)
     expect tab.texts(css(".home-card h3")) == ["Door {wanted.door}, on floor {wanted.floor}"]
     expect tab.texts(css("tbody:has(.row-link) td:nth-child(2)"))
-      == log.all.filter(it => it.home.id == wanted.id).map(it => it.home.door)
+      == log.all_reports().filter(it => it.home.id == wanted.id).map(it => it.home.door)
   }
 }

@@ -10,7 +10,7 @@ import ./sheet { Sheet }
 
 const few_homes = 10
 
-live listed = evidence.compile(inquiry.case.reports, log.all, consent.agreed)
+live listed = evidence.compile(inquiry.case.reports, log.all_reports(), consent.agreed)
 
 pub view Printing() {
   <header class="row">

@@ -130,7 +130,7 @@ fn expect_only_agreed_details(tab: BrowserTab, listed: [Report]) {
   })
 
   // Many homes use the same words, so each description is counted.
-  for words in Set.of(log.all.map(it => it.description)) {
+  for words in Set.of(log.all_reports().map(it => it.description)) {
     expect printed.split_text(words).list().size - 1
       == named.count(it => it.description.contains(words))
   }
@@ -139,7 +139,7 @@ fn expect_only_agreed_details(tab: BrowserTab, listed: [Report]) {
 test "every cluster's sheet has the doors, words and numbers of just those who agreed" {
   set_time_limit(120s)
   tab = open_tab("/")
-  for at, cluster in clusters.rank(log.all, 10) {
+  for at, cluster in clusters.rank(log.all_reports(), 10) {
     tab.click("Clusters")
     tab.click(css(".rank", text: "{at + 1}"))
     tab.click("Evidence")
@@ -151,10 +151,11 @@ test "and so has the sheet of every chain of two or more reports" {
   set_time_limit(300s)
   tab = open_tab("/")
   var seen = Set<ReportId>()
-  for picked in log.all {
+  for picked in log.all_reports() {
     if seen.has(picked.id) { continue }
-    chain =
-      chains.follow(picked, log.all, Search {}).map(it => it.report).sorted_by(it => Int(it.id))
+    chain = chains.follow(picked, log.all_reports(), Search {})
+      .map(it => it.report)
+      .sorted_by(it => Int(it.id))
     if chain.size == 1 { continue }
     for report in chain { seen.add(report.id) }
     tab.click(css(".timeline rect:nth-of-type({Int(picked.id)})"))

@@ -135,7 +135,7 @@ test "a reader who follows a sheet's note finds the same chain, or is told that 
     expect (told is none) == (left_out is not none)
     if told is some(search) {
       expect tab.count(css(".panel .entries li"))
-        == chains.follow(log.opening_report, log.all, search).size
+        == chains.follow(log.opening_report(), log.all_reports(), search).size
     }
 
     tab.click("Trace")

@@ -78,7 +78,7 @@ view Controls() {
 }
 
 view Funnel() {
-  live left = inquiry.search.narrow(inquiry.picked, log.all)
+  live left = inquiry.search.narrow(inquiry.picked, log.all_reports())
 
   <ol class="funnel" aria-label="How the reports narrow">
     <li><strong>"{@left.others}"</strong> " other reports"</li>
@@ -104,7 +104,7 @@ view ChainRow(report: Report) {
         </span>
         <q>{report.description}</q>
         <small class="reason">{reason_text(report)}</small>
-        if failed_fix(report, log.all) is some(fixed) {
+        if failed_fix(report, log.all_reports()) is some(fixed) {
           <small class="returned">{return_text(report.day, fixed)}</small>
         }
       </span>
