@@ -34,7 +34,7 @@ tested.
 | Homes are linked by the recorded layout | Two reports are linked exactly when they're within the span, and their homes touch the same part of a chosen kind, which both symptoms fit if that's asked for. Touching and fitting are as in the next section. Changing a door number never changes a link. | The sample layout. Whether the table of symptoms suits a real building isn't checked at all. |
 | Related reports are chained | A chain has every report that links lead to from the picked one, once each, and no other. With "Follow links of links" off, it has just the picked one and those linked straight to it, all of which are in the full chain. The first three counts above it are of the other reports, those in the span, and those linked. | The count "along the chain", the reason beside each report, and which lines are drawn. |
 | The likeliest part is named | No part of a chosen kind explains more of a chain's households than its suspect, which explains at least two. There's no suspect only if none does. The finding's counts are of the households that the suspect explains, and of all on the list. It says that no part explains two only if that's so. | Which part wins a tie, and the wording of the title and the finding. |
-| One home is one household | The households of some reports are just their homes, once each. The evidence list, the finding and each cluster count them so, and no outbreak is from one home alone. | That no two households get the same letters. |
+| One home is one household | The households of some reports are just their homes, once each, in the order of their first reports, which the sheet's letters follow. The evidence list, the finding and each cluster count them so, and no outbreak is from one home alone. | That no two households get the same letters. |
 | Clusters are ranked | An outbreak is a whole run of reports about one part, with its least number of households, and no such run is missed. Every part that has had one is ranked, once. Recurring clusters come first, then those with more households, then those with more returns. A cluster's list is made from its outbreaks' reports, and has as many returns as the cluster. | That tracing an outbreak shows it. The sample's outbreaks of all four kinds are also compared with the chains. |
 | Faults that returned are listed | A report is marked as a return exactly when it's the first of its symptom from its home since the latest day on which that was marked fixed. A list has just the returns described below, in that order. If a listed fault from the log was marked fixed and then reported again, the list has its return, once. | The wording of the lines, and the totals "Came back" and "Still open". |
 | Nobody is named without agreeing | The list has an entry for each report and each return, which has that report's own door number, description and number if and only if its home agreed. The title depends only on the suspected part, and is the same for every floor. The finding holds only counts, by its type. A tick changes the list of agreements for its own household alone. | That other withheld doors, words and numbers would change nothing that a sheet is given. That the sheet shows no more, which is read back for every cluster, and every chain of two or more, at the opening settings. That the browser prints only the sheet from any panel. The saving of ticks, with full or damaged storage and two tabs. |

@@ -69,6 +69,15 @@ pub fn households(reports: [Report]) -> List<HomeId> {
     every earlier in 0..later { result[earlier] != result[later] }
   }
 
+  // The sheet's letters follow this order, so it mustn't tell where a home is in the building.
+  claim every later in 0..result.size {
+    every earlier in 0..later {
+      every at, report in reports {
+        report.home.id != result[later] or reports[..at].any(it => it.home.id == result[earlier])
+      }
+    }
+  }
+
   // However often one home complains, it never passes for several.
   claim if reports.all(it => it.home.id == reports[0].home.id) { result.size <= 1 }
 
