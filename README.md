@@ -6,7 +6,7 @@ and find the handful that point to one shared fault. It runs in the browser, wit
 written in Stet, whose pages are experimental, and has been tried only in Chromium.
 
     stet run --watch       # serves the page
-    stet test --scripts    # runs the tests, some of them in Chromium
+    stet test --scripts    # runs the tests, which need Chromium
     stet prove             # proves the claims
     stet release           # writes the site to site/dist
 
@@ -22,6 +22,26 @@ written in Stet, whose pages are experimental, and has been tried only in Chromi
 
 Six shared faults are hidden among 360 random reports, so some links and clusters are coincidences.
 
+## Open questions for the owner
+
+1. **Should a new browser start with nobody named?** It starts with the sample's fourteen, so they
+   come back, even one that had withdrawn, wherever the browser has no trace of an earlier visit:
+   after its data is cleared, once a browser that could never save gets room, and if storage fills
+   and the browser crashes within a minute of the first visit. Starting with nobody would end all
+   three, but the sample's first sheet would have no doors or descriptions.
+2. **Should a sheet be held back when a withheld door can be worked out?** "Floor between two
+   apartments" with door 506 named leaves only 602. The Evidence panel warns of that, but still
+   prints, and the browser's own Print gives no warning from another panel. Such a sheet could
+   withhold both doors, or leave out the part.
+3. **Should "Still open" count returns that aren't listed?** It doesn't. At the opening settings, 27
+   of the 120 reports that chain to another household get "Still open 0" on a sheet with a return
+   that was never fixed.
+4. **Should passing through Clusters change the list?** It does, so two presses of the Right key from
+   the Trace tab give the cluster's list, where a click on Evidence gives the chain's. The list could
+   change only when "Make the evidence list" is pressed.
+5. **Should an outbreak's trace keep to its own wall?** It follows every wall, so the south wall's
+   outbreak of 14 Nov 2025 turns a corner, and its trace suspects the west wall.
+
 ## Its rules, and how they're checked
 
 The proofs are about the functions in site/src/rules, for calls that return. They take it that no
@@ -33,11 +53,11 @@ tested.
 |-|-|-|
 | Homes are linked by the recorded layout | Two reports are linked exactly when they're within the span, and their homes touch the same part of a chosen kind, which both symptoms fit if that's asked for. Touching and fitting are as in the next section. Changing a door number never changes a link. | The sample layout. Whether the table of symptoms suits a real building isn't checked at all. |
 | Related reports are chained | A chain has every report that links lead to from the picked one, once each, and no other. With "Follow links of links" off, it has just the picked one and those linked straight to it, all of which are in the full chain. The first three counts above it are of the other reports, those in the span, and those linked. | The count "along the chain", the reason beside each report, and which lines are drawn. |
-| The likeliest part is named | No part of a chosen kind explains more of a chain's households than its suspect, which explains at least two. There's no suspect only if none does. The finding's counts are of the households that the suspect explains, and of all on the list. It says that no part explains two only if that's so. | Which part wins a tie, and the wording of the title and the finding. |
+| The likeliest part is named | No part of a chosen kind explains more of a chain's households than its suspect, which explains at least two. There's no suspect only if none does. The finding's counts are of the households that the suspect explains, and of all on the list. It says that no part explains two only if that's so. | Which part wins a tie, and the wording of the title, the finding and the sheet's closing note. |
 | One home is one household | The households of some reports are just their homes, once each, in the order of their first reports, which the sheet's letters follow. The evidence list, the finding and each cluster count them so, and no outbreak is from one home alone. | That no two households get the same letters. |
-| Clusters are ranked | An outbreak is a whole run of reports about one part, with its least number of households, and no such run is missed. Every part that has had one is ranked, once. Recurring clusters come first, then those with more households, then those with more returns. A cluster's list is made from its outbreaks' reports, and has as many returns as the cluster. | That tracing an outbreak shows it. The sample's outbreaks of all four kinds are also compared with the chains. |
+| Clusters are ranked | An outbreak is a whole run of reports about one part, with its least number of households, and no such run is missed. Every part that has had one is ranked, once. Recurring clusters come first, then those with more households, then those with more returns. A cluster's list is made from its outbreaks' reports, and has as many returns as the cluster. | That an outbreak's trace has all its reports. The sample's outbreaks of all four kinds are also compared with the chains. |
 | Faults that returned are listed | A report is marked as a return exactly when it's the first of its symptom from its home since the latest day on which that was marked fixed. A list has just the returns described below, in that order. If a listed fault from the log was marked fixed and then reported again, the list has its return, once. | The wording of the lines, and the totals "Came back" and "Still open". |
-| Nobody is named without agreeing | The list has an entry for each report and each return, which has that report's own door number, description and number if and only if its home agreed. The title depends only on the suspected part, and is the same for every floor. The finding holds only counts, by its type. A tick changes the list of agreements for its own household alone. | That other withheld doors, words and numbers would change nothing that a sheet is given. That the sheet shows no more, which is read back for every cluster, and every chain of two or more, at the opening settings. That the browser prints only the sheet from any panel. The saving of ticks, with full or damaged storage and two tabs. |
+| Nobody is named without agreeing | The list has an entry for each report and each return, which has that report's own door number, description and number if and only if its home agreed. The title depends only on the suspected part, and is the same for every floor. The finding holds only counts, by its type. A tick changes the list of agreements for its own household alone. | That other withheld doors, words and numbers would change nothing that a sheet is given. That the sheet shows no more, which is read back for every cluster, and every chain of two or more, at the opening settings. That the browser prints only the sheet from any panel. The saving of ticks, with full or damaged storage, in random sessions of three tabs, and across a crash. |
 | The list can be printed | Nothing. | That the Print button starts a printout. That lists of 12, 35 and 417 reports, on A4 and Letter, have just the preview's text, with no entry, return or block of the chart split between pages. |
 
 The compiler enforces the limits in package.stet: only consent.stet and seal.stet use the browser's
@@ -81,8 +101,6 @@ its own floor, and the floor of the home above it.
   of connection was left out. It doesn't say which, since that could give away a withheld door.
 - **The screen is for the council,** and shows every door and description.
 - **Agreement** is by household, and covers all its reports. Fourteen have agreed in the sample.
-  Clearing the browser's data restores those fourteen, even one that had withdrawn. A browser that
-  has never been able to save starts from them too, once it can.
 - **If a withdrawal may have been lost, nobody is named** until they're ticked again, and the page
   says so. That's when the saved ticks can't be read, when the browser has never been able to save,
   and after a withdrawal that couldn't be saved: in other tabs at once, and in its own after a

@@ -55,3 +55,13 @@ test "a span too short for any cluster leaves the building dark" {
   tab.type("Span of days", "10")
   expect tab.texts(css(".open strong")) == ["Main roof"]
 }
+
+test "an outbreak's trace has all its reports, and may turn a corner to another wall" {
+  tab = open_tab("/")
+  tab.click("Clusters")
+  tab.click(css("strong", text: "South wall, floors 11–14"))
+  in_outbreak = tab.texts(css(".window.lit .door"))
+  tab.click("14 Nov 2025 · 4 homes")
+  expect in_outbreak.size == 4 and in_outbreak.all(it => tab.texts(css(".door-plate")).has(it))
+  expect tab.texts(css(".finding h2")) == ["West wall, floors 11–14"]
+}
