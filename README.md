@@ -104,8 +104,8 @@ its own floor, and the floor of the home above it.
 - **If a withdrawal may have been lost, nobody is named** until they're ticked again, and the page
   says so. That's when the saved ticks can't be read, when the browser has never been able to save,
   and after a withdrawal that couldn't be saved: in other tabs at once, and in its own after a
-  reload or a crash. Ticks that couldn't be saved last until then, or until another tab changes what's saved or
-  records a withdrawal.
+  reload or a crash. Ticks that couldn't be saved last until then, or until another tab changes
+  what's saved or records a withdrawal.
 - **The span** applies to each link, in both directions, so a chain can last longer than it.
 - **An outside wall** is one face of the tower between movement joints, above floors 5 and 10.
 - **The apartment above** links both ways, so a leaking bath also finds the ceiling below it.
