@@ -3,14 +3,14 @@
 import assert from "node:assert/strict";
 import { setTimeout as sleep } from "node:timers/promises";
 import { chromiumOrSkip, withProfile, withTab } from "./support/chromium.mjs";
-import { serveSite } from "./support/site.mjs";
+import { namedDoors, serveSite, setAgreed } from "./support/site.mjs";
 
 const chromium = chromiumOrSkip();
 const url = await serveSite();
 
 setTimeout(() => assert.fail("this took over three minutes"), 180_000).unref();
 
-// These three run in the page.
+// This runs in the page.
 function fillStorage() {
   for (let size = 1 << 22, at = 0; size >= 1; size >>= 1) {
     try {
@@ -18,9 +18,6 @@ function fillStorage() {
     } catch {}
   }
 }
-
-const withdraw = () => document.querySelector("[aria-label='Door 703 has agreed']").click();
-const namedDoors = () => [...new Set(document.querySelector(".printout").textContent.match(/(?<=door )\d+/g))].join(" ");
 
 async function checkCrash({ isFull, isFirstVisit }) {
   const about = `on a ${isFirstVisit ? "first" : "later"} visit, with storage ${isFull ? "full" : "free"}`;
@@ -31,12 +28,14 @@ async function checkCrash({ isFull, isFirstVisit }) {
       await use(tab);
     }, options);
 
-    if (!isFirstVisit) await visit(() => sleep(1000));
+    const tick = ({ run }) => run(setAgreed, "104 207 703 808 1406", true);
+    if (!isFirstVisit) await visit((tab) => tick(tab).then(() => sleep(1000)));
 
     await visit(async ({ run }) => {
+      if (isFirstVisit) await tick({ run });
       assert.equal(await run(namedDoors), "104 207 703 808 1406");
       if (isFull) await run(fillStorage);
-      await run(withdraw);
+      await run(setAgreed, "703", false);
 
       // That's long enough for Stet's copy to reach the disk, but not for the browser's own.
       await sleep(2000);

@@ -3,9 +3,10 @@
 import assert from "node:assert/strict";
 import { chromiumOrSkip, withProfile, withTab } from "./support/chromium.mjs";
 import { pageTexts } from "./support/pdf.mjs";
-import { serveSite } from "./support/site.mjs";
+import { namedDoors, serveSite, setAgreed } from "./support/site.mjs";
 
 const papers = { A4: { paperWidth: 8.27, paperHeight: 11.69 }, Letter: { paperWidth: 8.5, paperHeight: 11 } };
+const agreeing = "104 107 207 303 506 608 703 808 1001 1101 1203 1301 1401 1406";
 
 const chromium = chromiumOrSkip();
 const url = await serveSite();
@@ -20,6 +21,10 @@ await withProfile((profile) => withTab(chromium, profile, async ({ call, run, cl
     (await run((selector) => [...document.querySelectorAll(selector)].map((it) => it.textContent), selector)).map(squeezed);
 
   async function checkPrintout(name, reports) {
+    await run(setAgreed, agreeing, true);
+    assert.notEqual(await run(namedDoors), "", `${name} should name some households`);
+    assert.notEqual((await texts(".panel .withheld")).length, 0, `${name} should withhold some`);
+
     const [preview] = await texts(".panel .sheet");
     const pieces = await texts(".panel .sheet :is(li, .lanes)");
     assert.equal((await texts(".panel .entries li")).length, reports);

@@ -1,10 +1,11 @@
 import test_tabs { css, open_tab, wait }
+import ./helpers { open_with_ticks }
 
 with test_tabs
 
 test "every panel fits a phone, and opens at its top" {
   set_time_limit(120s)
-  tab = open_tab("/")
+  tab = open_with_ticks()
   tab.resize(360, 740)
   for panel in ["Reports", "Trace", "Evidence", "Clusters"] {
     tab.click(panel)

@@ -1,7 +1,14 @@
 import random
 import test_tabs { BrowserTab, css, open_blank_tab, open_tab, role }
+import ./helpers { open_with_ticks }
 
 with test_tabs
+
+fn open_ticked_list() -> BrowserTab {
+  tab = open_with_ticks()
+  tab.click("Evidence")
+  tab
+}
 
 fn open_list() -> BrowserTab {
   tab = open_tab("/")
@@ -28,7 +35,7 @@ fn warnings(tab: BrowserTab) -> List<Text> { tab.texts(css(".consent .alert")) }
 fn prints(tab: BrowserTab, words: Str) -> Bool { tab.has_text(css(".panel .sheet"), words) }
 
 test "an agreement and a withdrawal each change the list at once, and outlast a reload" {
-  tab = open_list()
+  tab = open_ticked_list()
   expect prints(tab, "door 703")
     and prints(tab, "The stain they")
     and not prints(tab, "cooking fat")
@@ -47,14 +54,14 @@ test "an agreement and a withdrawal each change the list at once, and outlast a 
 }
 
 test "a withdrawal in one tab reaches another, and isn't undone by it" {
-  (first, second) = (open_list(), open_list())
+  (first, second) = (open_ticked_list(), open_list())
   first.click("Door 703 has agreed")
   second.click("Door 406 has agreed")
   for tab in [first, second] { expect prints(tab, "door 406") and not prints(tab, "703") }
 }
 
 test "a damaged register means that nobody has agreed, even after the next change" {
-  tab = open_list()
+  tab = open_ticked_list()
   tab.store(:unsent, "consent", "\{")
   expect tab.count(css(".panel .withheld")) == 12
   tab.click("Door 406 has agreed")
@@ -62,7 +69,7 @@ test "a damaged register means that nobody has agreed, even after the next chang
 }
 
 test "a withdrawal takes effect even when the register can't be saved" {
-  tab = open_list()
+  tab = open_ticked_list()
   tab.set_storage_full(true)
   tab.click("Door 703 has agreed")
   expect not tab.is_checked("Door 703 has agreed") and not prints(tab, "703")
@@ -73,7 +80,7 @@ test "a withdrawal takes effect even when the register can't be saved" {
 
 test "a withdrawal that couldn't be saved still holds after a reload, and in another tab" {
   set_time_limit(120s)
-  (tab, other) = (open_list(), open_list())
+  (tab, other) = (open_ticked_list(), open_list())
   if each(false, true) { tab.click("Door 406 has agreed") }
   tab.set_storage_full(true)
   tab.click("Door 703 has agreed")
@@ -92,7 +99,7 @@ test "a withdrawal that couldn't be saved still holds after a reload, and in ano
 }
 
 test "once there's room again, the next tick saves the withdrawal and keeps the rest" {
-  tab = open_list()
+  tab = open_ticked_list()
   tab.set_storage_full(true)
   tab.click("Door 703 has agreed")
   tab.set_storage_full(false)
@@ -102,7 +109,7 @@ test "once there's room again, the next tick saves the withdrawal and keeps the 
 }
 
 test "an agreement that couldn't be saved costs nobody else theirs" {
-  tab = open_list()
+  tab = open_ticked_list()
   tab.set_storage_full(true)
   tab.click("Door 406 has agreed")
   expect ticked(tab) == "1406 104 207 406 703 808"
@@ -112,7 +119,7 @@ test "an agreement that couldn't be saved costs nobody else theirs" {
 
 test "a tab with unsaved ticks hears of another's withdrawal, and doesn't undo it" {
   set_time_limit(120s)
-  (tab, other) = (open_list(), open_list())
+  (tab, other) = (open_ticked_list(), open_list())
   tab.set_storage_full(true)
   tab.click("Door 406 has agreed")
 
@@ -129,7 +136,7 @@ test "a tab with unsaved ticks hears of another's withdrawal, and doesn't undo i
 
 test "two tabs that both have unsaved ticks hear each other's withdrawals" {
   set_time_limit(120s)
-  (tab, other) = (open_list(), open_list())
+  (tab, other) = (open_ticked_list(), open_list())
   tab.set_storage_full(true)
   tab.click("Door 703 has agreed")
   other.click("Door 104 has agreed")
@@ -145,7 +152,7 @@ test "two tabs that both have unsaved ticks hear each other's withdrawals" {
 // Ticks that take no more room than the saved ones can be saved even when storage is full.
 test "a tick counts even if there's room for it but not for the seal" {
   set_time_limit(120s)
-  tab = open_list()
+  tab = open_ticked_list()
   tab.store(:unsent, "consent", `{"agreed":[25]}`)
   tab.store(:local, seal.key, none)
   tab.set_storage_full(true)
@@ -157,7 +164,7 @@ test "a tick counts even if there's room for it but not for the seal" {
 
 test "a withdrawal holds when it brings a tab's unsaved ticks back to what they once were" {
   set_time_limit(120s)
-  tab = open_list()
+  tab = open_ticked_list()
   tab.store(:unsent, "consent", `{"agreed":[]}`)
   tab.set_storage_full(true)
   tab.click("Door 406 has agreed")
@@ -177,7 +184,7 @@ test "a withdrawal holds when it brings a tab's unsaved ticks back to what they 
 test "no tab names a household whose last answer was no" {
   set_time_limit(300s)
   var rng = random.new(each(1, 2, 3, 4, 5, 6))
-  tabs = [open_list(), open_list(), open_list()]
+  tabs = [open_ticked_list(), open_list(), open_list()]
   doors = ["703", "406"]
   var said_yes = [true, false], was_ever_full = false
   for _ in 0..40 {
@@ -207,7 +214,7 @@ test "no tab names a household whose last answer was no" {
 }
 
 test "a tab that didn't hear the seal break can't save the old ticks again" {
-  tab = open_list()
+  tab = open_ticked_list()
   tab.store(:local, seal.key, none, is_heard: false)
   tab.click("Door 406 has agreed")
   reload_list(tab)
@@ -244,7 +251,7 @@ test "a seal that an earlier version left is believed only if it was whole" {
 }
 
 test "a member is warned when a withheld door could be worked out" {
-  tab = open_list()
+  tab = open_ticked_list()
   expect not tab.is_visible(css(".alert"))
   tab.click("Clusters")
   tab.click(css("strong", text: "Floor under door 602"))
@@ -255,7 +262,7 @@ test "a member is warned when a withheld door could be worked out" {
 }
 
 test "each tick has the letter that its household has on the sheet" {
-  tab = open_list()
+  tab = open_ticked_list()
   expect tab.texts(css(".households strong"))[..3] == ["1406", "104", "207"]
   expect tab.texts(css(".letters")).join("") == "ABCDEFGHIJ"
   expect prints(tab, "Household A, door 1406") and prints(tab, "Household C, door 207")

@@ -1,10 +1,20 @@
-// Serves the built page on the loopback address, for as long as the script runs.
+// Serves the built page on the loopback address, for as long as the script runs, and works its ticks.
 import { once } from "node:events";
 import { existsSync, readFileSync } from "node:fs";
 import { createServer } from "node:http";
 import { extname, join } from "node:path";
 
 const types = { ".html": "text/html", ".js": "text/javascript", ".css": "text/css" };
+
+// These two run in the page. This one gives each of these households on the list that answer.
+export function setAgreed(doors, hasAgreed) {
+  for (const door of doors.split(" ")) {
+    const box = document.querySelector(`[aria-label='Door ${door} has agreed']`);
+    if (box && box.checked !== hasAgreed) box.click();
+  }
+}
+
+export const namedDoors = () => [...new Set(document.querySelector(".printout").textContent.match(/(?<=door )\d+/g))].join(" ");
 
 // Returns the page's address.
 export async function serveSite() {

@@ -1,3 +1,4 @@
+import ../helpers { agreeing }
 import ../rules/cases
 import ../rules/chains
 import ../rules/clusters
@@ -106,7 +107,7 @@ test "no followed part explains more of a chain's households than its suspect" {
 // The numbers are spread out, so that a withheld one can change and still keep its place.
 fn respelled(hides: Bool) -> List<Report> {
   all.map(it => {
-    if not hides or agreed_at_first.has(it.home.id) {
+    if not hides or agreeing.has(it.home.id) {
       return Report { ..it, id: ReportId(2 * Int(it.id)) }
     }
 
@@ -119,7 +120,7 @@ fn respelled(hides: Bool) -> List<Report> {
 fn sheets(whole: [Report], search: Search) -> List<(Text, cases.Finding, evidence.Evidence)> {
   found = whole.map(it => cases.of_chain(chains.follow(it, whole, search), search))
     + clusters.rank(whole, search.span).map(cases.of_cluster)
-  found.map(it => (it.title(), it.finding(), evidence.compile(it.reports, whole, agreed_at_first)))
+  found.map(it => (it.title(), it.finding(), evidence.compile(it.reports, whole, agreeing)))
 }
 
 test "no sheet changes when the withheld doors, words and report numbers do" {

@@ -1,4 +1,5 @@
-import test_tabs { BrowserTab, css, open_tab, role, wait }
+import test_tabs { BrowserTab, css, role, wait }
+import ../helpers { agreeing, open_with_ticks }
 import ../rules/chains
 import ../rules/clusters
 import ../rules/links { Search }
@@ -9,7 +10,7 @@ import ../sample/tower
 with test_tabs
 
 test "a cluster's list has its totals, its returns, and details only by agreement" {
-  tab = open_tab("/")
+  tab = open_with_ticks()
   tab.click("Clusters")
   tab.click(css("strong", text: "Floor under door 602"))
   tab.click("Make the evidence list")
@@ -35,7 +36,7 @@ test "a cluster's list has its totals, its returns, and details only by agreemen
 }
 
 test "the list is of the chain or the cluster, whichever was looked at last" {
-  tab = open_tab("/")
+  tab = open_with_ticks()
   tab.click("Make the evidence list")
   expect tab.texts(css(".panel .totals dd")) == ["10", "12", "10", "0"]
   for panel in ["Clusters", "Reports", "Evidence"] { tab.click(panel) }
@@ -43,7 +44,7 @@ test "the list is of the chain or the cluster, whichever was looked at last" {
 }
 
 test "there's nothing to print when there's no cluster" {
-  tab = open_tab("/")
+  tab = open_with_ticks()
   tab.click("Clusters")
   tab.type("Span of days", "0")
   tab.click("Evidence")
@@ -59,7 +60,7 @@ fn doors_in(text: Str) -> Text {
 test "the browser's own Print gives only the list, whichever panel is open" {
   set_time_limit(120s)
   (chain, cluster) = ("104 207 703 808 1406", "104 207 303 608 703 808 1406")
-  tab = open_tab("/")
+  tab = open_with_ticks()
   for (panel, doors) in [
     ("Reports", chain),
     ("Trace", chain),
@@ -79,7 +80,7 @@ test "the browser's own Print gives only the list, whichever panel is open" {
 
 test "a tooltip that's open isn't printed" {
   set_time_limit(120s)
-  tab = open_tab("/")
+  tab = open_with_ticks()
   tab.hover(css("rect[data-tip='Water on the floor at 602, 9 May 2025']"))
   wait(2s)
   expect doors_in(tab.texts(role(:tooltip)).join("")) == "602"
@@ -89,7 +90,7 @@ test "a tooltip that's open isn't printed" {
 
 test "nor is an open list of doors" {
   set_time_limit(120s)
-  tab = open_tab("/")
+  tab = open_with_ticks()
   tab.click("Reports")
   tab.type("Go to door", "602")
   expect tab.is_visible(role(:option, "602"))
@@ -118,7 +119,7 @@ fn numbers_in(text: Str) -> List<Text> {
 
 fn expect_only_agreed_details(tab: BrowserTab, listed: [Report]) {
   printed = tab.texts(css(".panel .sheet"))[0]
-  named = listed.filter(it => log.agreed_at_first.has(it.home.id))
+  named = listed.filter(it => agreeing.has(it.home.id))
   allowed = named.flat_map(it => [it.home.door, "R{Int(it.id).zero_pad(4)}"])
   expect numbers_in(printed) == Set.of(allowed).keys().sorted()
   expect tab.texts(css(".panel .entries li p")) == listed.map(it => {
@@ -138,7 +139,7 @@ fn expect_only_agreed_details(tab: BrowserTab, listed: [Report]) {
 
 test "every cluster's sheet has the doors, words and numbers of just those who agreed" {
   set_time_limit(120s)
-  tab = open_tab("/")
+  tab = open_with_ticks()
   for at, cluster in clusters.rank(log.all_reports(), 10) {
     tab.click("Clusters")
     tab.click(css(".rank", text: "{at + 1}"))
@@ -149,7 +150,7 @@ test "every cluster's sheet has the doors, words and numbers of just those who a
 
 test "and so has the sheet of every chain of two or more reports" {
   set_time_limit(300s)
-  tab = open_tab("/")
+  tab = open_with_ticks()
   var seen = Set<ReportId>()
   for picked in log.all_reports() {
     if seen.has(picked.id) { continue }

@@ -1,4 +1,5 @@
 import test_tabs { BrowserTab, css, open_tab }
+import ../helpers { open_with_ticks }
 import ../rules/chains
 import ../rules/layout { Route }
 import ../rules/links { Search }
@@ -7,7 +8,7 @@ import ../sample/log
 with test_tabs
 
 fn list_for_report(problem: Str, door: Str, date: Str) -> BrowserTab {
-  tab = open_tab("/")
+  tab = open_with_ticks()
   tab.click(css(".door", text: door))
   tab.click("{problem} at {door}, {date}")
   tab.click("Make the evidence list")
@@ -15,7 +16,7 @@ fn list_for_report(problem: Str, door: Str, date: Str) -> BrowserTab {
 }
 
 fn list_for_cluster(name: Str) -> BrowserTab {
-  tab = open_tab("/")
+  tab = open_with_ticks()
   tab.click("Clusters")
   tab.click(css("strong", text: name))
   tab.click("Make the evidence list")
@@ -53,7 +54,7 @@ test "a later return names its household only by agreement" {
 }
 
 test "a return that's listed along with its repair has just one line" {
-  tab = open_tab("/")
+  tab = open_with_ticks()
   tab.click("Make the evidence list")
   expect totals(tab) == "10, 12, 10, 0"
   expect return_lines(tab) == [
