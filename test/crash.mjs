@@ -19,7 +19,8 @@ function fillStorage() {
   }
 }
 
-async function checkCrash({ isFull, isFirstVisit }) {
+// The doors in `ticked` agree, and then 703 withdraws. Those in `kept` should be named after the crash.
+async function checkCrash({ isFirstVisit, isFull, ticked, kept }) {
   const about = `on a ${isFirstVisit ? "first" : "later"} visit, with storage ${isFull ? "full" : "free"}`;
   await withProfile(async (profile) => {
     const visit = (use, options) => withTab(chromium, profile, async (tab) => {
@@ -28,12 +29,12 @@ async function checkCrash({ isFull, isFirstVisit }) {
       await use(tab);
     }, options);
 
-    const tick = ({ run }) => run(setAgreed, "104 207 703 808 1406", true);
+    const tick = ({ run }) => run(setAgreed, ticked, true);
     if (!isFirstVisit) await visit((tab) => tick(tab).then(() => sleep(1000)));
 
     await visit(async ({ run }) => {
       if (isFirstVisit) await tick({ run });
-      assert.equal(await run(namedDoors), "104 207 703 808 1406");
+      assert.match(await run(namedDoors), /703/);
       if (isFull) await run(fillStorage);
       await run(setAgreed, "703", false);
 
@@ -43,15 +44,15 @@ async function checkCrash({ isFull, isFirstVisit }) {
 
     // What a crash took comes back a moment after the page opens.
     await visit(async ({ run }) => {
-      const expected = isFull ? "" : "104 207 808 1406";
       await sleep(1000);
-      for (let tries = 0; tries < 100 && (await run(namedDoors)) !== expected; tries++) await sleep(100);
-      assert.equal(await run(namedDoors), expected, `the doors that are printed after a crash ${about}`);
+      for (let tries = 0; tries < 100 && (await run(namedDoors)) !== kept; tries++) await sleep(100);
+      assert.equal(await run(namedDoors), kept, `the doors that are printed after a crash ${about}`);
     });
   });
 }
 
-// A first visit with storage full is left out. That crash leaves no trace of the visit (README.md).
-await checkCrash({ isFull: false, isFirstVisit: true });
-await checkCrash({ isFull: false, isFirstVisit: false });
-await checkCrash({ isFull: true, isFirstVisit: false });
+const [ticked, others] = ["104 207 703 808 1406", "104 207 808 1406"];
+await checkCrash({ isFirstVisit: true, isFull: true, ticked: "703", kept: "" });
+await checkCrash({ isFirstVisit: true, isFull: false, ticked, kept: others });
+await checkCrash({ isFirstVisit: false, isFull: false, ticked, kept: others });
+await checkCrash({ isFirstVisit: false, isFull: true, ticked, kept: "" });

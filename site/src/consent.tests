@@ -1,5 +1,5 @@
 import random
-import test_tabs { BrowserTab, css, open_blank_tab, open_tab, role }
+import test_tabs { BrowserTab, TabStorageArea, css, open_blank_tab, open_tab, role }
 import ./helpers { open_with_ticks }
 
 with test_tabs
@@ -33,6 +33,56 @@ fn ticked(tab: BrowserTab) -> Text {
 fn warnings(tab: BrowserTab) -> List<Text> { tab.texts(css(".consent .alert")) }
 
 fn prints(tab: BrowserTab, words: Str) -> Bool { tab.has_text(css(".panel .sheet"), words) }
+
+fn clear_data(tab: BrowserTab) {
+  for area in [TabStorageArea.local, :unsent] {
+    for key in tab.stored_keys(area) { tab.store(area, key, none) }
+  }
+}
+
+fn answer(tab: BrowserTab, door: Str, has_agreed: Bool) {
+  if tab.is_checked("Door {door} has agreed") != has_agreed { tab.click("Door {door} has agreed") }
+}
+
+fn named(tab: BrowserTab) -> List<Text> {
+  Set.of(tab.texts(css(".panel .sheet strong")).map(it => Text(it.cut(':').0)))
+    .keys()
+    .filter(it => it.contains("door"))
+}
+
+test "a first visit names nobody, and has no warning" {
+  tab = open_list()
+  expect tab.count(css(".households input")) == 10 and ticked(tab) == ""
+  expect warnings(tab).is_empty()
+  expect tab.texts(css(".panel .sheet h2")) == ["Drain stack B"]
+  expect tab.texts(css(".panel .totals dd")) == ["10", "12", "10", "0"]
+  expect named(tab).is_empty() and not prints(tab, "R0")
+  expect tab.texts(css(".panel .entries li p"))
+    == List.filled(12, "Door number and description withheld.")
+}
+
+test "a household that withdrew isn't named after the browser's data is cleared" {
+  tab = open_list()
+  for door in ["104", "703"] { answer(tab, door, true) }
+  reload_list(tab)
+  expect named(tab) == ["Household B, door 104", "Household G, door 703"]
+  answer(tab, "703", false)
+  clear_data(tab)
+  reload_list(tab)
+  expect named(tab).is_empty() and warnings(tab).is_empty()
+}
+
+test "nor once a browser that could never save gets room" {
+  set_time_limit(120s)
+  tab = open_blank_tab()
+  tab.set_storage_full(true)
+  tab.visit("/")
+  tab.click("Evidence")
+  for has_agreed in [true, false] { answer(tab, "703", has_agreed) }
+  tab.set_storage_full(false)
+  reload_list(tab)
+  expect named(tab).is_empty()
+}
 
 test "an agreement and a withdrawal each change the list at once, and outlast a reload" {
   tab = open_ticked_list()
