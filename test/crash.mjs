@@ -19,9 +19,10 @@ function fillStorage() {
   }
 }
 
-// The doors in `ticked` agree, and then 703 withdraws. Those in `kept` should be named after the crash.
-async function checkCrash({ isFirstVisit, isFull, ticked, kept }) {
-  const about = `on a ${isFirstVisit ? "first" : "later"} visit, with storage ${isFull ? "full" : "free"}`;
+// The doors in `ticked` agree, and those in `late` do once any storage has been filled. Then 703
+// withdraws, and just those in `kept` should be named after the crash.
+async function checkCrash({ isFirstVisit, isFull, ticked, late = "", kept }) {
+  const about = `on a ${isFirstVisit ? "first" : "later"} visit, with storage ${isFull ? "full" : "free"}, ticking ${ticked} ${late}`;
   await withProfile(async (profile) => {
     const visit = (use, options) => withTab(chromium, profile, async (tab) => {
       await tab.call("Page.navigate", { url });
@@ -36,6 +37,7 @@ async function checkCrash({ isFirstVisit, isFull, ticked, kept }) {
       if (isFirstVisit) await tick({ run });
       assert.match(await run(namedDoors), /703/);
       if (isFull) await run(fillStorage);
+      await run(setAgreed, late, true);
       await run(setAgreed, "703", false);
 
       // That's long enough for Stet's copy to reach the disk, but not for the browser's own.
@@ -53,6 +55,10 @@ async function checkCrash({ isFirstVisit, isFull, ticked, kept }) {
 
 const [ticked, others] = ["104 207 703 808 1406", "104 207 808 1406"];
 await checkCrash({ isFirstVisit: true, isFull: true, ticked: "703", kept: "" });
-await checkCrash({ isFirstVisit: true, isFull: false, ticked, kept: others });
-await checkCrash({ isFirstVisit: false, isFull: false, ticked, kept: others });
-await checkCrash({ isFirstVisit: false, isFull: true, ticked, kept: "" });
+for (const isFirstVisit of [true, false]) {
+  await checkCrash({ isFirstVisit, isFull: false, ticked, kept: others });
+
+  // Full storage still takes a shorter list of ticks, so a withdrawal fails only after late ones.
+  await checkCrash({ isFirstVisit, isFull: true, ticked, kept: others });
+  await checkCrash({ isFirstVisit, isFull: true, ticked, late: "406 504", kept: "" });
+}

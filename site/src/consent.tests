@@ -34,9 +34,15 @@ fn warnings(tab: BrowserTab) -> List<Text> { tab.texts(css(".consent .alert")) }
 
 fn prints(tab: BrowserTab, words: Str) -> Bool { tab.has_text(css(".panel .sheet"), words) }
 
-fn clear_data(tab: BrowserTab) {
+// What a browser may forget.
+type Loss = nothing | ticks | seal | everything
+
+fn lose(tab: BrowserTab, loss: Loss) {
   for area in [TabStorageArea.local, :unsent] {
-    for key in tab.stored_keys(area) { tab.store(area, key, none) }
+    for key in tab.stored_keys(area) {
+      part: Loss = if key == "consent" { :ticks } else { :seal }
+      if loss is :everything or loss == part { tab.store(area, key, none) }
+    }
   }
 }
 
@@ -67,7 +73,7 @@ test "a household that withdrew isn't named after the browser's data is cleared"
   reload_list(tab)
   expect named(tab) == ["Household B, door 104", "Household G, door 703"]
   answer(tab, "703", false)
-  clear_data(tab)
+  lose(tab, :everything)
   reload_list(tab)
   expect named(tab).is_empty() and warnings(tab).is_empty()
 }
@@ -82,6 +88,31 @@ test "nor once a browser that could never save gets room" {
   tab.set_storage_full(false)
   reload_list(tab)
   expect named(tab).is_empty()
+}
+
+type Fills = at_no_time | before_the_visit | before_the_withdrawal
+
+test "whenever storage fills, and whatever it then loses, only those who said yes can be named" {
+  set_time_limit(300s)
+  (fills, loss) = (each(Fills.all), each(Loss.all))
+  tab = open_tab("/")
+  lose(tab, :everything)
+
+  // These are 104 and 703, as a version that had no seal saved them.
+  if each(false, true) { tab.store(:unsent, "consent", `{"agreed":[3,50]}`) }
+  tab.set_storage_full(fills is :before_the_visit)
+  reload_list(tab)
+  for door in ["104", "703"] { answer(tab, door, true) }
+  tab.set_storage_full(fills is not :at_no_time)
+  answer(tab, "703", false)
+  tab.set_storage_full(false)
+  lose(tab, loss)
+  reload_list(tab)
+  if fills is :at_no_time and loss is :nothing | :seal {
+    expect named(tab) == ["Household B, door 104"]
+  } else {
+    expect named(tab).all(it => it == "Household B, door 104")
+  }
 }
 
 test "an agreement and a withdrawal each change the list at once, and outlast a reload" {
