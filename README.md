@@ -24,22 +24,17 @@ Six shared faults are hidden among 360 random reports, so some links and cluster
 
 ## Open questions for the owner
 
-1. **Should a new browser start with nobody named?** It starts with the sample's fourteen, so they
-   come back, even one that had withdrawn, wherever the browser has no trace of an earlier visit:
-   after its data is cleared, once a browser that could never save gets room, and if storage fills
-   and the browser crashes within a minute of the first visit. Starting with nobody would end all
-   three, but the sample's first sheet would have no doors or descriptions.
-2. **Should a sheet be held back when a withheld door can be worked out?** "Floor between two
+1. **Should a sheet be held back when a withheld door can be worked out?** "Floor between two
    apartments" with door 506 named leaves only 602. The Evidence panel warns of that, but still
    prints, and the browser's own Print gives no warning from another panel. Such a sheet could
    withhold both doors, or leave out the part.
-3. **Should "Still open" count returns that aren't listed?** It doesn't. At the opening settings, 27
+2. **Should "Still open" count returns that aren't listed?** It doesn't. At the opening settings, 27
    of the 120 reports that chain to another household get "Still open 0" on a sheet with a return
    that was never fixed.
-4. **Should passing through Clusters change the list?** It does, so two presses of the Right key from
+3. **Should passing through Clusters change the list?** It does, so two presses of the Right key from
    the Trace tab give the cluster's list, where a click on Evidence gives the chain's. The list could
    change only when "Make the evidence list" is pressed.
-5. **Should an outbreak's trace keep to its own wall?** It follows every wall, so the south wall's
+4. **Should an outbreak's trace keep to its own wall?** It follows every wall, so the south wall's
    outbreak of 14 Nov 2025 turns a corner, and its trace suspects the west wall.
 
 ## Its rules, and how they're checked
@@ -57,7 +52,7 @@ tested.
 | One home is one household | The households of some reports are just their homes, once each, in the order of their first reports, which the sheet's letters follow. The evidence list, the finding and each cluster count them so, and no outbreak is from one home alone. | That no two households get the same letters. |
 | Clusters are ranked | An outbreak is a whole run of reports about one part, with its least number of households, and no such run is missed. Every part that has had one is ranked, once. Recurring clusters come first, then those with more households, then those with more returns. A cluster's list is made from its outbreaks' reports, and has as many returns as the cluster. | That an outbreak's trace has all its reports. The sample's outbreaks of all four kinds are also compared with the chains. |
 | Faults that returned are listed | A report is marked as a return exactly when it's the first of its symptom from its home since the latest day on which that was marked fixed. A list has just the returns described below, in that order. If a listed fault from the log was marked fixed and then reported again, the list has its return, once. | The wording of the lines, and the totals "Came back" and "Still open". |
-| Nobody is named without agreeing | The list has an entry for each report and each return, which has that report's own door number, description and number if and only if its home agreed. The title depends only on the suspected part, and is the same for every floor. The finding holds only counts, by its type. A tick changes the list of agreements for its own household alone. | That other withheld doors, words and numbers would change nothing that a sheet is given. That the sheet shows no more, which is read back for every cluster, and every chain of two or more, at the opening settings. That the browser prints only the sheet from any panel. The saving of ticks, with full or damaged storage, in random sessions of three tabs, and across a crash. |
+| Nobody is named without agreeing | The list has an entry for each report and each return, which has that report's own door number, description and number if and only if its home agreed. The title depends only on the suspected part, and is the same for every floor. The finding holds only counts, by its type. A tick changes the list of agreements for its own household alone. | That other withheld doors, words and numbers would change nothing that a sheet is given. That the sheet shows no more, which is read back for every cluster, and every chain of two or more, at the opening settings. That the browser prints only the sheet from any panel. That a new browser names nobody. The saving of ticks, with full, damaged or cleared storage, in random sessions of three tabs, and across a crash on a first or a later visit. |
 | The list can be printed | Nothing. | That the Print button starts a printout. That lists of 12, 35 and 417 reports, on A4 and Letter, have just the preview's text, with no entry, return or block of the chart split between pages. |
 
 The compiler enforces the limits in package.stet: only consent.stet and seal.stet use the browser's
@@ -100,12 +95,16 @@ its own floor, and the floor of the home above it.
 - **The sheet's closing note** gives the span, says whether symptoms had to fit, and says if any kind
   of connection was left out. It doesn't say which, since that could give away a withheld door.
 - **The screen is for the council,** and shows every door and description.
-- **Agreement** is by household, and covers all its reports. Fourteen have agreed in the sample.
+- **Agreement** is by household, and covers all its reports. A browser with no saved ticks starts
+  with nobody named, and a household that was unticked stays withheld until a member ticks it.
 - **If a withdrawal may have been lost, nobody is named** until they're ticked again, and the page
   says so. That's when the saved ticks can't be read, when the browser has never been able to save,
   and after a withdrawal that couldn't be saved: in other tabs at once, and in its own after a
   reload or a crash. Ticks that couldn't be saved last until then, or until another tab changes
-  what's saved or records a withdrawal.
+  what's saved or records a withdrawal. A withdrawal that can't be saved erases the saved ticks. If
+  the browser then loses all trace of the visit, nobody is named, and there's no warning.
+- **After a crash,** the last minute's ticks and withdrawals come back a moment after the page opens,
+  which took a quarter of a second when measured. Until then the page has the earlier ticks.
 - **The span** applies to each link, in both directions, so a chain can last longer than it.
 - **An outside wall** is one face of the tower between movement joints, above floors 5 and 10.
 - **The apartment above** links both ways, so a leaking bath also finds the ceiling below it.

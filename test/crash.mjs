@@ -35,7 +35,7 @@ async function checkCrash({ isFirstVisit, isFull, ticked, late = "", kept }) {
 
     await visit(async ({ run }) => {
       if (isFirstVisit) await tick({ run });
-      assert.match(await run(namedDoors), /703/);
+      assert.equal(await run(namedDoors), ticked);
       if (isFull) await run(fillStorage);
       await run(setAgreed, late, true);
       await run(setAgreed, "703", false);

@@ -4,18 +4,15 @@ import json { Json }
 import storage
 import ./rules/agreements
 import ./rules/layout { HomeId }
-import ./sample/log
 import ./seal
 
 data Register { agreed: List<Int> }
 Register is Json
 
+const register_key = "consent"
+
 // In this area a withdrawal survives even a crash of the browser.
-live register = storage.slot(
-  "consent",
-  Register { agreed: log.agreed_at_first.map(id => Int(id)) },
-  area: :unsent,
-)
+live register = storage.slot(register_key, Register { agreed: [] }, area: :unsent)
 
 // Whether this tab's ticks are sure to have every withdrawal.
 var is_trusted = seal.check_on_arrival()
@@ -59,10 +56,22 @@ pub fn record(home: HomeId, has_agreed: Bool) {
   @register.read_again()
   if @register.value.agreed != wanted { _ = change_register(home, has_agreed, true) }
 
-  if not @register.has_failed { seal.renew() } else if not has_agreed { seal.break_open() }
+  // The slot takes discarded ticks for another tab's save, and `change` won't write over one.
+  if @register.has_failed and Storage.get(:unsent, register_key) is none {
+    @register.set(@register.value)
+  }
+
+  if not @register.has_failed { seal.renew() } else if not has_agreed { discard_saved_ticks() }
   @is_unsealed = not (@register.has_failed or seal.is_intact())
   @is_trusted = true
   if not has_agreed { @withdrawals.post_message(none) }
+}
+
+// The saved ticks still name the household, and a broken seal could be lost, as it is by a crash on
+// a first visit. Removing a key works even when there's no room.
+fn discard_saved_ticks() {
+  _ = Storage.set(:unsent, register_key, none)
+  seal.break_open()
 }
 
 // Returns the ticks that the register should now have.

@@ -1,5 +1,4 @@
 // Two years of made-up repair reports.
-import ../rules/layout { HomeId }
 import ../rules/reports { Day, Report, ReportId, Symptom }
 import ../rules/returns { failed_fix }
 import ./calendar
@@ -14,12 +13,6 @@ const all: List<Report> = numbered(from_faults() + everyday.reports(360))
 // The reports of faults that had been marked fixed.
 pub const returned: List<ReportId> =
   all.filter(it => failed_fix(it, all) is not none).map(it => it.id)
-
-// The homes that had agreed to share their details before the page was first opened.
-pub const agreed_at_first: List<HomeId> =
-  "104 107 207 303 506 608 703 808 1001 1101 1203 1301 1401 1406".split(' ')
-    .list()
-    .map(door => { (tower.behind_door(door) else panic("no such door")).id })
 
 // Reports leave this file only by functions, since package.stet can't limit who reads a constant.
 pub fn all_reports() -> [Report] { all }
