@@ -32,13 +32,45 @@ fn prints(tab: BrowserTab, words: Str) -> Bool { tab.has_text(css(".panel .sheet
 
 test "a listed repair that failed later has a line, however much later that was" {
   tab = list_for_report("Leaking window", "1301", "24 Jan 2025")
-  expect totals(tab) == "3, 3, 3, 0"
+  expect totals(tab) == "3, 3, 3, 1"
   expect return_lines(tab) == [
     "Household A, door 1301: Leaking window, marked fixed 31 Jan 2025, reported again 14 Nov 2025 (not listed below).",
     "Household C, door 1101: Mold, marked fixed 14 Feb 2025, reported again 1 Dec 2025 (not listed below).",
-    "Household B, door 1203: Damp wall, marked fixed 11 Feb 2025, reported again 26 Nov 2026 (not listed below).",
+    "Household B, door 1203: Damp wall, marked fixed 11 Feb 2025, reported again 26 Nov 2026 (still open, not listed below).",
   ]
   expect not prints(tab, "There are none")
+}
+
+test "a withheld household's return is said to be still open too" {
+  tab = open_tab("/")
+  tab.click(css(".door", text: "1301"))
+  tab.click("Leaking window at 1301, 24 Jan 2025")
+  tab.click("Make the evidence list")
+  expect totals(tab) == "3, 3, 3, 1"
+  expect return_lines(tab)[2]
+    == "Household B: Damp wall, marked fixed 11 Feb 2025, reported again 26 Nov 2026 (still open, not listed below)."
+}
+
+// Door 506's reminder of 27 Aug 2026 is open too.
+test "unlisted returns that were never fixed are still open, but a reminder isn't counted" {
+  tab = list_for_report("Water on the floor", "602", "12 Jan 2026")
+  expect totals(tab) == "2, 2, 4, 2"
+  expect return_lines(tab).map(it => Text(it.cut_text("reported again ").1 else "")) == [
+    "12 Jan 2026.",
+    "15 Jan 2026.",
+    "24 Aug 2026 (still open, not listed below).",
+    "30 Aug 2026 (still open, not listed below).",
+  ]
+}
+
+test "a cluster's open return counts once, whether or not it's listed" {
+  (name, expected, unlisted) = each(
+    ("South wall, floors 11–14", "4, 4, 5, 1", 1),
+    ("West wall, floors 11–14", "6, 12, 7, 3", 0),
+  )
+  tab = list_for_cluster(name)
+  expect totals(tab) == expected
+  expect return_lines(tab).count(it => it.contains("still open")) == unlisted
 }
 
 test "a later return names its household only by agreement" {
