@@ -20,7 +20,12 @@ pub data Entry {
 // A report of a fault that came back. It `is_listed` if it's also one of the list's own entries.
 pub data Return { entry: Entry, is_listed: Bool }
 
-pub data Evidence { entries: List<Entry>, returns: List<Return>, households: Size }
+pub data Evidence {
+  entries: List<Entry>,
+  returns: List<Return>,
+  households: Size,
+  still_open: Size,
+}
 
 // Lists the chosen reports in the order given. `agreed` has the homes that have agreed to share
 // their details, and silence isn't agreement.
@@ -41,6 +46,18 @@ pub fn compile(chosen: [Report], log: [Report], agreed: [HomeId]) -> Evidence {
       and line.entry.failed_fix == failed_fix(report, log)
       and households(chosen)[line.entry.household] == report.home.id
       and line.is_listed == chosen.any(it => it.id == report.id)
+  }
+
+  claim result.still_open
+    == chosen.count(it => it.fixed_on is none) + returns_of(chosen, log).count(report => {
+      report.fixed_on is none and not chosen.any(it => it.id == report.id)
+    })
+
+  // The landlord reads that nothing is left to do only if all that's on the list was marked fixed.
+  claim if log.all_distinct(it => it.id) and chosen.all(it => log.has(it)) {
+    (result.still_open == 0)
+      == (result.entries.all(it => it.fixed_on is not none)
+        and result.returns.all(it => it.entry.fixed_on is not none))
   }
 
   // No detail is printed unless it's from a household that agreed.
@@ -79,7 +96,8 @@ pub fn compile(chosen: [Report], log: [Report], agreed: [HomeId]) -> Evidence {
     is_listed: chosen.any(it => it.id == report.id),
   })
 
-  Evidence { entries, returns, households: homes.size }
+  still_open = entries.count(it => it.fixed_on is none)
+  Evidence { entries, returns, households: homes.size, still_open }
 }
 
 // This compares whole records, so a field that's added later can't carry anything unnoticed.

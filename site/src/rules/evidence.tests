@@ -6,7 +6,7 @@ const log: List<Report> = [
   report("703", 10, :slow_drain, fixed_on: 20),
 ]
 
-expect compile([], log, []) == Evidence { entries: [], returns: [], households: 0 }
+expect compile([], log, []) == Evidence { entries: [], returns: [], households: 0, still_open: 0 }
 expect [0, 25, 26, 27, 103].map(it => household_letters(it)) == ["A", "Z", "AA", "AB", "CZ"]
 expect Set.of(List.filled_by(1000, at => household_letters(at))).size == 1000
 
@@ -99,4 +99,12 @@ test "any list's returns agree with a plain model" (drawn: DrawnLog) {
   whole = log_of(drawn)
   chosen = whole.filter(it => drawn[drawn.size - Int(it.id)].is_listed)
   expect compile(chosen, whole, [home("104").id]).returns == expected_returns(chosen, whole, "104")
+}
+
+test "each report on a list that was never fixed is still open, once" (drawn: DrawnLog) {
+  whole = log_of(drawn)
+  chosen = whole.filter(it => drawn[drawn.size - Int(it.id)].is_listed)
+  brought_in = chosen.filter_map(it => next_after_repair(it, whole))
+  on_list = whole.filter(it => chosen.has(it) or brought_in.has(it.id))
+  expect compile(chosen, whole, []).still_open == on_list.count(it => it.fixed_on is none)
 }

@@ -4,6 +4,7 @@ import ../rules/chains
 import ../rules/clusters
 import ../rules/links { Search }
 import ../rules/reports { Report, ReportId }
+import ../rules/returns { returns_of }
 import ../sample/log
 import ../sample/tower
 
@@ -137,7 +138,17 @@ fn expect_only_agreed_details(tab: BrowserTab, listed: [Report]) {
   }
 }
 
-test "every cluster's sheet has the doors, words and numbers of just those who agreed" {
+// A reader who counts what the sheet says is open gets its total, and so does one who has the log.
+fn expect_all_that_is_open(tab: BrowserTab, listed: [Report]) {
+  on_list = Set.of(listed + returns_of(listed, log.all_reports())).keys()
+  open = on_list.count(it => it.fixed_on is none)
+  entries = tab.texts(css(".panel .entries small")).count(it => it.ends_with("Still open."))
+  lines = tab.texts(css(".panel .returns li"))
+    .count(it => it.ends_with("(still open, not listed below)."))
+  expect tab.texts(css(".panel .totals dd"))[3] == "{open}" and entries + lines == open
+}
+
+test "every cluster's sheet has the details of just those who agreed, and all that's still open" {
   set_time_limit(120s)
   tab = open_with_ticks()
   for at, cluster in clusters.rank(log.all_reports(), 10) {
@@ -145,6 +156,7 @@ test "every cluster's sheet has the doors, words and numbers of just those who a
     tab.click(css(".rank", text: "{at + 1}"))
     tab.click("Evidence")
     expect_only_agreed_details(tab, cluster.reports())
+    expect_all_that_is_open(tab, cluster.reports())
   }
 }
 
@@ -162,5 +174,6 @@ test "and so has the sheet of every chain of two or more reports" {
     tab.click(css(".timeline rect:nth-of-type({Int(picked.id)})"))
     tab.click("Evidence")
     expect_only_agreed_details(tab, chain)
+    expect_all_that_is_open(tab, chain)
   }
 }

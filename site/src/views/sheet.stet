@@ -40,7 +40,7 @@ view Totals(listed: Evidence) {
     <div><dt>"Households"</dt><dd>"{listed.households}"</dd></div>
     <div><dt>"Reports"</dt><dd>"{listed.entries.size}"</dd></div>
     <div><dt>"Came back"</dt><dd>"{listed.returns.size}"</dd></div>
-    <div><dt>"Still open"</dt><dd>"{listed.entries.count(it => it.fixed_on is none)}"</dd></div>
+    <div><dt>"Still open"</dt><dd>"{listed.still_open}"</dd></div>
   </dl>
 }
 
