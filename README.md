@@ -28,13 +28,10 @@ Six shared faults are hidden among 360 random reports, so some links and cluster
    apartments" with door 506 named leaves only 602. The Evidence panel warns of that, but still
    prints, and the browser's own Print gives no warning from another panel. Such a sheet could
    withhold both doors, or leave out the part.
-2. **Should "Still open" count returns that aren't listed?** It doesn't. At the opening settings, 27
-   of the 120 reports that chain to another household get "Still open 0" on a sheet with a return
-   that was never fixed.
-3. **Should passing through Clusters change the list?** It does, so two presses of the Right key from
+2. **Should passing through Clusters change the list?** It does, so two presses of the Right key from
    the Trace tab give the cluster's list, where a click on Evidence gives the chain's. The list could
    change only when "Make the evidence list" is pressed.
-4. **Should an outbreak's trace keep to its own wall?** It follows every wall, so the south wall's
+3. **Should an outbreak's trace keep to its own wall?** It follows every wall, so the south wall's
    outbreak of 14 Nov 2025 turns a corner, and its trace suspects the west wall.
 
 ## Its rules, and how they're checked
@@ -51,7 +48,8 @@ tested.
 | The likeliest part is named | No part of a chosen kind explains more of a chain's households than its suspect, which explains at least two. There's no suspect only if none does. The finding's counts are of the households that the suspect explains, and of all on the list. It says that no part explains two only if that's so. | Which part wins a tie, and the wording of the title, the finding and the sheet's closing note. |
 | One home is one household | The households of some reports are just their homes, once each, in the order of their first reports, which the sheet's letters follow. The evidence list, the finding and each cluster count them so, and no outbreak is from one home alone. | That no two households get the same letters. |
 | Clusters are ranked | An outbreak is a whole run of reports about one part, with its least number of households, and no such run is missed. Every part that has had one is ranked, once. Recurring clusters come first, then those with more households, then those with more returns. A cluster's list is made from its outbreaks' reports, and has as many returns as the cluster. | That an outbreak's trace has all its reports. The sample's outbreaks of all four kinds are also compared with the chains. |
-| Faults that returned are listed | A report is marked as a return exactly when it's the first of its symptom from its home since the latest day on which that was marked fixed. A list has just the returns described below, in that order. If a listed fault from the log was marked fixed and then reported again, the list has its return, once. | The wording of the lines, and the totals "Came back" and "Still open". |
+| Faults that returned are listed | A report is marked as a return exactly when it's the first of its symptom from its home since the latest day on which that was marked fixed. A list has just the returns described below, in that order. If a listed fault from the log was marked fixed and then reported again, the list has its return, once. | The wording of the lines, and the total "Came back". |
+| What's still open is counted | "Still open" is the number of listed reports and unlisted returns that were never marked fixed. On a list of reports from the log, it's 0 exactly when every report and return on the list was marked fixed. | That the sheet shows that total, and says which ones are open, which is read back for every cluster, and every chain of two or more, at the opening settings. |
 | Nobody is named without agreeing | The list has an entry for each report and each return, which has that report's own door number, description and number if and only if its home agreed. The title depends only on the suspected part, and is the same for every floor. The finding holds only counts, by its type. A tick changes the list of agreements for its own household alone. | That other withheld doors, words and numbers would change nothing that a sheet is given. That the sheet shows no more, which is read back for every cluster, and every chain of two or more, at the opening settings. That the browser prints only the sheet from any panel. That a new browser names nobody. The saving of ticks, with full, damaged or cleared storage, in random sessions of three tabs, and across a crash on a first or a later visit. |
 | The list can be printed | Nothing. | That the Print button starts a printout. That lists of 12, 35 and 417 reports, on A4 and Letter, have just the preview's text, with no entry, return or block of the chart split between pages. |
 
@@ -82,10 +80,13 @@ its own floor, and the floor of the home above it.
   marked fixed, the first report of that problem from that home after the day of the repair, however
   much later. It looks no further on from a report that isn't listed.
 - Each return has one line, with the latest repair before it. Lines go by the day reported again,
-  then by report number. If the returning report isn't listed, its line ends "(not listed below)."
+  then by report number. If the returning report isn't listed, its line ends "(not listed below).", or
+  "(still open, not listed below)." if it was never marked fixed.
 - "Came back" counts those lines, so it can be more than "Reports". A cluster's "came back" is the
   same as on its list, and the ranking uses it.
-- The chart, "Every report, by date" and the other three totals cover only the listed reports.
+- "Still open" counts the listed reports and the unlisted returns that were never marked fixed, each
+  once. An unlisted reminder isn't a return, so it isn't counted.
+- The chart, "Every report, by date" and the other two totals cover only the listed reports.
 
 ## Choices that the brief left open
 

@@ -54,7 +54,13 @@ view Returns(lines: [Return]) {
       <li>
         <strong>"{who(entry)}: "</strong>
         "{entry.symptom.label}, marked fixed {date_text(fixed)}, reported again {date_text(entry.day)}"
-        if line.is_listed { "." } else { " (not listed below)." }
+        if line.is_listed {
+          "."
+        } else if entry.fixed_on is none {
+          " (still open, not listed below)."
+        } else {
+          " (not listed below)."
+        }
       </li>
     }
   </ul>
