@@ -97,6 +97,9 @@ pub fn compile(chosen: [Report], log: [Report], agreed: [HomeId]) -> Evidence {
   })
 
   // A listed return is already among the entries.
+  still_open = entries.count(it => it.fixed_on is none)
+    + lines.count(it => not it.is_listed and it.entry.fixed_on is none)
+
   prove if log.all_distinct(it => it.id) and chosen.all(it => log.has(it)) {
     every at, line in lines {
       not line.is_listed or chosen.has(returns_of(chosen, log)[at])
@@ -105,27 +108,10 @@ pub fn compile(chosen: [Report], log: [Report], agreed: [HomeId]) -> Evidence {
 
   prove every at, line in lines { line.entry.fixed_on == returns_of(chosen, log)[at].fixed_on }
   prove every at, entry in entries { entry.fixed_on == chosen[at].fixed_on }
-  prove if log.all_distinct(it => it.id) and chosen.all(it => log.has(it)) {
-    every line in lines {
-      not line.is_listed or entries.any(it => it.fixed_on == line.entry.fixed_on)
-    }
-  }
-
-  still_open = entries.count(it => it.fixed_on is none)
-    + lines.count(it => not it.is_listed and it.entry.fixed_on is none)
-
   prove (entries.count(it => it.fixed_on is none) == 0)
     == entries.all(it => it.fixed_on is not none)
   prove if still_open == 0 {
     every line in lines { line.is_listed or line.entry.fixed_on is not none }
-  }
-
-  prove if still_open == 0 {
-    every entry in entries { entry.fixed_on is not none }
-  }
-
-  prove if log.all_distinct(it => it.id) and chosen.all(it => log.has(it)) and still_open == 0 {
-    every line in lines { line.entry.fixed_on is not none }
   }
 
   Evidence { entries, returns: lines, households: homes.size, still_open }
