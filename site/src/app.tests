@@ -1,4 +1,4 @@
-import test_tabs { css, open_tab, wait }
+import test_tabs { BrowserTab, css, open_tab, wait }
 import ./helpers { open_with_ticks }
 
 with test_tabs
@@ -26,6 +26,29 @@ test "the widest search chains the whole log, and still counts each household on
   tab.type("Span of days", "60")
   tab.click("Make the evidence list")
   expect tab.texts(css(".panel .totals dd"))[..2] == ["102", "417"]
+}
+
+fn totals(tab: BrowserTab) -> Text { tab.texts(css(".panel .totals dd")).join(", ") }
+
+fn press_keys(tab: BrowserTab, keys: Str) {
+  for key in keys.split(' ') { tab.press(key) }
+}
+
+test "going past Clusters by keyboard keeps the chain's list, and opening it gives the cluster's" {
+  set_time_limit(120s)
+  tab = open_tab("/")
+  tab.focus("Trace")
+  press_keys(tab, "right right enter")
+  expect totals(tab) == "10, 12, 10, 0"
+  press_keys(tab, "left right enter")
+  expect totals(tab) == "10, 12, 10, 0"
+  if each(false, true) {
+    press_keys(tab, "left enter right enter")
+  } else {
+    for panel in ["Clusters", "Evidence"] { tab.click(panel) }
+  }
+
+  expect totals(tab) == "16, 35, 16, 4"
 }
 
 test "aimless clicking breaks nothing" {
