@@ -51,6 +51,37 @@ test "going past Clusters by keyboard keeps the chain's list, and opening it giv
   expect totals(tab) == "16, 35, 16, 4"
 }
 
+// The open panel, and how many reports the browser's Print would list.
+fn outcome(tab: BrowserTab) -> (List<Text>, Int) {
+  (tab.texts(css("[role=tab][aria-selected=true]")), tab.count(css(".printout .entries li")))
+}
+
+test "from any panel to any other, every way by keyboard gives the same list as a click" {
+  set_time_limit(300s)
+  (arrow, jump, opener) = each(("right", "home", "enter"), ("left", "end", "space"))
+  tab = open_tab("/")
+  for (looked_at, from) in [
+    ("Trace", "Reports"), ("Trace", "Trace"), ("Trace", "Evidence"),
+    ("Clusters", "Reports"), ("Clusters", "Clusters"), ("Clusters", "Evidence"),
+  ] {
+    for to in Panel.all.map(it => it.label) {
+      for panel in [looked_at, from, to] { tab.click(panel) }
+      clicked = outcome(tab)
+      expect clicked.0 == [to] and clicked.1 is 12 | 35
+      for first_key in [arrow, jump] {
+        for panel in [looked_at, from] { tab.click(panel) }
+        tab.press(first_key)
+        for _ in Panel.all {
+          if not tab.is_focused(to) { tab.press(arrow) }
+        }
+
+        tab.press(opener)
+        expect outcome(tab) == clicked
+      }
+    }
+  }
+}
+
 test "aimless clicking breaks nothing" {
   set_time_limit(120s)
   open_tab("/").run_random_steps(60)
