@@ -18,7 +18,10 @@ written in Stet, whose pages are experimental, and has been tried only in Chromi
    lights up on the building, and the page names the part that could explain the most households.
 3. **Clusters.** See the parts around which complaints gather, with the recurring ones first.
 4. **Evidence.** Tick the households that have agreed to be named, and print the list for the chain
-   or the cluster that you looked at last. The ticks are kept in this browser.
+   or the cluster that you opened last. The ticks are kept in this browser.
+
+Among the tabs, the arrow keys, Home and End move the focus, and Enter or Space opens the panel. So
+a tab that's only passed over doesn't change the list.
 
 Six shared faults are hidden among 360 random reports, so some links and clusters are coincidences.
 
@@ -28,10 +31,7 @@ Six shared faults are hidden among 360 random reports, so some links and cluster
    apartments" with door 506 named leaves only 602. The Evidence panel warns of that, but still
    prints, and the browser's own Print gives no warning from another panel. Such a sheet could
    withhold both doors, or leave out the part.
-2. **Should passing through Clusters change the list?** It does, so two presses of the Right key from
-   the Trace tab give the cluster's list, where a click on Evidence gives the chain's. The list could
-   change only when "Make the evidence list" is pressed.
-3. **Should an outbreak's trace keep to its own wall?** It follows every wall, so the south wall's
+2. **Should an outbreak's trace keep to its own wall?** It follows every wall, so the south wall's
    outbreak of 14 Nov 2025 turns a corner, and its trace suspects the west wall.
 
 ## Its rules, and how they're checked
@@ -51,6 +51,7 @@ tested.
 | Faults that returned are listed | A report is marked as a return exactly when it's the first of its symptom from its home since the latest day on which that was marked fixed. A list has just the returns described below, in that order. If a listed fault from the log was marked fixed and then reported again, the list has its return, once. | The wording of the lines, and the total "Came back". |
 | What's still open is counted | "Still open" is the number of listed reports and unlisted returns that were never marked fixed. On a list of reports from the log, it's 0 exactly when every report and return on the list was marked fixed. | That the sheet shows that total, and says which ones are open, which is read back for every cluster, and every chain of two or more, at the opening settings. |
 | Nobody is named without agreeing | The list has an entry for each report and each return, which has that report's own door number, description and number if and only if its home agreed. The title depends only on the suspected part, and is the same for every floor. The finding holds only counts, by its type. A tick changes the list of agreements for its own household alone. | That other withheld doors, words and numbers would change nothing that a sheet is given. That the sheet shows no more, which is read back for every cluster, and every chain of two or more, at the opening settings. That the browser prints only the sheet from any panel. That a new browser names nobody. The saving of ticks, with full, damaged or cleared storage, in random sessions of three tabs, and across a crash on a first or a later visit. |
+| The keyboard and the mouse give the same list | Nothing. | Going from each panel to each other one, both ways round and by Home and End, after either a chain or a cluster. That the keyboard can reach the list of another chain, and of another cluster. |
 | The list can be printed | Nothing. | That the Print button starts a printout. That lists of 12, 35 and 417 reports, on A4 and Letter, have just the preview's text, with no entry, return or block of the chart split between pages. |
 
 The compiler enforces the limits in package.stet: only consent.stet and seal.stet use the browser's
@@ -124,8 +125,9 @@ views/ has the panels and the sheet. inquiry.stet and consent.stet hold the shar
 seal.stet notices a lost withdrawal. test/print.mjs prints to PDF in Chromium, and reads that back.
 test/crash.mjs kills Chromium after a withdrawal.
 
-It uses Stet's look, data_table, zoomable, combobox, tabs, tooltips and icons. These parts were left:
+It uses Stet's look, data_table, zoomable, combobox, list_keys, tooltips and icons. These parts were left:
 
+- tabs, since it selects each tab that an arrow key passes, and reports that just as it does a click.
 - data_table for the printed list, which is a document to read, with nothing to sort or page.
 - dialog for the print preview, since an open dialog is printed in place of the page, and the sheet
   has to be the only thing that can be.

@@ -1,4 +1,4 @@
-import widgets/tabs
+import widgets/list_keys
 import ./inquiry { Panel }
 import ./views/browse { Browse }
 import ./views/printing { Printing, Printout }
@@ -10,27 +10,55 @@ view Page() {
   <div class="desk">
     <Stage/>
     <main class="paperwork" tabindex="-1">
-      <tabs.Tabs
-        id="panels"
-        aria-label="Panels"
-        items={Panel.all}
-        selected={inquiry.panel}
-        on.select={inquiry.show(value)}
-      >
-        view label(panel) { {panel.label} }
-      </tabs.Tabs>
+      <PanelTabs/>
       // The key starts each panel at its top, wherever the last one was scrolled to.
-      <tabs.Panel id="panels" class="panel" key={inquiry.panel}>
+      <div
+        id="panel"
+        class="panel"
+        role="tabpanel"
+        aria-labelledby="tab-{inquiry.panel.name}"
+        tabindex="0"
+        key={inquiry.panel}
+      >
         match inquiry.panel {
           :reports => <Browse/>
           :trace => <Trace/>
           :clusters => <Ranking/>
           :evidence => <Printing/>
         }
-      </tabs.Panel>
+      </div>
     </main>
   </div>
 
   // The desk shows every door, so on paper it's replaced by this, however the printing was started.
   <div class="printout"><Printout/></div>
+}
+
+// Opening Trace or Clusters changes the list, so the arrow keys move only the focus. A tab is a
+// button, and Enter and Space click it.
+view PanelTabs() {
+  <div id="panels" role="tablist" aria-label="Panels">
+    for panel in Panel.all {
+      is_open = panel == inquiry.panel
+      <button
+        id="tab-{panel.name}"
+        role="tab"
+        aria-selected={is_open}
+        aria-controls="panel"
+        tabindex={if is_open { 0 } else { -1 }}
+        on.click={inquiry.show(panel)}
+        on.keydown={move_focus(panel, event)}
+      >
+        {panel.label}
+      </button>
+    }
+  </div>
+}
+
+fn move_focus(from: Panel, event: KeyEvent) {
+  if event.alt or event.ctrl or event.meta { return }
+  move = list_keys.move_for(event.key, :row) else return
+  to = list_keys.item_after(move, Int(from), Panel.all.size, :wrap, _ => true) else return
+  event.prevent_default()
+  Window.focus("tab-{Panel.all[to].name}")
 }

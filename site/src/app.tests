@@ -34,6 +34,12 @@ fn press_keys(tab: BrowserTab, keys: Str) {
   for key in keys.split(' ') { tab.press(key) }
 }
 
+fn tab_to(tab: BrowserTab, target: Str) {
+  for _ in 0..40 {
+    if not tab.is_focused(target) { tab.press("tab") }
+  }
+}
+
 test "going past Clusters by keyboard keeps the chain's list, and opening it gives the cluster's" {
   set_time_limit(120s)
   tab = open_tab("/")
@@ -80,6 +86,43 @@ test "from any panel to any other, every way by keyboard gives the same list as 
       }
     }
   }
+}
+
+test "the arrows, Home and End move round the tabs, and open nothing" {
+  tab = open_tab("/")
+  tab.focus("Trace")
+  for (key, reached) in [
+    ("right", "Clusters"), ("end", "Evidence"), ("right", "Reports"), ("left", "Evidence"),
+    ("home", "Reports"),
+  ] {
+    tab.press(key)
+    expect tab.is_focused(reached) and outcome(tab) == (["Trace"], 12)
+  }
+
+  press_keys(tab, "enter tab")
+  expect tab.is_focused(css(".panel")) and tab.name_of(css(".panel")) == "Reports"
+}
+
+test "the keyboard alone can reach the list of another cluster, and of another chain" {
+  set_time_limit(120s)
+  tab = open_tab("/")
+  tab.focus("Trace")
+  press_keys(tab, "right enter")
+  tab_to(tab, css(".summary", showing: "West wall"))
+  tab.press("enter")
+  tab_to(tab, "Make the evidence list")
+  tab.press("enter")
+  expect totals(tab) == "6, 12, 7, 3"
+
+  tab.focus("Evidence")
+  press_keys(tab, "home enter")
+  tab_to(tab, "Go to door")
+  press_keys(tab, "1 3 0 1 enter")
+  tab_to(tab, "Leaking window at 1301, 24 Jan 2025")
+  tab.press("enter")
+  tab_to(tab, "Make the evidence list")
+  tab.press("enter")
+  expect totals(tab) == "3, 3, 3, 1"
 }
 
 test "aimless clicking breaks nothing" {

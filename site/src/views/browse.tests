@@ -44,6 +44,7 @@ fn open_by_keys(tab: BrowserTab, door: Str) {
 test "the keyboard can open a home whose door is in every date, or that has no reports" {
   tab = open_tab("/")
   tab.press_in("Trace", "left")
+  tab.press("enter")
   open_by_keys(tab, "202")
   expect tab.texts(css(".tally")) == ["8 reports from 1 household"]
   open_by_keys(tab, "707")
