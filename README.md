@@ -25,15 +25,6 @@ a tab that's only passed over doesn't change the list.
 
 Six shared faults are hidden among 360 random reports, so some links and clusters are coincidences.
 
-## Open questions for the owner
-
-1. **Should a sheet be held back when a withheld door can be worked out?** "Floor between two
-   apartments" with door 506 named leaves only 602. The Evidence panel warns of that, but still
-   prints, and the browser's own Print gives no warning from another panel. Such a sheet could
-   withhold both doors, or leave out the part.
-2. **Should an outbreak's trace keep to its own wall?** It follows every wall, so the south wall's
-   outbreak of 14 Nov 2025 turns a corner, and its trace suspects the west wall.
-
 ## Its rules, and how they're checked
 
 The proofs are about the functions in site/src/rules, for calls that return. They take it that no
@@ -94,6 +85,9 @@ its own floor, and the floor of the home above it.
 - **Withheld isn't anonymous.** A withheld entry or return keeps its dates and its kind of problem,
   which a landlord could match against the log. Its report number is left out, and the building
   isn't printed. The page warns when ten homes or fewer share the suspected part.
+- **A list isn't held back when a withheld door could be worked out,** as 602 can from "Floor between
+  two apartments" with 506 named. The landlord has the dates in the log anyway, and a household that
+  agreed keeps its right to be named. That warning is only in the Evidence panel.
 - **The sheet's closing note** gives the span, says whether symptoms had to fit, and says if any kind
   of connection was left out. It doesn't say which, since that could give away a withheld door.
 - **The screen is for the council,** and shows every door and description.
@@ -114,6 +108,8 @@ its own floor, and the floor of the home above it.
   its households, if that's two or more. No link has to go through it, but one that does wins a tie.
 - **An outbreak** takes three households on a drain or a wall, or two on a roof or a floor. A
   cluster is all of one part's outbreaks, and is recurring if it has two or more.
+- **An outbreak's trace may turn a corner,** since it follows every wall. That's how the south wall's
+  outbreak of 14 Nov 2025 leads to the west wall, where the fault is.
 - **A return** has no time limit, and its gap is shown. A report on the day of the repair isn't one,
   and nor is a reminder about a fault that has already come back. A repair that's dated before its
   own report is taken for a typing mistake, and has no return.
