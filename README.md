@@ -80,6 +80,26 @@ its own floor, and the floor of the home above it.
   once. An unlisted reminder isn't a return, so it isn't counted.
 - The chart, "Every report, by date" and the other two totals cover only the listed reports.
 
+## What a cause does
+
+- Every report has one cause: "Not known" at first, "Set aside" for a problem of that home alone, or
+  one part that its home touches and its symptom fits.
+- **A report that's put down to a part** links only through that part, even with "Only symptoms that
+  fit" off, and counts only toward it, for the suspect, the finding and outbreaks. It can still be on
+  a chain whose suspect is another part. Which reports are returns doesn't change.
+- **A report that's set aside** is treated as if it weren't in the log, for chains, the counts above
+  them, clusters, returns and lists. It stays in the Reports table and on the timeline. If it's
+  picked, it has no chain, and its list has no reports.
+- **A report is taken off** a chain or a cluster if it would be in it with no causes recorded, at the
+  same settings, and isn't now. So if the picked report is set aside, its whole chain is taken off.
+  The sheet's closing note ends with how many were, and the sheet says nothing else about causes.
+- **If the open cluster vanishes,** the first stands in. One that only changes rank as a member
+  records its causes stays open.
+- **Causes are kept in this browser,** and its other tabs follow them. If they can't be saved, they
+  apply in that tab alone, and the page says so. If the saved ones can't be read, or one of them
+  isn't among its report's choices, every cause is "Not known", and the page says that.
+- Recording or clearing causes never changes who has agreed to be named.
+
 ## Choices that the brief left open
 
 - **Withheld isn't anonymous.** A withheld entry or return keeps its dates and its kind of problem,
