@@ -3,7 +3,7 @@ import ./chains { Step }
 import ./clusters { Cluster }
 import ./layout { Home, Part, Route }
 import ./links { Search }
-import ./reports { Report, households }
+import ./reports { Cause, Report, households }
 
 pub data Link { from: Home, to: Home, part: Part }
 
@@ -113,6 +113,12 @@ pub fn explained_by(part: Part, reports: [Report]) -> Size {
   explained = households(reports.filter(it => it.points_to(part)))
   proof pigeonhole(explained, id => id, households(reports))
   explained.size
+}
+
+// A part gets no household from reports that are set aside, or put down to another.
+pub proof fn other_causes_never_count(part: Part, reports: [Report]) {
+  claim explained_by(part, reports)
+    <= households(reports.filter(it => it.cause is :not_known or it.cause == Cause.part(part))).size
 }
 
 // What's printed under the title. It holds only counts, so it can't name a door.

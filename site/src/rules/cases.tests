@@ -76,3 +76,13 @@ test "the finding says \"both\" or \"all\" only if every household is explained"
   expect Finding.shared(explained, total).sentence()
     == "One fault here could explain reports from {share} households."
 }
+
+test "a report counts only toward its cause, and can be on a chain with another suspect" {
+  found = from_first([
+    report("1001", 1, :damp_ceiling, cause: :part(:roof(:terrace))),
+    report("1008", 2, :damp_ceiling),
+    report("104", 3, :slow_drain),
+    report("303", 4, :slow_drain),
+  ])
+  expect found.title() == "Drain stack B" and found.finding() == :shared(3, 4)
+}

@@ -1,6 +1,6 @@
 // Clusters: the parts of the building around which several households complain at once.
 import ./layout { Part, Route }
-import ./reports { Report, households }
+import ./reports { Cause, Report, households }
 import ./returns { returns_of }
 
 // A run of reports about one part, from the oldest to the newest.
@@ -40,6 +40,13 @@ pub fn rank(log: [Report], span: Int) -> List<Cluster> {
   }
 
   claim result.all_distinct(it => it.part)
+
+  // No cluster has a report that's set aside, or put down to another part.
+  claim every cluster in result {
+    every report in cluster.reports() {
+      report.cause is :not_known or report.cause == Cause.part(cluster.part)
+    }
+  }
 
   parts = Set.of(log.flat_map(it => it.home.parts())).keys()
   prove every report in log {

@@ -36,3 +36,13 @@ test "recurring clusters come first, then those with more households, then more 
   expect rank(log, 10).map(it => "{it.part.label()}: {it.households}, {it.returns}")
     == ["Drain stack D: 3, 0", "Drain stack B: 4, 0", "Drain stack C: 3, 1", "Drain stack A: 3, 0"]
 }
+
+test "a report that's put down to a floor leaves its drain's outbreak, and stays in the floor's" {
+  floor = Part.floor_of(home("807").id)
+  others = blocked(["104"], 0) + [report("807", 2, :wet_floor)]
+  expect rank(others + [report("703", 3, :damp_ceiling)], 10).map(it => it.part)
+    == [Part.drain(:b), floor]
+  expect rank(others + [report("703", 3, :damp_ceiling, cause: :part(floor))], 10)
+      .map(it => it.part)
+    == [floor]
+}

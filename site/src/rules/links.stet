@@ -1,6 +1,6 @@
 // When two reports are linked: they're close in time, and their homes share a part of the building.
 import ./layout { Home, Part, Route }
-import ./reports { Report }
+import ./reports { Cause, Report }
 
 pub data Search {
   routes: List<Route> = Route.all,
@@ -15,12 +15,20 @@ spec fn is_joined_by(part: Part, a: Report, b: Report, search: Search) -> Bool {
     and search.routes.has(part.route())
     and a.home.touches(part)
     and b.home.touches(part)
+    and a.allows(part)
+    and b.allows(part)
     and (not search.needs_fitting_symptom or (a.fits(part) and b.fits(part)))
 }
 
 // The parts through which two reports are linked.
 pub fn Search.shared_parts(self, a: Report, b: Report) -> List<Part> {
   claim every part: Part { result.has(part) == is_joined_by(part, a, b, self) }
+
+  // Whatever the search, no link goes against what the council has learned.
+  claim every part in result {
+    (a.cause is :not_known or a.cause == Cause.part(part))
+      and (b.cause is :not_known or b.cause == Cause.part(part))
+  }
 
   if not @is_in_span(a, b) { return [] }
   a.home.parts().filter(part => @follows(part, a) and @follows(part, b))
@@ -37,6 +45,7 @@ fn Search.is_in_span(self, a: Report, b: Report) -> Bool { (a.day - b.day).abs()
 fn Search.follows(self, part: Part, report: Report) -> Bool {
   @routes.has(part.route())
     and report.home.touches(part)
+    and report.allows(part)
     and (report.fits(part) or not @needs_fitting_symptom)
 }
 
@@ -48,6 +57,11 @@ pub proof fn door_numbers_never_matter(search: Search, a: Report, b: Report, doo
 
 pub proof fn links_go_both_ways(search: Search, a: Report, b: Report) {
   claim search.links(a, b) == search.links(b, a)
+}
+
+// A cause can't be used to make a link that the layout and the symptoms don't give.
+pub proof fn causes_never_add_links(search: Search, a: Report, b: Report) {
+  claim if search.links(a, b) { search.links(Report { ..a, cause: :not_known }, b) }
 }
 
 // Two homes are never linked unless their records give a reason, whatever the search.

@@ -53,3 +53,17 @@ test "narrowing leaves out the picked report, then the distant ones, then the un
   ]
   expect usual.narrow(picked, log) == Narrowing { others: 3, in_span: 2, linked: 1 }
 }
+
+test "a report that's put down to a part links only through it, whether or not symptoms must fit" {
+  search = Search { needs_fitting_symptom: each(true, false) }
+  stain = report("1008", 10, :damp_ceiling, cause: :part(:roof(:terrace)))
+  expect search.shared_parts(stain, report("1001", 10, :damp_ceiling)) == [Part.roof(:terrace)]
+  expect not search.links(stain, report("104", 10, :slow_drain))
+  expect search.links(Report { ..stain, cause: :not_known }, report("104", 10, :slow_drain))
+}
+
+test "a report that's set aside links to nothing, not even its own home's" {
+  search = Search { needs_fitting_symptom: each(true, false) }
+  hair = report("104", 10, :slow_drain, cause: :set_aside)
+  expect not search.links(report("104", 11, :slow_drain), hair)
+}

@@ -21,6 +21,9 @@ pub table Symptom | label: Str {
   pests           | "Pests"
 }
 
+// What the council has learned of a report. One that's set aside is a problem of that home alone.
+pub type Cause = not_known | set_aside | part(Part)
+
 pub data Report {
   key id: ReportId,
   home: Home,
@@ -29,6 +32,7 @@ pub data Report {
   description: Text,
   // The day on which the landlord marked it fixed.
   fixed_on: Day? = none,
+  cause: Cause = :not_known,
 }
 
 // README.md's table of which symptoms fit which part. It goes by symptom, and the code by part.
@@ -56,10 +60,22 @@ pub fn Report.fits(self, part: Part) -> Bool {
   }
 }
 
-pub fn Report.points_to(self, part: Part) -> Bool {
-  claim result == (@home.parts().has(part) and could_cause(part, @symptom, @home.id))
+// Whether the recorded cause leaves this part open.
+pub fn Report.allows(self, part: Part) -> Bool {
+  claim result == (@cause is :not_known or @cause == Cause.part(part))
 
-  @home.touches(part) and @fits(part)
+  match @cause {
+    :not_known => true
+    :set_aside => false
+    :part(recorded) => recorded == part
+  }
+}
+
+pub fn Report.points_to(self, part: Part) -> Bool {
+  claim result
+    == (@home.parts().has(part) and could_cause(part, @symptom, @home.id) and @allows(part))
+
+  @home.touches(part) and @fits(part) and @allows(part)
 }
 
 // The homes that made these reports, in the order in which each first appears.
