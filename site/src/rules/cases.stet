@@ -23,6 +23,7 @@ pub fn of_chain(steps: [Step], search: Search) -> Case {
   // Nothing is lit between two homes unless they share it.
   claim every link in result.links { link.from.touches(link.part) and link.to.touches(link.part) }
 
+  if steps.is_empty() { return Case {} }
   reports = steps.map(it => it.report).sorted_by(it => (it.day, Int(it.id)))
   links = steps[1..].flat_map(step => {
     from = steps[step.from].report
