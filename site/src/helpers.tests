@@ -1,8 +1,9 @@
-// Some ticks for tests to start from, so that lists have both named and withheld households.
-import test_tabs { BrowserTab, open_tab }
+// Steps that the page tests share.
+import test_tabs { BrowserTab, css, open_tab, role }
 import ./rules/helpers { home }
 import ./rules/layout { HomeId }
 
+// Some ticks for tests to start from, so that lists have both named and withheld households.
 const agreeing_doors = "104 107 207 303 506 608 703 808 1001 1101 1203 1301 1401 1406"
 
 pub const agreeing: List<HomeId> = agreeing_doors.split(' ').list().map(door => home(door).id)
@@ -12,4 +13,29 @@ pub fn open_with_ticks() -> BrowserTab {
   tab = open_tab("/")
   tab.store(:unsent, "consent", "\{\"agreed\":[{numbers}]}")
   tab
+}
+
+// A report is named as in "Damp ceiling at 703, 5 Mar 2026".
+pub fn pick(tab: BrowserTab, report: Str) { tab.click(css("rect[data-tip='{report}']")) }
+
+pub fn set_cause(tab: BrowserTab, report: Str, cause: Str) {
+  tab.click("Cause of {report}")
+  tab.click(role(:option, cause))
+}
+
+// The opening chain's reports that aren't from the cracked stack.
+pub const strays: List<Text> = [
+  "Drain backing up at 1406, 13 Feb 2026",
+  "Sewage smell at 1007, 1 Mar 2026",
+  "Drain backing up at 1303, 10 Mar 2026",
+]
+
+// The title, then Households, Reports, Came back and Still open.
+pub fn list_heading(tab: BrowserTab) -> Text {
+  open_panel = tab.texts(css("[role=tab][aria-selected=true]"))[0]
+  tab.click("Evidence")
+  title = tab.texts(css(".panel .sheet h2"))[0]
+  totals = tab.texts(css(".panel .totals dd")).join(", ")
+  tab.click(open_panel)
+  "{title}: {totals}"
 }

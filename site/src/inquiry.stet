@@ -1,6 +1,7 @@
 // What the member is looking into.
+import ./notebook
 import ./rules/cases { Case }
-import ./rules/chains
+import ./rules/causes
 import ./rules/clusters { Cluster }
 import ./rules/layout { Part, Route }
 import ./rules/links { Search }
@@ -17,21 +18,19 @@ pub table Panel | label: Str {
 type Subject = chain | cluster
 
 pub var panel = Panel.trace
-pub var picked = log.opening_report()
+var picked_id = log.opening_report().id
 pub var search = Search {}
 pub var follows_chain = true
 var subject = Subject.chain
 var opened_part: Part? = none
 
-pub live chain = if @follows_chain {
-  chains.follow(@picked, log.all_reports(), @search)
-} else {
-  chains.first_links(@picked, log.all_reports(), @search)
-}
+pub live picked = notebook.report(@picked_id)
 
-pub live ranking = clusters.rank(log.all_reports(), @search.span)
+pub live chain = causes.chain(@picked, notebook.all, @search, @follows_chain)
 
-// A change of span can dissolve the cluster that was opened, and then the first stands in for it.
+pub live ranking = clusters.rank(notebook.counted, @search.span)
+
+// A span or a cause can dissolve the cluster that was opened, and then the first stands in for it.
 pub live cluster: Cluster? = @ranking.get(@ranking.find_where(it => @opened_part == it.part) else 0)
 
 // The chain or the cluster, whichever was looked at last.
@@ -55,7 +54,7 @@ pub fn show(next: Panel) {
 }
 
 pub fn pick(id: ReportId) {
-  @picked = log.report(id)
+  @picked_id = id
   show(:trace)
 }
 

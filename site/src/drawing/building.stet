@@ -1,13 +1,12 @@
 // The drawing of the tower, on which a case's homes and the parts that link them are lit.
 import ../rules/cases { Case, Link }
 import ../rules/layout { Band, Home, HomeId, Part, Route, Stack }
-import ../rules/reports { Report, households }
-import ../sample/log
+import ../rules/reports { Report, ReportId, households }
 import ../sample/tower
 import ./geometry { Face, Viewpoint, ceiling_y, ground }
 
-// `marked` is a home to draw a ring around.
-pub view Building(case: Case, marked: HomeId?, on.choose: HomeId) {
+// `returned` has the reports that came back, and `marked` is a home to draw a ring around.
+pub view Building(case: Case, returned: Set<ReportId>, marked: HomeId?, on.choose: HomeId) {
   live lit = households(case.reports)
   live links = case.links.filter(it => it.from.id != it.to.id)
   live shared = Set.of(@links.map(it => it.part))
@@ -27,9 +26,11 @@ pub view Building(case: Case, marked: HomeId?, on.choose: HomeId) {
     }
     for route in Route.all { <Links route={route} links={@links}/> }
     for home in tower.homes {
+      reports = case.reports.filter(it => it.home.id == home.id)
       <HomeWindow
         home={home}
-        reports={case.reports.filter(it => it.home.id == home.id)}
+        reports={reports}
+        has_returned={reports.any(it => returned.has(it.id))}
         is_marked={marked == home.id}
         on.choose={on.choose(home.id)}
       />
@@ -98,7 +99,7 @@ view Links(route: Route, links: [Link]) {
 }
 
 // A click here is a shortcut. From the keyboard, "Go to door" opens the same home.
-view HomeWindow(home: Home, reports: [Report], is_marked: Bool, on.choose) {
+view HomeWindow(home: Home, reports: [Report], has_returned: Bool, is_marked: Bool, on.choose) {
   center = geometry.window_center(home)
 
   <g
@@ -118,7 +119,7 @@ view HomeWindow(home: Home, reports: [Report], is_marked: Bool, on.choose) {
     if reports.size > 1 {
       <g transform="translate(20 -10)"><Repeats count={reports.size}/></g>
     }
-    if reports.any(it => log.returned.has(it.id)) {
+    if has_returned {
       <circle class="came-back" cx="-19" cy="-10" r="4.5"/>
     }
   </g>

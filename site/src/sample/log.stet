@@ -1,6 +1,5 @@
 // Two years of made-up repair reports.
 import ../rules/reports { Day, Report, ReportId, Symptom }
-import ../rules/returns { failed_fix }
 import ./calendar
 import ./everyday
 import ./tower
@@ -9,10 +8,6 @@ const faults: Str = embed "faults.txt"
 
 // These are in order of date, and numbered from 1.
 const all: List<Report> = numbered(from_faults() + everyday.reports(360))
-
-// The reports of faults that had been marked fixed.
-pub const returned: List<ReportId> =
-  all.filter(it => failed_fix(it, all) is not none).map(it => it.id)
 
 // Reports leave this file only by functions, since package.stet can't limit who reads a constant.
 pub fn all_reports() -> [Report] { all }

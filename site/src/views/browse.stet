@@ -4,10 +4,10 @@ import time
 import extra/data_table { Query, column }
 import widgets/combobox
 import ../inquiry
+import ../notebook
 import ../rules/layout { Home, HomeId, Route }
 import ../rules/reports { Report, ReportId, households }
 import ../sample/calendar
-import ../sample/log
 import ../sample/tower
 import ./pieces { RouteIcon }
 import ./wording { connection_text }
@@ -36,7 +36,7 @@ live columns = [
   column("status", "Status", filter: true),
 ]
 
-live lines = log.all_reports().filter(it => @home is none or @home?.id == it.home.id).map(line_for)
+live lines = notebook.all.filter(it => @home is none or @home?.id == it.home.id).map(line_for)
 
 live table = data_table.table(
   @lines,
@@ -48,7 +48,7 @@ live table = data_table.table(
 )
 
 // The reports on every page of the table.
-pub live matching = @table.matching_rows().map(line => log.report(ReportId(line.id)))
+pub live matching = @table.matching_rows().map(line => notebook.report(ReportId(line.id)))
 
 // An earlier search is dropped, or it could hide this home's reports.
 pub fn open_home(id: HomeId) {
@@ -66,7 +66,7 @@ fn line_for(report: Report) -> Line {
     problem: report.symptom.label,
     description: report.description,
     status: if report.fixed_on is none { "Still open" } else { "Marked fixed" },
-    has_returned: log.returned.has(report.id),
+    has_returned: notebook.returned.has(report.id),
   }
 }
 

@@ -2,15 +2,15 @@
 import icons { Icon }
 import ../consent
 import ../inquiry
+import ../notebook
 import ../rules/evidence
 import ../rules/reports { households }
-import ../sample/log
 import ../sample/tower
 import ./sheet { Sheet }
 
 const few_homes = 10
 
-live listed = evidence.compile(inquiry.case.reports, log.all_reports(), consent.agreed)
+live listed = evidence.compile(inquiry.case.reports, notebook.counted, consent.agreed)
 
 pub view Printing() {
   <header class="row">

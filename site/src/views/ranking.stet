@@ -3,9 +3,8 @@ import ../inquiry
 import ../rules/clusters { Cluster, Outbreak }
 import ../rules/reports { households, log_days }
 import ../sample/calendar { date_text }
-import ../sample/tower
 import ./pieces { EvidenceButton, RouteIcon, SpanSlider }
-import ./wording { days }
+import ./wording { days, part_name }
 
 pub view Ranking() {
   <header>
@@ -29,7 +28,7 @@ view Group(title: Str, is_recurring: Bool) {
     }
     for at, cluster in inquiry.ranking
         if cluster.is_recurring() == is_recurring
-        key name_of(cluster) {
+        key part_name(cluster.part) {
       <Card rank={at + 1} cluster={cluster}/>
     }
   </section>
@@ -45,7 +44,7 @@ view Card(rank: Int, cluster: Cluster) {
       on.click={inquiry.open_cluster(cluster.part)}
     >
       <span class="rank">"{rank}"</span>
-      <strong><RouteIcon route={cluster.part.route()}/>{name_of(cluster)}</strong>
+      <strong><RouteIcon route={cluster.part.route()}/>{part_name(cluster.part)}</strong>
       <span class="figures">
         "{cluster.households} households · {cluster.outbreaks.size.with_noun("outbreak", "outbreaks")} · "
         "{cluster.reports().size} reports · "
@@ -77,10 +76,4 @@ view Outbreaks(cluster: Cluster) {
     }
     <p class="next"><EvidenceButton/></p>
   </div>
-}
-
-// The screen, unlike the printed sheet, may say whose floor it is.
-fn name_of(cluster: Cluster) -> Text {
-  if cluster.part is :floor_of(upper) { return "Floor under door {tower.home(upper).door}" }
-  cluster.part.label()
 }

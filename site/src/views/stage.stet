@@ -4,6 +4,7 @@ import widgets/tooltips
 import ../drawing/building { Building, Legend }
 import ../drawing/timeline { Timeline }
 import ../inquiry
+import ../notebook
 import ../rules/cases { Case }
 import ../rules/layout { HomeId }
 import ../sample/tower
@@ -31,7 +32,12 @@ pub view Stage() {
     </header>
     <div class="picture">
       <Zoomable label="Drawing of the building" fills most={4.0}>
-        <Building case={@lit} marked={@marked} on.choose={browse.open_home(value)}/>
+        <Building
+          case={@lit}
+          returned={notebook.returned}
+          marked={@marked}
+          on.choose={browse.open_home(value)}
+        />
       </Zoomable>
     </div>
     <footer>

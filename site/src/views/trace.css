@@ -30,16 +30,13 @@
 .finding div { flex: 1 1 14rem }
 
 .chain { margin: 0; padding: 0; list-style: none }
-.chain li { position: relative; margin: 0 }
-.chain button { display: flex; align-items: start; gap: 0.8rem; width: 100%; padding: 0.5rem; border-radius: var(--radius); text-align: start }
-.chain button:is(:hover, [aria-current]) { background: var(--muted) }
+.chain li { position: relative; display: flow-root; margin: 0; border-radius: var(--radius) }
+.chain li > button { display: flex; align-items: start; gap: 0.8rem; width: 100%; padding: 0.5rem 0.5rem 0; border-radius: var(--radius); text-align: start }
+.chain li:has(> button:is(:hover, [aria-current])) { background: var(--muted) }
 
 /* A pipe runs from each door plate to the next. */
 .chain li:not(:last-child)::before { content: ""; position: absolute; top: 1.2rem; left: calc(2rem - 2px); z-index: 1; width: 4px; height: 100%; background: var(--border); pointer-events: none }
-.door-plate { position: relative; z-index: 2; flex: none; width: 3rem; padding: 0.15rem 0; border-radius: 3px; background: var(--lamp); color: #3a2a00; font-weight: 700; text-align: center }
-.about { display: grid; flex: 1 }
-.headline { display: flex; justify-content: space-between; gap: 1rem }
-time, .reason { color: var(--muted-foreground) }
+.reason { color: var(--muted-foreground) }
 
 @media (max-width: 30rem) {
   .route { gap: 0.3rem; padding-inline: 0.5rem }

@@ -1,21 +1,29 @@
 // The panel in which a member narrows the log around one report.
 import ../inquiry
+import ../notebook
 import ../rules/layout { Route }
 import ../rules/reports { Report }
 import ../rules/returns { failed_fix }
 import ../sample/calendar { date_text }
-import ../sample/log
 import ./pieces { EvidenceButton, RouteIcon, SpanSlider }
+import ./rows { CausePicker, RowCause, Summary }
 import ./wording { connection_text, days, reference, repair_text, return_text }
 
 pub view Trace() {
+  live is_set_aside = inquiry.picked.cause is :set_aside
+
   <Picked report={inquiry.picked}/>
   <Controls/>
-  <Funnel/>
+  if not @is_set_aside { <Funnel/> }
   <section class="finding" aria-live="polite">
     <div>
-      <h2>{inquiry.case.title()}</h2>
-      <p>{inquiry.case.finding().sentence()}</p>
+      if @is_set_aside {
+        <h2>"This report is set aside"</h2>
+        <p>"It's a problem of that home alone, so it has no chain, and is on no list."</p>
+      } else {
+        <h2>{inquiry.case.title()}</h2>
+        <p>{inquiry.case.finding().sentence()}</p>
+      }
     </div>
     <EvidenceButton/>
   </section>
@@ -34,6 +42,7 @@ view Picked(report: Report) {
     </header>
     <h2>"{report.symptom.label} at door {report.home.door}"</h2>
     <p><q>{report.description}</q></p>
+    <CausePicker report={report} aria-label="Cause of the picked report"/>
   </section>
 }
 
@@ -78,7 +87,7 @@ view Controls() {
 }
 
 view Funnel() {
-  live left = inquiry.search.narrow(inquiry.picked, log.all_reports())
+  live left = inquiry.search.narrow(inquiry.picked, notebook.counted)
 
   <ol class="funnel" aria-label="How the reports narrow">
     <li><strong>"{@left.others}"</strong> " other reports"</li>
@@ -97,18 +106,14 @@ view ChainRow(report: Report) {
       aria-current={if report.id == inquiry.picked.id { "true" }}
       on.click={inquiry.pick(report.id)}
     >
-      <span class="door-plate">{report.home.door}</span>
-      <span class="about">
-        <span class="headline">
-          <strong>{report.symptom.label}</strong> <time>{date_text(report.day)}</time>
-        </span>
-        <q>{report.description}</q>
+      <Summary report={report}>
         <small class="reason">{reason_text(report)}</small>
-        if failed_fix(report, log.all_reports()) is some(fixed) {
+        if failed_fix(report, notebook.counted) is some(fixed) {
           <small class="returned">{return_text(report.day, fixed)}</small>
         }
-      </span>
+      </Summary>
     </button>
+    <RowCause report={report}/>
   </li>
 }
 

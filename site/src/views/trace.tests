@@ -53,7 +53,7 @@ test "the chain can be held to its first links, and opened to any symptom" {
 
 test "a report in the chain can be picked in its turn" {
   tab = open_tab("/")
-  tab.click(css(".chain li:last-child button"))
+  tab.click(css(".chain li:last-child > button"))
   expect tab.is_visible("Drain backing up at door 1206")
   expect tab.count(css(".door-plate")) == 12
 }

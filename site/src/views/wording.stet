@@ -1,6 +1,6 @@
 // Phrases that several views share.
-import ../rules/layout { Home, Route }
-import ../rules/reports { Day, ReportId }
+import ../rules/layout { Home, Part, Route }
+import ../rules/reports { Cause, Day, ReportId }
 import ../sample/calendar { date_text }
 import ../sample/tower
 
@@ -14,6 +14,20 @@ pub fn connection_text(home: Home, route: Route) -> Text {
 
   labels = home.parts().filter(it => it.route() == route).map(it => it.label())
   if labels.is_empty() { "Not under a roof" } else { labels.join("; ") }
+}
+
+// The screen, unlike the printed sheet, may say whose floor it is.
+pub fn part_name(part: Part) -> Text {
+  if part is :floor_of(upper) { return "Floor under door {tower.home(upper).door}" }
+  part.label()
+}
+
+pub fn cause_name(cause: Cause) -> Text {
+  match cause {
+    :not_known => "Not known"
+    :set_aside => "Set aside"
+    :part(part) => part_name(part)
+  }
 }
 
 // The letter keeps a report's number from being read as a door's.
