@@ -1,5 +1,5 @@
 import test_tabs { BrowserTab, css, open_tab, wait }
-import ./helpers { open_with_ticks }
+import ./helpers { open_with_ticks, press_keys, tab_to }
 
 with test_tabs
 
@@ -29,16 +29,6 @@ test "the widest search chains the whole log, and still counts each household on
 }
 
 fn totals(tab: BrowserTab) -> Text { tab.texts(css(".panel .totals dd")).join(", ") }
-
-fn press_keys(tab: BrowserTab, keys: Str) {
-  for key in keys.split(' ') { tab.press(key) }
-}
-
-fn tab_to(tab: BrowserTab, target: Str) {
-  for _ in 0..40 {
-    if not tab.is_focused(target) { tab.press("tab") }
-  }
-}
 
 test "going past Clusters by keyboard keeps the chain's list, and opening it gives the cluster's" {
   set_time_limit(120s)

@@ -30,12 +30,30 @@ pub const strays: List<Text> = [
   "Drain backing up at 1303, 10 Mar 2026",
 ]
 
-// The title, then Households, Reports, Came back and Still open.
+// The title, then Households, Reports, Came back and Still open, and any end to the closing note.
 pub fn list_heading(tab: BrowserTab) -> Text {
   open_panel = tab.texts(css("[role=tab][aria-selected=true]"))[0]
   tab.click("Evidence")
   title = tab.texts(css(".panel .sheet h2"))[0]
   totals = tab.texts(css(".panel .totals dd")).join(", ")
+  ending = tab.texts(css(".panel .method"))[0].cut_text("the household has agreed.").1
+    else panic("the note speaks of agreement")
   tab.click(open_panel)
-  "{title}: {totals}"
+  "{title}: {totals}{ending}"
+}
+
+pub fn took(reports: Str) -> Text { "The council's own inquiries took {reports} off this list." }
+
+// Presses Tab until it comes to the target.
+pub fn tab_to(tab: BrowserTab, target: Str) {
+  for _ in 0..80 {
+    if tab.is_focused(target) { return }
+    tab.press("tab")
+  }
+
+  panic("the keyboard didn't reach it")
+}
+
+pub fn press_keys(tab: BrowserTab, keys: Str) {
+  for key in keys.split(' ') { tab.press(key) }
 }

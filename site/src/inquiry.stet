@@ -5,7 +5,7 @@ import ./rules/causes
 import ./rules/clusters { Cluster }
 import ./rules/layout { Part, Route }
 import ./rules/links { Search }
-import ./rules/reports { ReportId }
+import ./rules/reports { Report, ReportId }
 import ./sample/log
 
 pub table Panel | label: Str {
@@ -37,6 +37,13 @@ pub live cluster: Cluster? = @ranking.get(@ranking.find_where(it => @opened_part
 pub live case = match @subject {
   :chain => cases.of_chain(@chain, @search)
   :cluster => @cluster.map(cases.of_cluster) else Case {}
+}
+
+// The reports that the causes took off that case. With no causes, it needn't be found twice.
+pub live taken_off: List<Report> = match @subject {
+  _ if notebook.is_empty => []
+  :chain => causes.taken_off_chain(@chain, @picked, notebook.all, @search, @follows_chain)
+  :cluster => @cluster.map(it => causes.taken_off_cluster(it, notebook.all, @search.span)) else []
 }
 
 // How that case's reports were linked. The ranking takes only the span from the trace.

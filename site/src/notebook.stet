@@ -6,6 +6,8 @@ import ./sample/log
 
 var recorded = Map<ReportId, Cause>()
 
+pub live is_empty = @recorded.is_empty()
+
 // Every report, with its cause.
 pub live all = causes.apply(@recorded, log.all_reports())
 

@@ -69,3 +69,41 @@ pub fn chain(picked: Report, log: [Report], search: Search, follows_chain: Bool)
 pub proof fn no_return_is_set_aside(listed: [Report], log: [Report]) {
   claim every report in returns_of(listed, counted(log)) { report.cause is not :set_aside }
 }
+
+// The reports that would be in this chain if no causes were recorded, and aren't in `steps`.
+pub fn taken_off_chain(
+  steps: [Step],
+  picked: Report,
+  log: [Report],
+  search: Search,
+  follows_chain: Bool,
+) -> List<Report> {
+  spec untrimmed = chain(uncaused(picked), log.map(uncaused), search, follows_chain)
+  claim result == log.filter(report => {
+    untrimmed.any(it => it.report.id == report.id)
+      and not steps.any(it => it.report.id == report.id)
+  })
+
+  before = chain(uncaused(picked), log.map(uncaused), search, follows_chain)
+  missing(before.map(it => it.report), steps.map(it => it.report), log)
+}
+
+pub fn taken_off_cluster(cluster: Cluster, log: [Report], span: Int) -> List<Report> {
+  require span >= 0
+
+  spec untrimmed = clusters.around(cluster.part, log.map(uncaused), span).reports()
+  claim result == log.filter(report => {
+    untrimmed.any(it => it.id == report.id) and not cluster.reports().any(it => it.id == report.id)
+  })
+
+  missing(clusters.around(cluster.part, log.map(uncaused), span).reports(), cluster.reports(), log)
+}
+
+fn uncaused(report: Report) -> Report { Report { ..report, cause: :not_known } }
+
+// They're taken from the log, so that they have their causes.
+fn missing(before: [Report], now: [Report], log: [Report]) -> List<Report> {
+  log.filter(
+    report => before.any(it => it.id == report.id) and not now.any(it => it.id == report.id)
+  )
+}

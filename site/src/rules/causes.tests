@@ -37,3 +37,28 @@ test "the next report takes the place of a return that's set aside, whose own re
   expect left.size == 2 and failed_fix(left[0], left) is none
   expect failed_fix(left[1], left) == repair
 }
+
+test "a report that was only reached through another is taken off with it" {
+  log = [
+    report("104", 0, :slow_drain),
+    report("303", 8, :slow_drain, cause: :set_aside),
+    report("503", 16, :slow_drain),
+    report("703", 99, :slow_drain, cause: :set_aside),
+  ]
+  (follows_chain, expected) = each((true, log[1..3]), (false, log[1..2]))
+  steps = chain(log[0], log, Search {}, follows_chain)
+  expect taken_off_chain(steps, log[0], log, Search {}, follows_chain) == expected
+}
+
+test "an outbreak that's left too small is taken off its cluster whole" {
+  log = [
+    report("104", 0, :slow_drain),
+    report("303", 1, :slow_drain),
+    report("503", 2, :slow_drain),
+    report("104", 50, :slow_drain),
+    report("303", 51, :slow_drain, cause: :set_aside),
+    report("503", 52, :slow_drain),
+    report("703", 99, :slow_drain, cause: :set_aside),
+  ]
+  expect taken_off_cluster(clusters.rank(counted(log), 10)[0], log, 10) == log[3..6]
+}

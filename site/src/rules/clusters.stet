@@ -76,7 +76,8 @@ spec fn outranks(a: Cluster, b: Cluster) -> Bool {
   a.households > b.households or (a.households == b.households and a.returns > b.returns)
 }
 
-fn around(part: Part, log: [Report], span: Int) -> Cluster {
+// The outbreaks at one part, of which there may be none.
+pub fn around(part: Part, log: [Report], span: Int) -> Cluster {
   require span >= 0
 
   claim result.part == part and result.outbreaks == outbreaks_at(part, log, span)

@@ -30,6 +30,7 @@ pub view Printout() {
     finding={inquiry.case.finding()}
     search={inquiry.case_search}
     listed={@listed}
+    taken_off={inquiry.taken_off.size}
   />
 }
 

@@ -3,6 +3,15 @@
 .headline { display: flex; justify-content: space-between; gap: 1rem }
 time { color: var(--muted-foreground) }
 
+.rows { margin: 0; padding: 0; list-style: none }
+.rows li { margin: 0 }
+.report { display: flex; align-items: start; gap: 0.8rem; padding: 0.5rem 0.5rem 0 }
+
+/* These homes aren't lit, so nor are their plates. */
+.taken-off { margin: 0; padding: 0.7rem 0 0; border-top: 2px dashed var(--border) }
+.taken-off h4 { margin: 0; font: 700 1.05rem var(--font-heading) }
+.taken-off .door-plate { background: none; box-shadow: inset 0 0 0 1px var(--muted-foreground); color: var(--muted-foreground) }
+
 /* A cause is quiet until it's recorded, so that it doesn't crowd the report. */
 .cause { display: inline-flex; align-items: center; gap: 0.25rem; font-size: 0.8rem; color: var(--muted-foreground) }
 .cause > :global(button) { width: auto; min-width: 0; min-height: 1.6rem; padding-block: 0; border-color: transparent; background-color: transparent; box-shadow: none; font-size: inherit; color: inherit }

@@ -7,7 +7,7 @@ import ../sample/calendar { date_text }
 import ./wording { cause_name }
 
 // The children are any further lines about it.
-pub view Summary(report: Report, children: view()) {
+pub view Summary(report: Report, children: view() = view() {}) {
   <span class="door-plate">{report.home.door}</span>
   <span class="about">
     <span class="headline">
@@ -18,10 +18,35 @@ pub view Summary(report: Report, children: view()) {
   </span>
 }
 
+pub view TakenOff(reports: [Report], from: Str) {
+  if reports.is_empty() { return }
+
+  <section class="taken-off">
+    <h4>"{reports.size.with_noun("report", "reports")} taken off this {from}"</h4>
+    <p class="muted">"With no causes recorded, these would be in it."</p>
+    <Rows reports={reports} label="Taken off this {from}"/>
+  </section>
+}
+
+view Rows(reports: [Report], label: Str) {
+  <ol class="rows" aria-label={label}>
+    for report in reports {
+      <li>
+        <div class="report"><Summary report={report}/></div>
+        <RowCause report={report}/>
+      </li>
+    }
+  </ol>
+}
+
+// A change can move the row to another list. The keyboard's focus goes with it, but a pointer is
+// left where it is, since following would scroll the page.
 pub view RowCause(report: Report) {
   <div class="row-cause">
     <CausePicker
       report={report}
+      id="cause-{Int(report.id)}"
+      on.pick={if value is :key { Window.focus("cause-{Int(report.id)}") }}
       aria-label="Cause of {report.symptom.label} at {report.home.door}, {date_text(report.day)}"
     />
   </div>
@@ -29,7 +54,7 @@ pub view RowCause(report: Report) {
 
 // The browser's own select takes each option that an arrow key passes, so the way to a part would
 // lead through "Set aside", which can dissolve the cluster.
-pub view CausePicker(report: Report, ...button) {
+pub view CausePicker(report: Report, on.pick: menus.PickedWith, ...button) {
   <span class="cause" class.recorded={report.cause is not :not_known}>
     <span aria-hidden="true">"Cause"</span>
     <menus.Select ...>
@@ -37,7 +62,10 @@ pub view CausePicker(report: Report, ...button) {
       for at, choice in causes.choices(report) key at {
         <menus.Option
           selected={choice == report.cause}
-          on.click={notebook.record(report.id, choice)}
+          on.click={
+            notebook.record(report.id, choice)
+            on.pick(value)
+          }
         >
           {cause_name(choice)}
         </menus.Option>

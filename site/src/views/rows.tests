@@ -1,5 +1,5 @@
 import test_tabs { BrowserTab, css, open_tab, role }
-import ../helpers { list_heading, pick, set_cause, strays }
+import ../helpers { list_heading, pick, press_keys, set_cause, strays, tab_to, took }
 
 with test_tabs
 
@@ -27,7 +27,7 @@ test "reports that are set aside leave the counts, the drawing, the list and its
   expect tab.texts(css(".window.lit .door")).join(" ") == "104 207 406 504 703 808 1007 1206"
   expect tab.count(css(".timeline rect")) == 417 and tab.count(css(".timeline .lit")) == 9
   expect tab.texts(css(".chain .returned")).last() == "Back 206 days after it was marked fixed"
-  expect list_heading(tab) == "Drain stack B: 8, 9, 8, 0"
+  expect list_heading(tab) == "Drain stack B: 8, 9, 8, 0 {took("3 reports")}"
   tab.click("Evidence")
   expect tab.texts(css(".households label"))[0] == "104 A"
   expect tab.texts(css(".panel .returns li"))
@@ -78,10 +78,10 @@ test "the terrace's leak is headed by the terrace once both its reports are put 
   expect tab.texts(css(".finding h2")) == ["Drain stack B"]
   expect tab.is_visible("One fault here could explain reports from 3 of these 4 households.")
   set_cause(tab, "Damp ceiling at 1008, 29 Jul 2025", "Terrace roof")
-  expect list_heading(tab) == "Terrace roof: 2, 2, 0, 0"
+  expect list_heading(tab) == "Terrace roof: 2, 2, 0, 0 {took("2 reports")}"
   tab.click("Clusters")
   expect tab.texts(css(".figures"))[0] == "16 households · 5 outbreaks · 32 reports · 16 came back"
-  expect list_heading(tab) == "Drain stack B: 16, 32, 16, 4"
+  expect list_heading(tab) == "Drain stack B: 16, 32, 16, 4 {took("3 reports")}"
 }
 
 test "a cause holds even when symptoms needn't fit" {
@@ -95,6 +95,8 @@ test "a cause holds even when symptoms needn't fit" {
   set_cause(tab, "the picked report", "Terrace roof")
   expect chain_doors(tab) == "1001 1008"
   expect tab.texts(css(".chain time")) == ["28 Jul 2025", "29 Jul 2025"]
+  expect tab.texts(css(".taken-off h4")) == ["5 reports taken off this chain"]
+  expect tab.count(css(".taken-off li")) == 5
 }
 
 test "a report that's put down to its own floor doesn't put its door on the list" {
@@ -107,4 +109,57 @@ test "a report that's put down to its own floor doesn't put its door on the list
   tab.click("Evidence")
   printed = tab.texts(css(".panel .sheet"))[0]
   expect not printed.contains("602") and not printed.contains("506")
+}
+
+fn taken_off(tab: BrowserTab) -> List<Text> {
+  (doors, causes) = (tab.texts(css(".taken-off .door-plate")), tab.texts(css(".taken-off button")))
+  List.filled_by(doors.size, at => "{doors[at]}: {causes[at]}")
+}
+
+test "by keyboard, a report takes off one that it led to, and can be put back from there" {
+  set_time_limit(120s)
+  smell = "Cause of Sewage smell at 1007, 18 Mar 2026"
+  tab = open_tab("/")
+  tab_to(tab, smell)
+  press_keys(tab, "enter down enter")
+  expect taken_off(tab) == ["1007: Set aside", "1206: Not known"]
+  expect tab.is_focused(smell)
+  expect list_heading(tab) == "Drain stack B: 9, 10, 9, 0 {took("2 reports")}"
+  tab_to(tab, smell)
+  press_keys(tab, "enter up enter")
+  expect not tab.is_visible(css(".taken-off")) and tab.is_focused(smell)
+  expect list_heading(tab) == "Drain stack B: 10, 12, 10, 0"
+}
+
+test "the arrow keys record nothing on their way to a choice" {
+  tab = open_tab("/")
+  tab.focus("Cause of Damp ceiling at 703, 13 Mar 2026")
+  for key in ["down", "down", "down", "escape"] {
+    tab.press(key)
+    expect tab.count(css(".chain li")) == 12 and tab.count(css(".recorded")) == 0
+  }
+}
+
+test "setting the picked report aside takes off its whole chain, and the empty sheet says so" {
+  set_time_limit(120s)
+  tab = open_tab("/")
+  set_cause(tab, "Damp ceiling at 703, 5 Mar 2026", "Set aside")
+  expect taken_off(tab).size == 12 and taken_off(tab)[6] == "703: Set aside"
+  tab.click("Evidence")
+  expect tab.texts(css(".panel .method")) == [took("12 reports")]
+  tab.click("Trace")
+  set_cause(tab, "the picked report", "Not known")
+  expect list_heading(tab) == "Drain stack B: 10, 12, 10, 0"
+}
+
+test "a cause that takes nothing off leaves the sheet word for word as it was" {
+  set_time_limit(120s)
+  tab = open_tab("/")
+  tab.click("Evidence")
+  before = tab.texts(css(".panel .sheet"))
+  tab.click("Trace")
+  set_cause(tab, "the picked report", "Drain stack B")
+  expect tab.texts(css(".recorded > button")) == ["Drain stack B", "Drain stack B"]
+  tab.click("Evidence")
+  expect tab.texts(css(".panel .sheet")) == before
 }

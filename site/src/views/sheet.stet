@@ -9,7 +9,7 @@ import ../sample/calendar { date_text }
 import ../sample/tower
 import ./wording { days, reference, repair_text, return_text }
 
-pub view Sheet(title: Str, finding: Finding, search: Search, listed: Evidence) {
+pub view Sheet(title: Str, finding: Finding, search: Search, listed: Evidence, taken_off: Size) {
   <article class="sheet light">
     <header>
       <p class="eyebrow">"{tower.name} Tenants' Council · Evidence list · Made-up data"</p>
@@ -17,6 +17,7 @@ pub view Sheet(title: Str, finding: Finding, search: Search, listed: Evidence) {
     </header>
     if listed.entries.is_empty() {
       <p>"There are no reports to list. Trace a report, or try a longer span of days."</p>
+      if taken_off > 0 { <p class="method">{trimming_text(taken_off)}</p> }
     } else {
       <p class="verdict">{finding.sentence()}</p>
       <Totals listed={listed}/>
@@ -30,6 +31,7 @@ pub view Sheet(title: Str, finding: Finding, search: Search, listed: Evidence) {
         "{linking_text(search)} A link is a reason to inspect, and not proof of a cause. Each home "
         "counts as one household, however often it reported. Door numbers and descriptions appear "
         "only where the household has agreed."
+        if taken_off > 0 { " {trimming_text(taken_off)}" }
       </p>
     }
   </article>
@@ -96,6 +98,10 @@ fn linking_text(search: Search) -> Text {
   }
 
   text
+}
+
+fn trimming_text(taken_off: Size) -> Text {
+  "The council's own inquiries took {taken_off.with_noun("report", "reports")} off this list."
 }
 
 fn who(entry: Entry) -> Text {

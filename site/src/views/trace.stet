@@ -6,7 +6,7 @@ import ../rules/reports { Report }
 import ../rules/returns { failed_fix }
 import ../sample/calendar { date_text }
 import ./pieces { EvidenceButton, RouteIcon, SpanSlider }
-import ./rows { CausePicker, RowCause, Summary }
+import ./rows { CausePicker, RowCause, Summary, TakenOff }
 import ./wording { connection_text, days, reference, repair_text, return_text }
 
 pub view Trace() {
@@ -30,6 +30,7 @@ pub view Trace() {
   <ol class="chain" aria-label="The chain, by date">
     for report in inquiry.case.reports { <ChainRow report={report}/> }
   </ol>
+  <TakenOff reports={inquiry.taken_off} from="chain"/>
 }
 
 view Picked(report: Report) {
