@@ -14,7 +14,7 @@ limits site
   only site/src/app, site/src/views/browse, site/src/views/pieces, site/src/views/printing, site/src/views/ranking, site/src/views/stage, site/src/views/trace may use site/src/inquiry.stet
   only site/src/inquiry, site/src/notebook, site/src/drawing/timeline may use site/src/sample/log.stet
   only site/src/inquiry, site/src/views/browse, site/src/views/printing, site/src/views/rows, site/src/views/stage, site/src/views/trace may use site/src/notebook.stet
-  only site/src/views/trace may use site/src/views/rows.stet
+  only site/src/views/ranking, site/src/views/trace may use site/src/views/rows.stet
   only site/src/app, site/src/views/stage may use site/src/views/browse.stet, site/src/views/printing.stet, site/src/views/ranking.stet, site/src/views/stage.stet, site/src/views/trace.stet, site/src/drawing/building.stet, site/src/drawing/timeline.stet
 
 ui site/

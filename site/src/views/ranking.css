@@ -12,3 +12,4 @@
 .outbreaks { display: flex; flex-wrap: wrap; gap: 0.35rem; padding: 0 0.9rem 0.8rem 3.4rem }
 .outbreaks p { flex-basis: 100% }
 .outbreaks .next { margin-top: 0.3rem }
+.members { display: grid; gap: 0.4rem; margin: 0 0.5rem; padding: 0.3rem 0; border-top: 1px solid var(--border) }

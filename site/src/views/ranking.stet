@@ -4,7 +4,10 @@ import ../rules/clusters { Cluster, Outbreak }
 import ../rules/reports { households, log_days }
 import ../sample/calendar { date_text }
 import ./pieces { EvidenceButton, RouteIcon, SpanSlider }
+import ./rows { Rows, TakenOff }
 import ./wording { days, part_name }
+
+const open_summary = "open-cluster"
 
 pub view Ranking() {
   <header>
@@ -29,6 +32,7 @@ view Group(title: Str, is_recurring: Bool) {
     for at, cluster in inquiry.ranking
         if cluster.is_recurring() == is_recurring
         key part_name(cluster.part) {
+      // allow(old-index): the card uses its old rank only to see whether it has moved.
       <Card rank={at + 1} cluster={cluster}/>
     }
   </section>
@@ -37,11 +41,29 @@ view Group(title: Str, is_recurring: Bool) {
 view Card(rank: Int, cluster: Cluster) {
   is_open = inquiry.cluster?.part == cluster.part
 
+  fn keep_open() {
+    // The first is open without having been chosen, and would close if a cause lowered its rank.
+    inquiry.open_cluster(cluster.part)
+
+    // If this card has moved or gone, the member is taken to the one that's open.
+    now_at = inquiry.ranking.find_where(it => {
+      it.part == cluster.part and it.is_recurring() == cluster.is_recurring()
+    })
+
+    if now_at != rank - 1 { Window.focus(open_summary) }
+  }
+
   <article class="cluster route-{cluster.part.route().name}" class.open={is_open}>
     <button
       class="plain summary"
+      id={if is_open { open_summary }}
       aria-expanded={is_open}
-      on.click={inquiry.open_cluster(cluster.part)}
+      on.click={
+        inquiry.open_cluster(cluster.part)
+
+        // As a long cluster closes above this one, it could pull it out of sight.
+        Window.scroll_into_view(open_summary)
+      }
     >
       <span class="rank">"{rank}"</span>
       <strong><RouteIcon route={cluster.part.route()}/>{part_name(cluster.part)}</strong>
@@ -52,7 +74,13 @@ view Card(rank: Int, cluster: Cluster) {
       </span>
       <History outbreaks={cluster.outbreaks}/>
     </button>
-    if is_open { <Outbreaks cluster={cluster}/> }
+    if is_open {
+      <Outbreaks cluster={cluster}/>
+      <div class="members">
+        <Rows reports={cluster.reports()} label="The cluster, by date" on.record={keep_open()}/>
+        <TakenOff reports={inquiry.taken_off} from="cluster" on.record={keep_open()}/>
+      </div>
+    }
   </article>
 }
 

@@ -1,4 +1,5 @@
-import test_tabs { css, open_tab }
+import test_tabs { BrowserTab, css, open_tab, wait }
+import ../helpers { list_heading, pick, press_keys, set_cause, tab_to, took }
 
 with test_tabs
 
@@ -53,7 +54,7 @@ test "a span too short for any cluster leaves the building dark" {
   expect tab.count(css("p", text: "There are none at this span.")) == 2
   expect tab.count(css(".window.lit")) == 0
   tab.type("Span of days", "10")
-  expect tab.texts(css(".open strong")) == ["Main roof"]
+  expect tab.texts(css(".open .summary strong")) == ["Main roof"]
 }
 
 test "an outbreak's trace has all its reports, and may turn a corner to another wall" {
@@ -64,4 +65,85 @@ test "an outbreak's trace has all its reports, and may turn a corner to another 
   tab.click("14 Nov 2025 · 4 homes")
   expect in_outbreak.size == 4 and in_outbreak.all(it => tab.texts(css(".door-plate")).has(it))
   expect tab.texts(css(".finding h2")) == ["West wall, floors 11–14"]
+}
+
+fn open_name(tab: BrowserTab) -> List<Text> { tab.texts(css(".open .summary strong")) }
+
+fn open_cluster(tab: BrowserTab, name: Str) {
+  tab.click("Clusters")
+  tab.click(css(".summary strong", text: name))
+}
+
+test "an open cluster shows its reports, with their doors, descriptions and causes" {
+  tab = open_tab("/")
+  open_cluster(tab, "Terrace roof")
+  expect tab.texts(css(".rows .door-plate")) == ["1001", "1008"]
+  expect tab.texts(css(".rows q"))[1] == "A spreading stain over the sofa."
+  expect tab.texts(css(".rows button")) == ["Not known", "Not known"]
+}
+
+test "a cluster loses the reports that are put down to another part, and then vanishes" {
+  set_time_limit(120s)
+  floor = "Floor under door 602"
+  tab = open_tab("/")
+  open_cluster(tab, "Drain stack C")
+  expect list_heading(tab) == "Drain stack C: 4, 5, 3, 4"
+  set_cause(tab, "Water on the floor at 602, 30 Aug 2026", floor)
+  expect list_heading(tab)
+    == "Drain stack C: 3, 4, 2, 3 The council's own inquiries took 1 report off this list."
+  expect tab.texts(css(".open .taken-off .door-plate")) == ["602"]
+  expect tab.texts(css(".open .taken-off button")) == [floor]
+  for day in ["24", "27"] { set_cause(tab, "Damp ceiling at 506, {day} Aug 2026", floor) }
+  names = tab.texts(css(".summary strong"))
+  expect names.size == 9 and not names.has("Drain stack C")
+  expect open_name(tab) == ["Drain stack B"] and tab.is_focused(css(".open .summary"))
+  expect list_heading(tab) == "Drain stack B: 16, 35, 16, 4"
+  open_cluster(tab, floor)
+  expect list_heading(tab) == "Floor between two apartments: 2, 7, 4, 3"
+}
+
+test "a cluster shows an outbreak that was taken off it, and it can be put back from there" {
+  set_time_limit(120s)
+  tab = open_tab("/")
+  stain = "Damp ceiling at 1008, 29 Jul 2025"
+  pick(tab, stain)
+  set_cause(tab, "the picked report", "Terrace roof")
+  tab.click("Clusters")
+  expect tab.texts(css(".open h4")) == ["3 reports taken off this cluster"]
+  expect tab.count(css(".open .members > .rows li")) == 32
+  set_cause(tab, stain, "Not known")
+  expect list_heading(tab) == "Drain stack B: 16, 35, 16, 4"
+}
+
+test "by keyboard, a cluster that stops recurring stays open, and the focus stays with its report" {
+  set_time_limit(120s)
+  wall = "Cause of Damp wall at 107, 13 Oct 2025"
+  tab = open_tab("/")
+  open_cluster(tab, "North wall, floors 1–5")
+  tab_to(tab, wall)
+  press_keys(tab, "enter down enter")
+  expect tab.texts(css(".group:last-of-type .open .summary strong")) == ["North wall, floors 1–5"]
+  expect tab.is_focused(wall) and tab.count(css(".taken-off li")) == 3
+}
+
+test "the first cluster stays open when one of its causes lowers its rank" {
+  set_time_limit(120s)
+  tab = open_tab("/")
+  tab.click("Clusters")
+  tab.type("Span of days", "2")
+  expect open_name(tab) == ["Main roof"]
+  set_cause(tab, "Damp ceiling at 1405, 13 Jun 2025", "Set aside")
+  expect tab.texts(css(".summary strong"))[0] == "Drain stack B" and open_name(tab) == ["Main roof"]
+  expect tab.is_focused(css(".open .summary"))
+  expect list_heading(tab).ends_with(took("2 reports"))
+}
+
+test "a cluster that opens below a long one stays in sight" {
+  set_time_limit(120s)
+  tab = open_tab("/")
+  (width, height) = each((1280, 800), (360, 740))
+  tab.resize(width, height)
+  open_cluster(tab, "West wall, floors 11–14")
+  wait(1s)
+  expect 0.0 <= tab.bounding_box(css(".open .summary strong")).y < F64(height)
 }

@@ -10,6 +10,7 @@ time { color: var(--muted-foreground) }
 /* These homes aren't lit, so nor are their plates. */
 .taken-off { margin: 0; padding: 0.7rem 0 0; border-top: 2px dashed var(--border) }
 .taken-off h4 { margin: 0; font: 700 1.05rem var(--font-heading) }
+.taken-off > :is(h4, p) { padding-inline: 0.5rem }
 .taken-off .door-plate { background: none; box-shadow: inset 0 0 0 1px var(--muted-foreground); color: var(--muted-foreground) }
 
 /* A cause is quiet until it's recorded, so that it doesn't crowd the report. */
@@ -17,7 +18,7 @@ time { color: var(--muted-foreground) }
 .cause > :global(button) { width: auto; min-width: 0; min-height: 1.6rem; padding-block: 0; border-color: transparent; background-color: transparent; box-shadow: none; font-size: inherit; color: inherit }
 .cause > :global(button:hover), .recorded > :global(button) { border-color: var(--border); color: var(--foreground) }
 .recorded > :global(button) { font-weight: 600 }
-.row-cause { margin: 0 0 0.4rem 4.3rem }
+.row-cause { margin: 0.1rem 0 0.4rem 4.3rem }
 
 @media (pointer: coarse) {
   .cause > :global(button) { min-height: 2.25rem }

@@ -18,22 +18,22 @@ pub view Summary(report: Report, children: view() = view() {}) {
   </span>
 }
 
-pub view TakenOff(reports: [Report], from: Str) {
+pub view TakenOff(reports: [Report], from: Str, on.record) {
   if reports.is_empty() { return }
 
   <section class="taken-off">
     <h4>"{reports.size.with_noun("report", "reports")} taken off this {from}"</h4>
-    <p class="muted">"With no causes recorded, these would be in it."</p>
-    <Rows reports={reports} label="Taken off this {from}"/>
+    <p class="muted">"With no causes recorded, it would also have:"</p>
+    <Rows reports={reports} label="Taken off this {from}" on.record={on.record()}/>
   </section>
 }
 
-view Rows(reports: [Report], label: Str) {
+pub view Rows(reports: [Report], label: Str, on.record) {
   <ol class="rows" aria-label={label}>
     for report in reports {
       <li>
         <div class="report"><Summary report={report}/></div>
-        <RowCause report={report}/>
+        <RowCause report={report} on.record={on.record()}/>
       </li>
     }
   </ol>
@@ -41,12 +41,15 @@ view Rows(reports: [Report], label: Str) {
 
 // A change can move the row to another list. The keyboard's focus goes with it, but a pointer is
 // left where it is, since following would scroll the page.
-pub view RowCause(report: Report) {
+pub view RowCause(report: Report, on.record) {
   <div class="row-cause">
     <CausePicker
       report={report}
       id="cause-{Int(report.id)}"
-      on.pick={if value is :key { Window.focus("cause-{Int(report.id)}") }}
+      on.record={
+        on.record()
+        if value is :key { Window.focus("cause-{Int(report.id)}") }
+      }
       aria-label="Cause of {report.symptom.label} at {report.home.door}, {date_text(report.day)}"
     />
   </div>
@@ -54,7 +57,7 @@ pub view RowCause(report: Report) {
 
 // The browser's own select takes each option that an arrow key passes, so the way to a part would
 // lead through "Set aside", which can dissolve the cluster.
-pub view CausePicker(report: Report, on.pick: menus.PickedWith, ...button) {
+pub view CausePicker(report: Report, on.record: menus.PickedWith, ...button) {
   <span class="cause" class.recorded={report.cause is not :not_known}>
     <span aria-hidden="true">"Cause"</span>
     <menus.Select ...>
@@ -64,7 +67,7 @@ pub view CausePicker(report: Report, on.pick: menus.PickedWith, ...button) {
           selected={choice == report.cause}
           on.click={
             notebook.record(report.id, choice)
-            on.pick(value)
+            on.record(value)
           }
         >
           {cause_name(choice)}
