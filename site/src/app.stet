@@ -1,3 +1,4 @@
+import widgets/dialog
 import widgets/list_keys
 import ./inquiry { Panel }
 import ./views/browse { Browse }
@@ -28,6 +29,7 @@ view Page() {
         }
       </div>
     </main>
+    <dialog.ConfirmDialog/>
   </div>
 
   // The desk shows every door, so on paper it's replaced by this, however the printing was started.

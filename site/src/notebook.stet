@@ -20,4 +20,8 @@ pub live returned =
 
 pub fn report(id: ReportId) -> Report { @all[Int(id) - 1] }
 
-pub fn record(id: ReportId, cause: Cause) { @recorded[id] = cause }
+pub fn record(id: ReportId, cause: Cause) {
+  if cause is :not_known { _ = @recorded.swap_remove(id) } else { @recorded[id] = cause }
+}
+
+pub fn clear() { @recorded.clear() }

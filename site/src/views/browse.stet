@@ -3,6 +3,7 @@ import fields
 import time
 import extra/data_table { Query, column }
 import widgets/combobox
+import widgets/dialog
 import ../inquiry
 import ../notebook
 import ../rules/layout { Home, HomeId, Route }
@@ -10,7 +11,7 @@ import ../rules/reports { Report, ReportId, households }
 import ../sample/calendar
 import ../sample/tower
 import ./pieces { RouteIcon }
-import ./wording { connection_text }
+import ./wording { cause_name, connection_text }
 
 data Line {
   id: Int,
@@ -21,6 +22,7 @@ data Line {
   description: Text,
   status: Text,
   has_returned: Bool,
+  cause: Text?,
 }
 
 pub Line is fields.Fields
@@ -36,7 +38,12 @@ live columns = [
   column("status", "Status", filter: true),
 ]
 
-live lines = notebook.all.filter(it => @home is none or @home?.id == it.home.id).map(line_for)
+live needs_cause = @query.filter_value("cause") != ""
+
+live lines = notebook.all
+  .filter(it => @home is none or @home?.id == it.home.id)
+  .filter(it => not @needs_cause or it.cause is not :not_known)
+  .map(line_for)
 
 live table = data_table.table(
   @lines,
@@ -44,6 +51,7 @@ live table = data_table.table(
   @columns,
   @query,
   default_sort: "-date",
+  own_filters: ["cause"],
   on.query: @query = value,
 )
 
@@ -67,6 +75,7 @@ fn line_for(report: Report) -> Line {
     description: report.description,
     status: if report.fixed_on is none { "Still open" } else { "Marked fixed" },
     has_returned: notebook.returned.has(report.id),
+    cause: if report.cause is :not_known { none } else { cause_name(report.cause) },
   }
 }
 
@@ -87,6 +96,7 @@ pub view Browse() {
     <data_table.Filter table={@table} field="problem"/>
     <data_table.Filter table={@table} field="status"/>
   </div>
+  <CauseControls/>
   <data_table.Table table={@table} label="Repair reports" empty="This home has reported nothing.">
     view cell(line, field) {
       match field {
@@ -97,6 +107,33 @@ pub view Browse() {
     }
   </data_table.Table>
   <data_table.Footer table={@table}/>
+}
+
+view CauseControls() {
+  <div class="row">
+    <label>
+      <input
+        type="checkbox"
+        role="switch"
+        checked={@needs_cause}
+        on.change={@table.show(
+          @query.with_filter_value("cause", if checked { "recorded" } else { "" })
+        )}
+      />
+      "Only reports with a cause"
+    </label>
+    <button class="small end" on.click={await clear_causes()}>"Clear all causes"</button>
+  </div>
+}
+
+fn clear_causes() {
+  is_sure = await dialog.confirm(
+    "Clear all causes?",
+    detail: "Every report goes back to “Not known”, whether or not it's in the table now. This can't be undone.",
+    accept: "Clear them",
+    is_destructive: true,
+  )
+  if is_sure { notebook.clear() }
 }
 
 // The table's search can't single out a home, since it finds 202 in every year and 101 in 1101.
@@ -133,6 +170,7 @@ view Problem(line: Line) {
   </button>
   if line.has_returned { <small class="returned">" · came back"</small> }
   <small class="description">{line.description}</small>
+  if line.cause is some(cause) { <small class="cause">"Cause: {cause}"</small> }
 }
 
 view HomeCard(shown: Home) {

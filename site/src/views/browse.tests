@@ -1,4 +1,5 @@
 import test_tabs { BrowserTab, css, open_tab }
+import ../helpers { list_heading, press_keys, set_cause, strays, tab_to }
 import ../sample/log
 
 with test_tabs
@@ -64,4 +65,44 @@ test "each door that's typed opens that home, with all its reports and no other'
     expect tab.texts(css("tbody:has(.row-link) td:nth-child(2)"))
       == log.all_reports().filter(it => it.home.id == wanted.id).map(it => it.home.door)
   }
+}
+
+const causes_switch = "Only reports with a cause"
+
+test "the table shows each recorded cause, and can be limited to those that have one" {
+  set_time_limit(120s)
+  tab = open_tab("/")
+  set_cause(tab, strays[0], "Set aside")
+  set_cause(tab, "the picked report", "Floor under door 807")
+  set_cause(tab, "Damp ceiling at 703, 13 Mar 2026", "Drain stack B")
+  set_cause(tab, "Damp ceiling at 703, 13 Mar 2026", "Not known")
+  tab.click("Reports")
+  expect tab.texts(css(".tally")) == ["417 reports from 102 households"]
+  tab.click(causes_switch)
+  expect tab.texts(css("tbody td:nth-child(2)")) == ["703", "1406"]
+  expect tab.texts(css("tbody .cause")) == ["Cause: Floor under door 807", "Cause: Set aside"]
+  expect tab.texts(css(".window.lit .door")) == ["703", "1406"]
+
+  // As with a search, the limit mustn't hide the reports of a home that's opened.
+  tab.click(css(".door", text: "506"))
+  expect tab.texts(css(".tally")) == ["7 reports from 1 household"]
+  tab.click(causes_switch)
+  expect tab.texts(css(".tally")) == ["0 reports from 0 households"]
+  expect not tab.has_text(css(".panel"), "This home has reported nothing.")
+}
+
+test "clearing all causes asks first, and can be done by keyboard" {
+  set_time_limit(120s)
+  tab = open_tab("/")
+  for report in strays { set_cause(tab, report, "Set aside") }
+  tab.click("Reports")
+  tab.click(causes_switch)
+  tab.click("Clear all causes")
+  if each(false, true) { tab.press("escape") } else { tab.click("Cancel") }
+  expect tab.count(css("tbody .cause")) == 3
+  press_keys(tab, "enter")
+  tab_to(tab, "Clear them")
+  press_keys(tab, "enter")
+  expect tab.count(css("tbody .cause")) == 0 and tab.is_focused("Clear all causes")
+  expect list_heading(tab) == "Drain stack B: 10, 12, 10, 0"
 }

@@ -99,6 +99,24 @@ test "nor is an open list of doors" {
   expect not tab.screen().contains("602")
 }
 
+test "nor an open list of causes, or the question about clearing them" {
+  set_time_limit(120s)
+  tab = open_with_ticks()
+  tab.set_printing(true)
+  sheet = tab.screen()
+  tab.set_printing(false)
+  if each(false, true) {
+    tab.click("Cause of the picked report")
+    expect tab.is_visible(role(:option, "Floor under door 807"))
+  } else {
+    for control in ["Reports", "Clear all causes"] { tab.click(control) }
+    expect tab.is_visible(role(:dialog))
+  }
+
+  tab.set_printing(true)
+  expect tab.is_visible(css(".printout .sheet")) and tab.screen() == sheet
+}
+
 // Whatever on the sheet could be a door's number or a report's. Years and counts of days aren't.
 fn numbers_in(text: Str) -> List<Text> {
   var words: List<Text> = [""]
