@@ -1,6 +1,7 @@
 import widgets/dialog
 import widgets/list_keys
 import ./inquiry { Panel }
+import ./notebook
 import ./views/browse { Browse }
 import ./views/printing { Printing, Printout }
 import ./views/ranking { Ranking }
@@ -12,6 +13,7 @@ view Page() {
     <Stage/>
     <main class="paperwork" tabindex="-1">
       <PanelTabs/>
+      <CausesWarning/>
       // The key starts each panel at its top, wherever the last one was scrolled to.
       <div
         id="panel"
@@ -34,6 +36,19 @@ view Page() {
 
   // The desk shows every door, so on paper it's replaced by this, however the printing was started.
   <div class="printout"><Printout/></div>
+}
+
+// Causes bear on every panel, so this is above them all.
+view CausesWarning() {
+  if notebook.is_unsaved {
+    <p class="alert warning causes-warning" role="alert">
+      "The causes couldn't be saved. They apply in this tab, and will be lost with it."
+    </p>
+  } else if notebook.is_unreadable {
+    <p class="alert warning causes-warning" role="alert">
+      "The saved causes couldn't be read, so every cause is “Not known”."
+    </p>
+  }
 }
 
 // Opening Trace or Clusters changes the list, so the arrow keys move only the focus. A tab is a
