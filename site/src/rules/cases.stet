@@ -118,8 +118,10 @@ pub fn explained_by(part: Part, reports: [Report]) -> Size {
 
 // A part gets no household from reports that are set aside, or put down to another.
 pub proof fn other_causes_never_count(part: Part, reports: [Report]) {
-  claim explained_by(part, reports)
-    <= households(reports.filter(it => it.cause is :not_known or it.cause == Cause.part(part))).size
+  spec open = reports.filter(it => it.cause is :not_known or it.cause == Cause.part(part))
+  claim explained_by(part, reports) <= households(open).size
+
+  clusters.more_reports_have_more_households(reports.filter(it => it.points_to(part)), open)
 }
 
 // What's printed under the title. It holds only counts, so it can't name a door.

@@ -122,7 +122,7 @@ pub proof fn no_outbreak_is_missed(run: [Report], part: Part, log: [Report], spa
   more_reports_have_more_households(run, whole)
 }
 
-proof fn more_reports_have_more_households(fewer: [Report], more: [Report]) {
+pub proof fn more_reports_have_more_households(fewer: [Report], more: [Report]) {
   require every report in fewer { more.has(report) }
 
   claim households(fewer).size <= households(more).size
@@ -177,7 +177,13 @@ fn runs_about(part: Part, log: [Report], span: Int) -> List<Outbreak> {
 
   claim are_apart(result, span)
 
-  runs(log.filter(it => it.points_to(part)).sorted_by(it => it.day), span)
+  about = log.filter(it => it.points_to(part)).sorted_by(it => it.day)
+  prove if log.all_distinct(it => it.id) { about.all_distinct(it => it.id) }
+  prove every report: Report {
+    about.has(report) == (log.has(report) and report.points_to(part))
+  }
+
+  runs(about, span)
 }
 
 // Cuts reports that are in order of date wherever more than `span` days pass without one.
