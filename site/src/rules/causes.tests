@@ -1,4 +1,7 @@
+import random
+import ../sample/log
 import ./cases
+import ./evidence
 import ./helpers { doors, home, report }
 import ./returns { failed_fix }
 
@@ -15,43 +18,44 @@ test "a report can be put down to each part that its home touches and its sympto
 }
 
 test "a chain breaks at a report that's set aside, and one that's picked has no chain" {
-  log = [
+  made = [
     report("104", 0, :slow_drain),
     report("303", 8, :slow_drain),
     report("503", 16, :slow_drain, cause: :set_aside),
     report("703", 24, :slow_drain),
   ]
   follows_chain = each(true, false)
-  expect doors(chain(log[1], log, Search {}, follows_chain).map(it => it.report)) == ["303", "104"]
-  expect cases.of_chain(chain(log[2], log, Search {}, follows_chain), Search {}) == cases.Case {}
+  expect doors(chain(made[1], made, Search {}, follows_chain).map(it => it.report))
+    == ["303", "104"]
+  expect cases.of_chain(chain(made[2], made, Search {}, follows_chain), Search {}) == cases.Case {}
 }
 
 test "the next report takes the place of a return that's set aside, whose own repair has none" {
-  log = [
+  made = [
     report("703", 10, :mold, fixed_on: 20),
     report("703", 30, :mold, fixed_on: 40),
     report("703", 50, :mold),
   ]
   (aside, repair) = each((1, 20), (0, 40))
-  left = counted(apply(Map.of([log[aside]], it => (it.id, Cause.set_aside)), log))
+  left = counted(apply(Map.of([made[aside]], it => (it.id, Cause.set_aside)), made))
   expect left.size == 2 and failed_fix(left[0], left) is none
   expect failed_fix(left[1], left) == repair
 }
 
 test "a report that was only reached through another is taken off with it" {
-  log = [
+  made = [
     report("104", 0, :slow_drain),
     report("303", 8, :slow_drain, cause: :set_aside),
     report("503", 16, :slow_drain),
     report("703", 99, :slow_drain, cause: :set_aside),
   ]
-  (follows_chain, expected) = each((true, log[1..3]), (false, log[1..2]))
-  steps = chain(log[0], log, Search {}, follows_chain)
-  expect taken_off_chain(steps, log[0], log, Search {}, follows_chain) == expected
+  (follows_chain, expected) = each((true, made[1..3]), (false, made[1..2]))
+  steps = chain(made[0], made, Search {}, follows_chain)
+  expect taken_off_chain(steps, made[0], made, Search {}, follows_chain) == expected
 }
 
 test "an outbreak that's left too small is taken off its cluster whole" {
-  log = [
+  made = [
     report("104", 0, :slow_drain),
     report("303", 1, :slow_drain),
     report("503", 2, :slow_drain),
@@ -60,5 +64,85 @@ test "an outbreak that's left too small is taken off its cluster whole" {
     report("503", 52, :slow_drain),
     report("703", 99, :slow_drain, cause: :set_aside),
   ]
-  expect taken_off_cluster(clusters.rank(counted(log), 10)[0], log, 10) == log[3..6]
+  expect taken_off_cluster(clusters.rank(counted(made), 10)[0], made, 10) == made[3..6]
+}
+
+// The sample, with a random one of its choices for about one report in four.
+fn with_random_causes(seed: Int) -> List<Report> {
+  var rng = random.new(seed), recorded = Map<ReportId, Cause>()
+  for each_report in log.all_reports() {
+    offered = choices(each_report)
+    if rng.chance(0.4) { recorded[each_report.id] = offered[rng.below(offered.size)] }
+  }
+
+  apply(recorded, log.all_reports())
+}
+
+fn ids(reports: [Report]) -> List<Int> { reports.map(it => Int(it.id)).sorted() }
+
+// The model gives the rules only reports with no causes, and applies the ticket's words itself.
+fn plain(reports: [Report]) -> List<Report> { reports.map(it => log.report(it.id)) }
+
+fn model_chain(
+  picked: Report,
+  whole: [Report],
+  search: Search,
+  follows_chain: Bool,
+) -> List<Report> {
+  if picked.cause is :set_aside { return [] }
+  var found: List<Report> = [picked], at = 0
+  while at < found.size and (follows_chain or at == 0) {
+    from = copy found[at]
+    for other in whole {
+      shared = search.shared_parts(log.report(from.id), log.report(other.id))
+      is_linked = shared.any(part => {
+        [from.cause, other.cause].all(it => it is :not_known or it == Cause.part(part))
+      })
+
+      if is_linked and not found.has(other) { found.push(other) }
+    }
+
+    at += 1
+  }
+
+  found
+}
+
+test "with random causes, chains, their lists and what's taken off agree with a plain model" {
+  set_time_limit(120s)
+  whole = with_random_causes(each(1, 2))
+  (search, follows_chain) = each(
+    (Search {}, true),
+    (Search { span: 3, needs_fitting_symptom: false }, true),
+    (Search { span: 30, routes: [:drain, :above], needs_fitting_symptom: false }, false),
+  )
+  left = plain(whole.filter(it => it.cause is not :set_aside))
+  for picked in whole {
+    steps = chain(picked, whole, search, follows_chain)
+    listed = cases.of_chain(steps, search).reports
+    expect ids(listed) == ids(model_chain(picked, whole, search, follows_chain))
+    expect evidence.compile(listed, counted(whole), []) == evidence.compile(plain(listed), left, [])
+
+    // A cause never adds a report, so those listed and those taken off are the untrimmed chain.
+    expect ids(listed + taken_off_chain(steps, picked, whole, search, follows_chain))
+      == ids(model_chain(log.report(picked.id), log.all_reports(), search, follows_chain))
+  }
+}
+
+test "and so do clusters" {
+  set_time_limit(120s)
+  (whole, span) = (with_random_causes(each(1, 2, 3)), each(3, 10, 60))
+  ranked = clusters.rank(counted(whole), span)
+  untrimmed = clusters.rank(log.all_reports(), span)
+  expect ranked.all(cluster => untrimmed.any(it => it.part == cluster.part))
+  for before in untrimmed {
+    open = whole.filter(it => it.cause is :not_known or it.cause == Cause.part(before.part))
+    expected = clusters.rank(plain(open), span).filter(it => it.part == before.part)
+    found = ranked.filter(it => it.part == before.part)
+    expect found.map(it => it.outbreaks.map(ids)) == expected.map(it => it.outbreaks.map(ids))
+    for cluster in found {
+      expect ids(cluster.reports() + taken_off_cluster(cluster, whole, span))
+        == ids(before.reports())
+    }
+  }
 }
