@@ -1,9 +1,9 @@
 #!/usr/bin/env node
-// Kills Chromium just after a household has withdrawn, and opens the page again. A page test can't.
+// Kills Chromium just after a withdrawal or a cause, and opens the page again. A page test can't.
 import assert from "node:assert/strict";
 import { setTimeout as sleep } from "node:timers/promises";
 import { chromiumOrSkip, withProfile, withTab } from "./support/chromium.mjs";
-import { namedDoors, serveSite, setAgreed } from "./support/site.mjs";
+import { namedDoors, serveSite, setAgreed, setAside } from "./support/site.mjs";
 
 const chromium = chromiumOrSkip();
 const url = await serveSite();
@@ -62,3 +62,25 @@ for (const isFirstVisit of [true, false]) {
   await checkCrash({ isFirstVisit, isFull: true, ticked, kept: others });
   await checkCrash({ isFirstVisit, isFull: true, ticked, late: "406 504", kept: "" });
 }
+
+// A cause outlasts a crash too, and doesn't bring back a tick that was withdrawn before it.
+await withProfile(async (profile) => {
+  const outcome = async (run) => `${await run(namedDoors)}, ${await run(() => document.querySelectorAll(".taken-off li").length)} off`;
+
+  await withTab(chromium, profile, async ({ call, run, click }) => {
+    await call("Page.navigate", { url });
+    await click("Evidence");
+    await run(setAgreed, "104 703", true);
+    await run(setAgreed, "703", false);
+    await click("Trace");
+    await run(setAside, "Sewage smell at 1007, 18 Mar 2026");
+    await sleep(2000);
+  }, { endsInCrash: true });
+
+  await withTab(chromium, profile, async ({ call, run, click }) => {
+    await call("Page.navigate", { url });
+    await click("Trace");
+    for (let tries = 0; tries < 100 && (await outcome(run)) !== "104, 2 off"; tries++) await sleep(100);
+    assert.equal(await outcome(run), "104, 2 off");
+  });
+});

@@ -3,7 +3,7 @@
 import assert from "node:assert/strict";
 import { chromiumOrSkip, withProfile, withTab } from "./support/chromium.mjs";
 import { pageTexts } from "./support/pdf.mjs";
-import { namedDoors, serveSite, setAgreed } from "./support/site.mjs";
+import { namedDoors, serveSite, setAgreed, setAside } from "./support/site.mjs";
 
 const papers = { A4: { paperWidth: 8.27, paperHeight: 11.69 }, Letter: { paperWidth: 8.5, paperHeight: 11 } };
 const agreeing = "104 107 207 303 506 608 703 808 1001 1101 1203 1301 1401 1406";
@@ -56,6 +56,21 @@ await withProfile((profile) => withTab(chromium, profile, async ({ call, run, cl
   });
   await click("Evidence");
   await checkPrintout("The whole log", 417);
+
+  await click("Trace");
+  await run(setAside, "Sewage smell at 1007, 18 Mar 2026");
+  await click("Evidence");
+  await checkPrintout("The whole log but one", 416);
+
+  // Stet's look prints an open dialog in place of the page, and this one mustn't be.
+  await click("Reports");
+  await click("Clear all causes");
+  const { data } = await call("Page.printToPDF", papers.A4);
+  const printed = squeezed(pageTexts(Buffer.from(data, "base64")).join(""));
+  assert.ok(printed === (await texts(".printout"))[0], "the question about causes shouldn't be printed");
+  assert.ok(printed.endsWith(squeezed("The council's own inquiries took 1 report off this list.")));
+  await click("Cancel");
+  await click("Evidence");
 
   // This comes last, since nothing more can be printed while the browser's dialog is open.
   await run(() => {

@@ -6,7 +6,7 @@ import { extname, join } from "node:path";
 
 const types = { ".html": "text/html", ".js": "text/javascript", ".css": "text/css" };
 
-// These two run in the page. This one gives each of these households on the list that answer.
+// These three run in the page. This one gives each of these households on the list that answer.
 export function setAgreed(doors, hasAgreed) {
   for (const door of doors.split(" ")) {
     const box = document.querySelector(`[aria-label='Door ${door} has agreed']`);
@@ -15,6 +15,14 @@ export function setAgreed(doors, hasAgreed) {
 }
 
 export const namedDoors = () => [...new Set(document.querySelector(".printout").textContent.match(/(?<=door )\d+/g))].join(" ");
+
+export async function setAside(report) {
+  document.querySelector(`[aria-label='Cause of ${report}']`).click();
+  const find = () => [...document.querySelectorAll("[role=option]")].find((it) => it.textContent.trim() === "Set aside");
+  while (!find()) await new Promise(requestAnimationFrame);
+  find().click();
+  await new Promise(requestAnimationFrame);
+}
 
 // Returns the page's address.
 export async function serveSite() {
