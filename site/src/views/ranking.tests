@@ -138,6 +138,17 @@ test "the first cluster stays open when one of its causes lowers its rank" {
   expect list_heading(tab).ends_with(took("2 reports"))
 }
 
+test "the longest cause fits a small phone" {
+  set_time_limit(120s)
+  wall = "South wall, floors 11–14"
+  tab = open_tab("/")
+  tab.resize(320, 640)
+  open_cluster(tab, wall)
+  set_cause(tab, "Leaking window at 1301, 14 Nov 2025", wall)
+  expect tab.texts(css(".recorded > button")) == [wall]
+  for box in ["html", ".panel", ".members"] { expect not tab.overflows_horizontally(css(box)) }
+}
+
 test "a cluster that opens below a long one stays in sight" {
   set_time_limit(120s)
   tab = open_tab("/")

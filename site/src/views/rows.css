@@ -14,7 +14,7 @@ time { color: var(--muted-foreground) }
 .taken-off .door-plate { background: none; box-shadow: inset 0 0 0 1px var(--muted-foreground); color: var(--muted-foreground) }
 
 /* A cause is quiet until it's recorded, so that it doesn't crowd the report. */
-.cause { display: inline-flex; align-items: center; gap: 0.25rem; font-size: 0.8rem; color: var(--muted-foreground) }
+.cause { display: inline-flex; flex-wrap: wrap; align-items: center; gap: 0 0.25rem; font-size: 0.8rem; color: var(--muted-foreground) }
 .cause > :global(button) { width: auto; min-width: 0; min-height: 1.6rem; padding-block: 0; border-color: transparent; background-color: transparent; box-shadow: none; font-size: inherit; color: inherit }
 .cause > :global(button:hover), .recorded > :global(button) { border-color: var(--border); color: var(--foreground) }
 .recorded > :global(button) { font-weight: 600 }
