@@ -13,12 +13,16 @@ written in Stet, whose pages are experimental, and has been tried only in Chromi
 ## Using it
 
 1. **Reports.** Pick one from the table or the timeline. Click a window, or type its number in
-   "Go to door", to see that home's layout and reports.
+   "Go to door", to see that home's layout and reports. The table shows each recorded cause, can be
+   limited to the reports that have one, and has "Clear all causes".
 2. **Trace.** Choose which connections to follow, and a span of days. The chain of related reports
    lights up on the building, and the page names the part that could explain the most households.
 3. **Clusters.** See the parts around which complaints gather, with the recurring ones first.
 4. **Evidence.** Tick the households that have agreed to be named, and print the list for the chain
    or the cluster that you opened last. The ticks are kept in this browser.
+
+In Trace and in the open cluster, each report has a **Cause**, for what a member learned on a visit.
+The reports that causes took off are shown under the rest, and their causes can be changed there too.
 
 Among the tabs, the arrow keys, Home and End move the focus, and Enter or Space opens the panel. So
 a tab that's only passed over doesn't change the list.
@@ -34,7 +38,7 @@ tested.
 
 | Rule | Proved | Only tested |
 |-|-|-|
-| Homes are linked by the recorded layout | Two reports are linked exactly when they're within the span, and their homes touch the same part of a chosen kind, which both symptoms fit if that's asked for. Touching and fitting are as in the next section. Changing a door number never changes a link. | The sample layout. Whether the table of symptoms suits a real building isn't checked at all. |
+| Homes are linked by the recorded layout | Two reports are linked exactly when they're within the span, and their homes touch the same part of a chosen kind, which both symptoms fit if that's asked for, and which neither report's cause rules out. Touching and fitting are as in the next section. Changing a door number never changes a link. | The sample layout. Whether the table of symptoms suits a real building isn't checked at all. |
 | Related reports are chained | A chain has every report that links lead to from the picked one, once each, and no other. With "Follow links of links" off, it has just the picked one and those linked straight to it, all of which are in the full chain. The first three counts above it are of the other reports, those in the span, and those linked. | The count "along the chain", the reason beside each report, and which lines are drawn. |
 | The likeliest part is named | No part of a chosen kind explains more of a chain's households than its suspect, which explains at least two. There's no suspect only if none does. The finding's counts are of the households that the suspect explains, and of all on the list. It says that no part explains two only if that's so. | Which part wins a tie, and the wording of the title, the finding and the sheet's closing note. |
 | One home is one household | The households of some reports are just their homes, once each, in the order of their first reports, which the sheet's letters follow. The evidence list, the finding and each cluster count them so, and no outbreak is from one home alone. | That no two households get the same letters. |
@@ -42,14 +46,18 @@ tested.
 | Faults that returned are listed | A report is marked as a return exactly when it's the first of its symptom from its home since the latest day on which that was marked fixed. A list has just the returns described below, in that order. If a listed fault from the log was marked fixed and then reported again, the list has its return, once. | The wording of the lines, and the total "Came back". |
 | What's still open is counted | "Still open" is the number of listed reports and unlisted returns that were never marked fixed. On a list of reports from the log, it's 0 exactly when every report and return on the list was marked fixed. | That the sheet shows that total, and says which ones are open, which is read back for every cluster, and every chain of two or more, at the opening settings. |
 | Nobody is named without agreeing | The list has an entry for each report and each return, which has that report's own door number, description and number if and only if its home agreed. The title depends only on the suspected part, and is the same for every floor. The finding holds only counts, by its type. A tick changes the list of agreements for its own household alone. | That other withheld doors, words and numbers would change nothing that a sheet is given. That the sheet shows no more, which is read back for every cluster, and every chain of two or more, at the opening settings. That the browser prints only the sheet from any panel. That a new browser names nobody. The saving of ticks, with full, damaged or cleared storage, in random sessions of three tabs, and across a crash on a first or a later visit. |
-| The keyboard and the mouse give the same list | Nothing. | Going from each panel to each other one, both ways round and by Home and End, after either a chain or a cluster. That the keyboard can reach the list of another chain, and of another cluster. |
+| A recorded cause is respected | A report's choices are just those given below. It's never linked through, or counted toward, any part but its cause, and a cause never adds a link. One that's set aside is in no chain or cluster, and is no list's return. A chain is empty exactly when its picked report is set aside. With no causes, the rules are given the log unchanged. | That the page gives the counts above a chain, and the returns, the log without those set aside. Chains, lists and clusters are also compared with a plain model, under random causes. |
+| The landlord is told what was taken off | The reports taken off a chain or a cluster are just those that it would have with no causes, and doesn't have now. | That these and the listed ones add up to the untrimmed list. That the screen shows them, and the closing note counts them. |
+| Causes are kept, and name nobody | Nothing. | Saving, other tabs, full or damaged storage, and a crash. That recording and clearing leave the ticks alone, even unsaved ones. |
+| The keyboard and the mouse give the same list | Nothing. | Going from each panel to each other one, both ways round and by Home and End, after either a chain or a cluster. That the keyboard can reach the list of another chain, and of another cluster, and can change and clear causes. |
 | The list can be printed | Nothing. | That the Print button starts a printout. That lists of 12, 35 and 417 reports, on A4 and Letter, have just the preview's text, with no entry, return or block of the chart split between pages. |
 
-The compiler enforces the limits in package.stet: only consent.stet and seal.stet use the browser's
-storage, and the sheet can't use the inquiry, the log's reports or the views that show them. It can
-read the tower's layout, but isn't told which homes are on its list.
+The compiler enforces the limits in package.stet: only consent.stet, seal.stet and notebook.stet use
+the browser's storage, and only the Evidence panel's file can call for a tick to change. The sheet
+can't use the inquiry, the causes, the log's reports or the views that show them. It can read the
+tower's layout, but isn't told which homes are on its list.
 
-The ranking checks at run time that its span isn't below zero, which the slider can't give.
+The rules for clusters check at run time that the span isn't below zero, which the slider can't give.
 `stet review --guards` lists the indexes and sums that are also checked as they run.
 
 ## Which symptoms fit which part
@@ -92,12 +100,16 @@ its own floor, and the floor of the home above it.
   picked, it has no chain, and its list has no reports.
 - **A report is taken off** a chain or a cluster if it would be in it with no causes recorded, at the
   same settings, and isn't now. So if the picked report is set aside, its whole chain is taken off.
-  The sheet's closing note ends with how many were, and the sheet says nothing else about causes.
+  The sheet's closing note ends with how many were, even on an empty list, and the sheet says
+  nothing else about causes.
 - **If the open cluster vanishes,** the first stands in. One that only changes rank as a member
   records its causes stays open.
 - **Causes are kept in this browser,** and its other tabs follow them. If they can't be saved, they
-  apply in that tab alone, and the page says so. If the saved ones can't be read, or one of them
-  isn't among its report's choices, every cause is "Not known", and the page says that.
+  apply in that tab alone, which says so, and doesn't follow the others until it has saved or been
+  reloaded. If the saved ones can't be read, or one of them isn't among its report's choices, every
+  cause is "Not known", and the page says that until a cause is recorded or they're cleared.
+- **A cause is recorded only when it's chosen,** and not as an arrow key passes it. If that moves its
+  report to or from those taken off, the keyboard's focus goes with it.
 - Recording or clearing causes never changes who has agreed to be named.
 
 ## Choices that the brief left open
@@ -137,14 +149,16 @@ its own floor, and the floor of the home above it.
 ## The code
 
 In site/src, rules/ has the rules, sample/ has the tower and its log, drawing/ has the pictures, and
-views/ has the panels and the sheet. inquiry.stet and consent.stet hold the shared state, and
-seal.stet notices a lost withdrawal. test/print.mjs prints to PDF in Chromium, and reads that back.
-test/crash.mjs kills Chromium after a withdrawal.
+views/ has the panels and the sheet. inquiry.stet, consent.stet and notebook.stet, which has the
+causes, hold the shared state, and seal.stet notices a lost withdrawal. test/print.mjs prints to PDF
+in Chromium, and reads that back. test/crash.mjs kills Chromium after a withdrawal or a cause.
 
-It uses Stet's look, data_table, zoomable, combobox, list_keys, tooltips and icons. These parts were left:
+It uses Stet's look, data_table, zoomable, combobox, menus, dialog, list_keys, tooltips and icons.
+These parts were left:
 
 - tabs, since it selects each tab that an arrow key passes, and reports that just as it does a click.
-- data_table for the printed list, which is a document to read, with nothing to sort or page.
+- data_table for the printed list, which is a document to read, with nothing to sort or page, and
+  for a cluster's reports, which go by date and read as a chain's do.
 - dialog for the print preview, since an open dialog is printed in place of the page, and the sheet
   has to be the only thing that can be.
 - combobox's MultiSelect for the connections and the agreements, since the unticked choices matter

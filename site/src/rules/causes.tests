@@ -67,7 +67,7 @@ test "an outbreak that's left too small is taken off its cluster whole" {
   expect taken_off_cluster(clusters.rank(counted(made), 10)[0], made, 10) == made[3..6]
 }
 
-// The sample, with a random one of its choices for about one report in four.
+// The sample, with a random one of its choices for two reports in five.
 fn with_random_causes(seed: Int) -> List<Report> {
   var rng = random.new(seed), recorded = Map<ReportId, Cause>()
   for each_report in log.all_reports() {
