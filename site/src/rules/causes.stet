@@ -99,7 +99,11 @@ pub fn taken_off_cluster(cluster: Cluster, log: [Report], span: Int) -> List<Rep
   missing(clusters.around(cluster.part, log.map(uncaused), span).reports(), cluster.reports(), log)
 }
 
-fn uncaused(report: Report) -> Report { Report { ..report, cause: :not_known } }
+fn uncaused(report: Report) -> Report {
+  claim result.cause is :not_known and Report { ..result, cause: report.cause } == report
+
+  Report { ..report, cause: :not_known }
+}
 
 // They're taken from the log, so that they have their causes.
 fn missing(before: [Report], now: [Report], log: [Report]) -> List<Report> {

@@ -209,6 +209,8 @@ fn runs(reports: [Report], span: Int) -> List<Outbreak> {
   var found = List<Outbreak>(), start = 0
   for end in 1..reports.size + 1 {
     invariant 0 <= start < end and (end > reports.size) == (start == reports.size)
+
+    // Each finished run ends more than the span before all that's left.
     invariant every run in found {
       every report in run {
         every at in start..reports.size { reports[at].day - report.day > span }
