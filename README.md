@@ -101,7 +101,14 @@ its own floor, and the floor of the home above it.
 - **A report is taken off** a chain or a cluster if it would be in it with no causes recorded, at the
   same settings, and isn't now. So if the picked report is set aside, its whole chain is taken off.
   The sheet's closing note ends with how many were, even on an empty list, and the sheet says
-  nothing else about causes.
+  nothing else about them.
+- **A listed report that's put down to a part** has one more line, boxed, at the end of its entry:
+  "Cause found by the council: Drain stack B." That's its own cause, whatever the title is, and
+  whether or not its household agreed. No other entry has the line, and nor has a line about a return.
+- **That line names a floor by its door,** as in "Floor under door 602", only if both that door's
+  household and the report's own have agreed. Otherwise it says "Floor between two apartments". The
+  door may be that of a neighbor who isn't on the list, and on a withheld entry it would say just
+  where that home is.
 - **If the open cluster vanishes,** the first stands in. One that only changes rank as a member
   records its causes stays open.
 - **Causes are kept in this browser,** and its other tabs follow them. If they can't be saved, they
