@@ -1,7 +1,8 @@
 import random
 import ../sample/log
+import ../sample/tower
 import ./cases
-import ./evidence
+import ./evidence { Evidence }
 import ./helpers { doors, home, report }
 import ./returns { failed_fix }
 
@@ -108,6 +109,21 @@ fn model_chain(
   found
 }
 
+// With nobody named, it's the list of the same reports with no causes, plus each one's part.
+fn model_list(listed: [Report], whole: [Report], left: [Report]) -> Evidence {
+  var list = evidence.compile(plain(listed), left, [], tower.homes)
+  for at, each_report in listed { list.entries[at].cause = part_found(each_report) }
+  for at, again in returns_of(plain(listed), left) {
+    list.returns[at].entry.cause = part_found(whole[Int(again.id) - 1])
+  }
+
+  list
+}
+
+fn part_found(caused: Report) -> Text? {
+  if caused.cause is :part(part) { part.label() } else { none }
+}
+
 test "with random causes, chains, their lists and what's taken off agree with a plain model" {
   set_time_limit(120s)
   whole = with_random_causes(each(1, 2))
@@ -121,7 +137,8 @@ test "with random causes, chains, their lists and what's taken off agree with a 
     steps = chain(picked, whole, search, follows_chain)
     listed = cases.of_chain(steps, search).reports
     expect ids(listed) == ids(model_chain(picked, whole, search, follows_chain))
-    expect evidence.compile(listed, counted(whole), []) == evidence.compile(plain(listed), left, [])
+    expect evidence.compile(listed, counted(whole), [], tower.homes)
+      == model_list(listed, whole, left)
 
     // A cause never adds a report, so those listed and those taken off are the untrimmed chain.
     expect ids(listed + taken_off_chain(steps, picked, whole, search, follows_chain))

@@ -15,6 +15,8 @@ pub data Entry {
   fixed_on: Day?,
   failed_fix: Day?,
   details: Details?,
+  // The name of the part that it was put down to. A Part would tell the sheet whose floor it is.
+  cause: Text? = none,
 }
 
 // A report of a fault that came back. It `is_listed` if it's also one of the list's own entries.
@@ -28,10 +30,11 @@ pub data Evidence {
 }
 
 // Lists the chosen reports in the order given. `agreed` has the homes that have agreed to share
-// their details, and silence isn't agreement.
-pub fn compile(chosen: [Report], log: [Report], agreed: [HomeId]) -> Evidence {
+// their details, and silence isn't agreement. `building` has every home, since a cause can be the
+// floor of one that has no report.
+pub fn compile(chosen: [Report], log: [Report], agreed: [HomeId], building: [Home]) -> Evidence {
   claim result.entries.size == chosen.size
-  claim every at, entry in result.entries { is_fair_copy(entry, chosen[at], agreed) }
+  claim every at, entry in result.entries { is_fair_copy(entry, chosen[at], agreed, building) }
   claim every at, entry in result.entries { entry.failed_fix == failed_fix(chosen[at], log) }
   claim every at, entry in result.entries {
     households(chosen)[entry.household] == chosen[at].home.id
@@ -42,7 +45,7 @@ pub fn compile(chosen: [Report], log: [Report], agreed: [HomeId]) -> Evidence {
   claim result.returns.size == returns_of(chosen, log).size
   claim every at, line in result.returns {
     report = returns_of(chosen, log)[at]
-    is_fair_copy(line.entry, report, agreed)
+    is_fair_copy(line.entry, report, agreed, building)
       and line.entry.failed_fix == failed_fix(report, log)
       and households(chosen)[line.entry.household] == report.home.id
       and line.is_listed == chosen.any(it => it.id == report.id)
@@ -76,6 +79,19 @@ pub fn compile(chosen: [Report], log: [Report], agreed: [HomeId]) -> Evidence {
     line.entry.details is none or agreed.has(households(chosen)[line.entry.household])
   }
 
+  // A finding is never left out, and never made up.
+  claim every at, entry in result.entries {
+    (entry.cause is not none) == (chosen[at].cause is :part(_))
+  }
+
+  // A floor never gives away a door that wasn't agreed to, nor places a withheld household by one.
+  claim every at, entry in result.entries {
+    if chosen[at].cause is :part(:floor_of(upper)) {
+      entry.cause == "Floor between two apartments"
+        or (agreed.has(upper) and entry.details is not none)
+    }
+  }
+
   // A listed repair never seems to have held if the fault was reported again, anywhere in the log.
   claim every repaired in chosen {
     every later in log {
@@ -90,9 +106,9 @@ pub fn compile(chosen: [Report], log: [Report], agreed: [HomeId]) -> Evidence {
   }
 
   homes = households(chosen)
-  entries = chosen.map(report => entry_for(report, homes, log, agreed))
+  entries = chosen.map(report => entry_for(report, homes, log, agreed, building))
   lines = returns_of(chosen, log).map(report => Return {
-    entry: entry_for(report, homes, log, agreed),
+    entry: entry_for(report, homes, log, agreed, building),
     is_listed: chosen.any(it => it.id == report.id),
   })
 
@@ -118,7 +134,7 @@ pub fn compile(chosen: [Report], log: [Report], agreed: [HomeId]) -> Evidence {
 }
 
 // This compares whole records, so a field that's added later can't carry anything unnoticed.
-spec fn is_fair_copy(entry: Entry, report: Report, agreed: [HomeId]) -> Bool {
+spec fn is_fair_copy(entry: Entry, report: Report, agreed: [HomeId], building: [Home]) -> Bool {
   own = Details { door: report.home.door, description: report.description, report: report.id }
   entry == Entry {
     household: entry.household,
@@ -127,10 +143,26 @@ spec fn is_fair_copy(entry: Entry, report: Report, agreed: [HomeId]) -> Bool {
     fixed_on: report.fixed_on,
     failed_fix: entry.failed_fix,
     details: if agreed.has(report.home.id) { some(own) } else { none },
+    cause: entry.cause,
+  } and names_own_cause(entry.cause, report, agreed, building)
+}
+
+spec fn names_own_cause(name: Text?, report: Report, agreed: [HomeId], building: [Home]) -> Bool {
+  match report.cause {
+    :not_known | :set_aside => name is none
+    :part(:floor_of(upper)) if agreed.has(upper) and agreed.has(report.home.id) =>
+      building.any(it => it.id == upper and name == "Floor under door {it.door}")
+    :part(part) => name == part.label()
   }
 }
 
-fn entry_for(report: Report, homes: [HomeId], log: [Report], agreed: [HomeId]) -> Entry {
+fn entry_for(
+  report: Report,
+  homes: [HomeId],
+  log: [Report],
+  agreed: [HomeId],
+  building: [Home],
+) -> Entry {
   details = Details { door: report.home.door, description: report.description, report: report.id }
   Entry {
     household: homes.find(report.home.id) else panic("every report's home is listed"),
@@ -139,7 +171,20 @@ fn entry_for(report: Report, homes: [HomeId], log: [Report], agreed: [HomeId]) -
     fixed_on: report.fixed_on,
     failed_fix: failed_fix(report, log),
     details: if agreed.has(report.home.id) { details } else { none },
+    cause: printed_cause(report, agreed, building),
   }
+}
+
+// A floor's door may be the upstairs neighbor's, and it also tells where the report's own home is,
+// so both have to have agreed.
+fn printed_cause(report: Report, agreed: [HomeId], building: [Home]) -> Text? {
+  :part(part) = report.cause else return none
+  if part is :floor_of(upper) and agreed.has(upper) and agreed.has(report.home.id) {
+    home = building.first_where(it => it.id == upper) else panic("every floor is a home's")
+    return home.floor_label()
+  }
+
+  part.label()
 }
 
 // Households go by letters, as a spreadsheet's columns do, so that none looks like a door number.

@@ -1,3 +1,4 @@
+import ../sample/tower
 import ./helpers { home, report }
 
 const log: List<Report> = [
@@ -6,24 +7,53 @@ const log: List<Report> = [
   report("703", 10, :slow_drain, fixed_on: 20),
 ]
 
-expect compile([], log, []) == Evidence { entries: [], returns: [], households: 0, still_open: 0 }
+expect compile([], log, [], tower.homes)
+  == Evidence { entries: [], returns: [], households: 0, still_open: 0 }
+
 expect [0, 25, 26, 27, 103].map(it => household_letters(it)) == ["A", "Z", "AA", "AB", "CZ"]
 expect Set.of(List.filled_by(1000, at => household_letters(at))).size == 1000
 
 test "a household keeps one number whether or not it agreed" {
-  evidence = compile(log, log, [home(each("104", "703")).id])
+  evidence = compile(log, log, [home(each("104", "703")).id], tower.homes)
   expect evidence.entries.map(it => "{it.day}: {it.household}") == ["30: 0", "40: 1", "10: 1"]
   expect evidence.households == 2
 }
 
 test "only a household that agreed has its details listed" {
-  entries = compile(log, log, [home("104").id]).entries
+  entries = compile(log, log, [home("104").id], tower.homes).entries
   shared = Details { door: "104", description: "Words from 104", report: log[0].id }
   expect entries.map(it => it.details) == [some(shared), none, none]
 }
 
+test "an entry names the part that its report was put down to, whether or not it's withheld" {
+  made = [
+    report("1001", 1, :damp_ceiling, cause: :part(:roof(:terrace))),
+    report("1001", 2, :damp_ceiling),
+    report("1001", 3, :damp_ceiling, cause: :part(:drain(:b))),
+  ]
+  entries = compile(made, made, each([], [home("1001").id]), tower.homes).entries
+  expect entries.map(it => it.cause else "") == ["Terrace roof", "", "Drain stack B"]
+}
+
+// Door 506 is under 602.
+test "a floor is named by its door only if that household and the report's own both agreed" {
+  (named, unnamed) = ("Floor under door 602", "Floor between two apartments")
+  (doors, above, below) = each(
+    ("506 602", named, named),
+    ("602", named, unnamed),
+    ("506", unnamed, unnamed),
+    ("104", unnamed, unnamed),
+  )
+  agreed = doors.split(' ').list().map(it => home(it).id)
+  for (door, expected) in [("602", above), ("506", below)] {
+    made = [report(door, 1, :damp_ceiling, cause: :part(:floor_of(home("602").id)))]
+    expect compile(made, made, agreed, tower.homes).entries[0].cause == expected
+  }
+}
+
 test "a return is listed even if the repair that failed isn't among the chosen reports" {
-  expect compile(log[..2], log, []).returns.map(it => "{it.entry.day} {it.entry.failed_fix else 0}")
+  expect compile(log[..2], log, [], tower.homes).returns
+      .map(it => "{it.entry.day} {it.entry.failed_fix else 0}")
     == ["40 20"]
 }
 
@@ -36,7 +66,7 @@ test "a listed repair brings in its next report, but no reminder, and nothing fu
     report("703", 701, :mold),
     report("703", 729, :mold),
   ]
-  lines = compile(whole[..each(1, 2, 3)], whole, []).returns
+  lines = compile(whole[..each(1, 2, 3)], whole, [], tower.homes).returns
   expect lines.map(it => "{it.entry.day} {it.entry.failed_fix else 0}") == ["700 21"]
 }
 
@@ -46,7 +76,7 @@ test "a repair that's dated before its own report brings in no other repair's re
     report("703", 1, :mold, fixed_on: 2),
     report("703", 10, :mold),
   ]
-  expect compile(whole[..1], whole, []).returns.is_empty()
+  expect compile(whole[..1], whole, [], tower.homes).returns.is_empty()
 }
 
 // With so few homes, problems and days, reports often tie, overlap, or have a mistyped repair date.
@@ -98,7 +128,8 @@ fn expected_returns(chosen: [Report], whole: [Report], agreed_door: Str) -> List
 test "any list's returns agree with a plain model" (drawn: DrawnLog) {
   whole = log_of(drawn)
   chosen = whole.filter(it => drawn[drawn.size - Int(it.id)].is_listed)
-  expect compile(chosen, whole, [home("104").id]).returns == expected_returns(chosen, whole, "104")
+  expect compile(chosen, whole, [home("104").id], tower.homes).returns
+    == expected_returns(chosen, whole, "104")
 }
 
 test "each report on a list that was never fixed is still open, once" (drawn: DrawnLog) {
@@ -106,5 +137,6 @@ test "each report on a list that was never fixed is still open, once" (drawn: Dr
   chosen = whole.filter(it => drawn[drawn.size - Int(it.id)].is_listed)
   brought_in = chosen.filter_map(it => next_after_repair(it, whole))
   on_list = whole.filter(it => chosen.has(it) or brought_in.has(it.id))
-  expect compile(chosen, whole, []).still_open == on_list.count(it => it.fixed_on is none)
+  expect compile(chosen, whole, [], tower.homes).still_open
+    == on_list.count(it => it.fixed_on is none)
 }

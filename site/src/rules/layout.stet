@@ -73,6 +73,9 @@ pub fn Part.label(self) -> Text {
   }
 }
 
+// This has a door in it, so it's printed only by agreement.
+pub fn Home.floor_label(self) -> Text { "Floor under door {@door}" }
+
 table wall_name(facing: Facing) -> Str {
   :south => "South wall"
   :east  => "East wall"

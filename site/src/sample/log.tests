@@ -3,7 +3,7 @@ import ../rules/cases
 import ../rules/chains
 import ../rules/clusters
 import ../rules/evidence
-import ../rules/layout { Home, Route }
+import ../rules/layout { Home, Part, Route }
 import ../rules/links { Search }
 
 test "the log has 417 reports, each found by its number" {
@@ -68,7 +68,7 @@ test "a cluster's list is in order of date, and its finding is of all its househ
 
 test "each cluster has as many returns as its evidence list" {
   for cluster in clusters.rank(all, each(3, 10, 60)) {
-    listed = evidence.compile(cases.of_cluster(cluster).reports, all, [])
+    listed = evidence.compile(cases.of_cluster(cluster).reports, all, [], tower.homes)
     expect cluster.returns == listed.returns.size
   }
 }
@@ -104,29 +104,59 @@ test "no followed part explains more of a chain's households than its suspect" {
   }
 }
 
+fn respelled_home(home: Home, hides: Bool) -> Home {
+  if hides and not agreeing.has(home.id) {
+    Home { ..home, door: "{1000 - Int(home.id)}" }
+  } else {
+    home
+  }
+}
+
 // The numbers are spread out, so that a withheld one can change and still keep its place.
-fn respelled(hides: Bool) -> List<Report> {
-  all.map(it => {
+fn respelled(whole: [Report], hides: Bool) -> List<Report> {
+  whole.map(it => {
     if not hides or agreeing.has(it.home.id) {
       return Report { ..it, id: ReportId(2 * Int(it.id)) }
     }
 
-    home = Home { ..it.home, door: "{1000 - Int(it.home.id)}" }
+    home = respelled_home(it.home, hides)
     Report { ..it, id: ReportId(2 * Int(it.id) + 1), home, description: "Other words" }
   })
 }
 
 // All that the sheet is given, for every cluster and for the chain from every report.
-fn sheets(whole: [Report], search: Search) -> List<(Text, cases.Finding, evidence.Evidence)> {
+fn sheets(
+  logged: [Report],
+  search: Search,
+  hides: Bool,
+) -> List<(Text, cases.Finding, evidence.Evidence)> {
+  (whole, building) = (respelled(logged, hides), tower.homes.map(it => respelled_home(it, hides)))
   found = whole.map(it => cases.of_chain(chains.follow(it, whole, search), search))
     + clusters.rank(whole, search.span).map(cases.of_cluster)
-  found.map(it => (it.title(), it.finding(), evidence.compile(it.reports, whole, agreeing)))
+  found.map(
+    it => (it.title(), it.finding(), evidence.compile(it.reports, whole, agreeing, building))
+  )
+}
+
+fn expect_no_sheet_changes(logged: [Report], search: Search) {
+  (plain, hidden) = (sheets(logged, search, false), sheets(logged, search, true))
+  expect plain.size == hidden.size
+  for at, sheet in plain { expect sheet == hidden[at] }
 }
 
 test "no sheet changes when the withheld doors, words and report numbers do" {
   set_time_limit(120s)
   search = each(Search {}, Search { span: 30 }, Search { span: 3, needs_fitting_symptom: false })
-  (plain, hidden) = (sheets(respelled(false), search), sheets(respelled(true), search))
-  expect plain.size == hidden.size
-  for at, sheet in plain { expect sheet == hidden[at] }
+  expect_no_sheet_changes(all, search)
+}
+
+test "even with every report that can be put down to its own floor, or to the one above" {
+  set_time_limit(120s)
+  is_own = each(true, false)
+  caused = all.map(it => {
+    floor = Part.floor_of(if is_own { it.home.id } else { it.home.above else it.home.id })
+    if it.fits(floor) { Report { ..it, cause: :part(floor) } } else { it }
+  })
+
+  expect_no_sheet_changes(caused, Search {})
 }

@@ -10,7 +10,7 @@ import ./sheet { Sheet }
 
 const few_homes = 10
 
-live listed = evidence.compile(inquiry.case.reports, notebook.counted, consent.agreed)
+live listed = evidence.compile(inquiry.case.reports, notebook.counted, consent.agreed, tower.homes)
 
 pub view Printing() {
   <header class="row">

@@ -152,7 +152,7 @@ test "setting the picked report aside takes off its whole chain, and the empty s
   expect list_heading(tab) == "Drain stack B: 10, 12, 10, 0"
 }
 
-test "a cause that takes nothing off leaves the sheet word for word as it was" {
+test "a cause that takes nothing off adds its line, and leaves the rest of the sheet word for word" {
   set_time_limit(120s)
   tab = open_tab("/")
   tab.click("Evidence")
@@ -161,5 +161,7 @@ test "a cause that takes nothing off leaves the sheet word for word as it was" {
   set_cause(tab, "the picked report", "Drain stack B")
   expect tab.texts(css(".recorded > button")) == ["Drain stack B", "Drain stack B"]
   tab.click("Evidence")
-  expect tab.texts(css(".panel .sheet")) == before
+  line = "Cause found by the council: Drain stack B."
+  expect tab.texts(css(".panel .found")) == [line]
+  expect tab.texts(css(".panel .sheet")).map(it => it.replace(" {line}", "")) == before
 }

@@ -15,6 +15,8 @@ header { margin-bottom: 0.7rem; padding-bottom: 0.5rem; border-bottom: 3px doubl
 .returns li::marker { color: var(--returned) }
 .entries { margin: 0 0 1rem; padding: 0 }
 .entries li { display: grid; grid-template-columns: 6.2rem 1fr; margin: 0; padding: 0.4rem 0; border-top: 1px solid #ddd; break-inside: avoid }
+/* It has a border and no shading, since browsers leave backgrounds off a printout. */
+.sheet .found { width: fit-content; margin-top: 0.3rem; padding: 0.1rem 0.45rem; border: 2px solid currentColor; font-weight: 700 }
 .withheld { font-style: italic }
 .withheld, .method, small { color: #57534e }
 .method { font-size: 0.78rem }

@@ -84,6 +84,7 @@ view Item(entry: Entry) {
         }
         "{repair_text(entry.fixed_on)}."
       </small>
+      if entry.cause is some(cause) { <p class="found">"Cause found by the council: {cause}."</p> }
     </div>
   </li>
 }

@@ -16,9 +16,9 @@ pub fn connection_text(home: Home, route: Route) -> Text {
   if labels.is_empty() { "Not under a roof" } else { labels.join("; ") }
 }
 
-// The screen, unlike the printed sheet, may say whose floor it is.
+// The screen, unlike the printed sheet, may always say whose floor it is.
 pub fn part_name(part: Part) -> Text {
-  if part is :floor_of(upper) { return "Floor under door {tower.home(upper).door}" }
+  if part is :floor_of(upper) { return tower.home(upper).floor_label() }
   part.label()
 }
 
