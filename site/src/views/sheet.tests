@@ -1,5 +1,5 @@
 import test_tabs { BrowserTab, css, open_tab }
-import ../helpers { open_with_ticks }
+import ../helpers { open_with_ticks, pick, set_cause, took }
 import ../rules/chains
 import ../rules/layout { Route }
 import ../rules/links { Search }
@@ -182,4 +182,150 @@ test "a cluster's note has the span, and none of the trace's other choices" {
   tab.type("Span of days", "20")
   tab.click("Evidence")
   expect search_as_told(tab) == Search { span: 20 }
+}
+
+const found_words = "Cause found by the council: "
+
+// Each entry that has the line, as its date, its household and the part. The line must end it.
+fn findings(tab: BrowserTab, sheet: Str = ".panel") -> List<Text> {
+  found = tab.texts(css("{sheet} .entries li")).filter_map(entry => {
+    (before, some(part)) = entry.cut_text(found_words) else return none
+    "{before.cut(':').0}: {part}"
+  })
+
+  expect tab.texts(css("{sheet} .sheet"))[0].split_text(found_words).list().size == found.size + 1
+  found
+}
+
+fn title(tab: BrowserTab) -> Text { tab.texts(css(".panel .sheet h2"))[0] }
+
+fn tick(tab: BrowserTab, doors: Str) {
+  tab.click("Evidence")
+  for door in doors.split(' ') { tab.click("Door {door} has agreed") }
+}
+
+fn open_cluster(tab: BrowserTab, name: Str) {
+  tab.click("Clusters")
+  tab.click(css("strong", text: name))
+}
+
+const drain_at_104 = "Drain backing up at 104, 16 Feb 2026"
+
+fn with_two_put_down_to_the_stack() -> BrowserTab {
+  tab = open_tab("/")
+  for report in [drain_at_104, "Damp ceiling at 703, 5 Mar 2026"] {
+    set_cause(tab, report, "Drain stack B")
+  }
+
+  tick(tab, "703")
+  tab
+}
+
+test "just the entries that were put down to a part end with it, in the preview and on paper" {
+  set_time_limit(120s)
+  tab = with_two_put_down_to_the_stack()
+  expected: List<Text> = [
+    "16 Feb 2026 Household B: Drain stack B.",
+    "5 Mar 2026 Household G, door 703: Drain stack B.",
+  ]
+  expect totals(tab) == "10, 12, 10, 0" and findings(tab) == expected
+  preview = tab.texts(css(".panel .sheet"))
+  tab.set_printing(true)
+  expect findings(tab, sheet: ".printout") == expected
+  expect tab.texts(css(".printout .sheet")) == preview
+}
+
+test "a cluster's list has the lines too, and follows a change in another tab" {
+  set_time_limit(120s)
+  tab = with_two_put_down_to_the_stack()
+  open_cluster(tab, "Drain stack B")
+  tab.click("Evidence")
+  named = "5 Mar 2026 Household D, door 703: Drain stack B."
+  expect totals(tab) == "16, 35, 16, 4"
+  expect findings(tab) == ["16 Feb 2026 Household A: Drain stack B.", named]
+  set_cause(open_tab("/"), drain_at_104, "Not known")
+  expect findings(tab) == [named]
+}
+
+test "the line has the report's own cause, even under another title" {
+  set_time_limit(120s)
+  tab = open_tab("/")
+  pick(tab, "Damp ceiling at 1001, 28 Jul 2025")
+  set_cause(tab, "the picked report", "Terrace roof")
+  tick(tab, "1001 1008")
+  expect title(tab) == "Drain stack B" and totals(tab) == "4, 4, 2, 0"
+  expect findings(tab) == ["28 Jul 2025 Household A, door 1001: Terrace roof."]
+  tab.click("Trace")
+  set_cause(tab, "Damp ceiling at 1008, 29 Jul 2025", "Terrace roof")
+  tab.click("Evidence")
+  expect title(tab) == "Terrace roof" and method(tab).ends_with(took("2 reports"))
+  expect findings(tab) == [
+    "28 Jul 2025 Household A, door 1001: Terrace roof.",
+    "29 Jul 2025 Household B, door 1008: Terrace roof.",
+  ]
+}
+
+test "a floor is named by its door until that household withdraws" {
+  set_time_limit(120s)
+  tab = open_tab("/")
+  pick(tab, "Water on the floor at 602, 9 May 2025")
+  set_cause(tab, "the picked report", "Floor under door 602")
+  tick(tab, "506 602")
+  expect title(tab) == "Floor between two apartments" and totals(tab) == "2, 2, 2, 0"
+  expect findings(tab) == ["9 May 2025 Household B, door 602: Floor under door 602."]
+  tab.click("Door 602 has agreed")
+  expect findings(tab) == ["9 May 2025 Household B: Floor between two apartments."]
+  expect not prints(tab, "602")
+}
+
+test "the floor above a home has its door only if both households agreed" {
+  set_time_limit(120s)
+  tab = open_tab("/")
+  pick(tab, "Damp ceiling at 506, 6 May 2025")
+  set_cause(tab, "the picked report", "Floor under door 602")
+  tick(tab, "506")
+  expect findings(tab) == ["6 May 2025 Household A, door 506: Floor between two apartments."]
+  expect not prints(tab, "602")
+  tab.click("Door 602 has agreed")
+  expect findings(tab) == ["6 May 2025 Household A, door 506: Floor under door 602."]
+  tab.click("Door 506 has agreed")
+  expect findings(tab) == ["6 May 2025 Household A: Floor between two apartments."]
+}
+
+test "an upstairs neighbor who isn't on the list isn't named by a cause" {
+  set_time_limit(120s)
+  tab = open_tab("/")
+  set_cause(tab, "the picked report", "Floor under door 807")
+  tick(tab, "703")
+  expect findings(tab) == ["5 Mar 2026 Household G, door 703: Floor between two apartments."]
+  expect not prints(tab, "807")
+}
+
+test "a wall is named with its floors, until the causes are cleared" {
+  set_time_limit(120s)
+  wall = "West wall, floors 11–14"
+  tab = open_tab("/")
+  open_cluster(tab, wall)
+  set_cause(tab, "Leaking window at 1301, 24 Jan 2025", wall)
+  tick(tab, "1301")
+  expect totals(tab) == "6, 12, 7, 3"
+  expect findings(tab) == ["24 Jan 2025 Household A, door 1301: {wall}."]
+  for control in ["Reports", "Clear all causes", "Clear them"] { tab.click(control) }
+  open_cluster(tab, wall)
+  tab.click("Evidence")
+  expect totals(tab) == "6, 12, 7, 3" and findings(tab).is_empty()
+}
+
+test "neither an unlisted return nor a report that was taken off has the line" {
+  set_time_limit(120s)
+  tab = open_tab("/")
+  pick(tab, "Drain backing up at 104, 14 Sep 2026")
+  set_cause(tab, "the picked report", "Drain stack B")
+  pick(tab, "Damp ceiling at 703, 5 Mar 2026")
+  set_cause(tab, "Drain backing up at 1406, 13 Feb 2026", "Set aside")
+  tab.click("Evidence")
+  expect totals(tab) == "9, 11, 9, 0" and method(tab).ends_with(took("1 report"))
+  expect not prints(tab, "Cause found by the council")
+  expect return_lines(tab).last()
+    == "Household A: Drain backing up, marked fixed 18 Feb 2026, reported again 14 Sep 2026 (not listed below)."
 }
