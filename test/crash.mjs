@@ -3,7 +3,7 @@
 import assert from "node:assert/strict";
 import { setTimeout as sleep } from "node:timers/promises";
 import { chromiumOrSkip, withProfile, withTab } from "./support/chromium.mjs";
-import { namedDoors, serveSite, setAgreed, setAside } from "./support/site.mjs";
+import { namedDoors, serveSite, setAgreed, setCause } from "./support/site.mjs";
 
 const chromium = chromiumOrSkip();
 const url = await serveSite();
@@ -73,7 +73,7 @@ await withProfile(async (profile) => {
     await run(setAgreed, "104 703", true);
     await run(setAgreed, "703", false);
     await click("Trace");
-    await run(setAside, "Sewage smell at 1007, 18 Mar 2026");
+    await run(setCause, "Sewage smell at 1007, 18 Mar 2026", "Set aside");
     await sleep(2000);
   }, { endsInCrash: true });
 

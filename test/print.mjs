@@ -3,7 +3,7 @@
 import assert from "node:assert/strict";
 import { chromiumOrSkip, withProfile, withTab } from "./support/chromium.mjs";
 import { pageTexts } from "./support/pdf.mjs";
-import { namedDoors, serveSite, setAgreed, setAside } from "./support/site.mjs";
+import { namedDoors, serveSite, setAgreed, setCause } from "./support/site.mjs";
 
 const papers = { A4: { paperWidth: 8.27, paperHeight: 11.69 }, Letter: { paperWidth: 8.5, paperHeight: 11 } };
 const agreeing = "104 107 207 303 506 608 703 808 1001 1101 1203 1301 1401 1406";
@@ -47,6 +47,15 @@ await withProfile((profile) => withTab(chromium, profile, async ({ call, run, cl
   await click("Evidence");
   await checkPrintout("The first cluster", 35);
 
+  // Every entry gets a line, so that there's one wherever a page ends.
+  await click("Clusters");
+  const pickers = await run(() => [...document.querySelectorAll("[aria-label^='Cause of']")].map((it) => it.ariaLabel));
+  for (const picker of pickers) await run(setCause, picker.replace("Cause of ", ""), "Drain stack B");
+  await click("Evidence");
+  assert.deepEqual(await texts(".panel .found"), Array(35).fill(squeezed("Cause found by the council: Drain stack B.")));
+  await checkPrintout("The first cluster, with its causes", 35);
+  for (const control of ["Reports", "Clear all causes", "Clear them"]) await click(control);
+
   await click("Trace");
   await click("Only symptoms that fit");
   await run(() => {
@@ -58,7 +67,7 @@ await withProfile((profile) => withTab(chromium, profile, async ({ call, run, cl
   await checkPrintout("The whole log", 417);
 
   await click("Trace");
-  await run(setAside, "Sewage smell at 1007, 18 Mar 2026");
+  await run(setCause, "Sewage smell at 1007, 18 Mar 2026", "Set aside");
   await click("Evidence");
   await checkPrintout("The whole log but one", 416);
 

@@ -16,9 +16,9 @@ export function setAgreed(doors, hasAgreed) {
 
 export const namedDoors = () => [...new Set(document.querySelector(".printout").textContent.match(/(?<=door )\d+/g))].join(" ");
 
-export async function setAside(report) {
+export async function setCause(report, cause) {
   document.querySelector(`[aria-label='Cause of ${report}']`).click();
-  const find = () => [...document.querySelectorAll("[role=option]")].find((it) => it.textContent.trim() === "Set aside");
+  const find = () => [...document.querySelectorAll("[role=option]")].find((it) => it.textContent.trim() === cause);
   while (!find()) await new Promise(requestAnimationFrame);
   find().click();
   await new Promise(requestAnimationFrame);
