@@ -123,7 +123,8 @@ its own floor, and the floor of the home above it.
 
 - **Withheld isn't anonymous.** A withheld entry or return keeps its dates and its kind of problem,
   which a landlord could match against the log. Its report number is left out, and the building
-  isn't printed. The page warns when ten homes or fewer share the suspected part.
+  isn't printed. It also keeps the cause that was found. The page warns when ten homes or fewer
+  share the suspected part, or a withheld entry's cause.
 - **A list isn't held back when a withheld door could be worked out,** as 602 can from "Floor between
   two apartments" with 506 named. The landlord has the dates in the log anyway, and a household that
   agreed keeps its right to be named. That warning is only in the Evidence panel.

@@ -4,6 +4,7 @@ import ../consent
 import ../inquiry
 import ../notebook
 import ../rules/evidence
+import ../rules/layout { Part }
 import ../rules/reports { households }
 import ../sample/tower
 import ./sheet { Sheet }
@@ -21,6 +22,7 @@ pub view Printing() {
   </header>
   <Agreements/>
   <GuessWarning/>
+  <CauseWarning/>
   <Printout/>
 }
 
@@ -69,7 +71,7 @@ view Agreements() {
 // The sheet names the suspected part, which narrows down who is on it.
 view GuessWarning() {
   part = inquiry.case.suspect else return
-  sharing = tower.homes.count(it => it.touches(part))
+  sharing = homes_sharing(part)
 
   if sharing <= few_homes and @listed.entries.any(it => it.details is none) {
     <p class="alert warning">
@@ -78,3 +80,22 @@ view GuessWarning() {
     </p>
   }
 }
+
+// So does a withheld entry's own cause, where that's another part.
+view CauseWarning() {
+  is_telling = inquiry.case.reports.any(report => {
+    report.cause is :part(part)
+      and inquiry.case.suspect != part
+      and not consent.agreed.has(report.home.id)
+      and homes_sharing(part) <= few_homes
+  })
+
+  if is_telling {
+    <p class="alert warning">
+      "A withheld entry gives a cause that few homes share, so a reader might work out its door. Ask "
+      "that household before you hand the list over."
+    </p>
+  }
+}
+
+fn homes_sharing(part: Part) -> Size { tower.homes.count(it => it.touches(part)) }

@@ -1,5 +1,5 @@
-import test_tabs { BrowserTab, css, role, wait }
-import ../helpers { agreeing, open_with_ticks }
+import test_tabs { BrowserTab, css, open_tab, role, wait }
+import ../helpers { agreeing, open_with_ticks, pick, set_cause }
 import ../rules/chains
 import ../rules/clusters
 import ../rules/links { Search }
@@ -50,6 +50,27 @@ test "there's nothing to print when there's no cluster" {
   tab.type("Span of days", "0")
   tab.click("Evidence")
   expect tab.is_disabled("Print") and tab.has_text(css(".panel .sheet"), "no reports to list")
+}
+
+fn warnings(tab: BrowserTab) -> List<Text> {
+  tab.click("Evidence")
+  tab.texts(css(".panel .warning")).map(it => Text(it.cut(',').0))
+}
+
+test "the panel warns, once, when a withheld entry's cause is a part that few homes share" {
+  set_time_limit(120s)
+  tab = open_tab("/")
+  set_cause(tab, "the picked report", "Drain stack B")
+  expect warnings(tab).is_empty()
+  pick(tab, "Damp ceiling at 1001, 28 Jul 2025")
+  set_cause(tab, "the picked report", "Terrace roof")
+  expect warnings(tab) == ["A withheld entry gives a cause that few homes share"]
+  expect not tab.has_text(css(".panel .sheet"), "might work out")
+  tab.click("Door 1001 has agreed")
+  expect warnings(tab).is_empty()
+  tab.click("Trace")
+  set_cause(tab, "Damp ceiling at 1008, 29 Jul 2025", "Terrace roof")
+  expect warnings(tab) == ["Only 2 homes share this part of the building"]
 }
 
 // Every door number in the text. A number after "Back" is a count of days.
