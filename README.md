@@ -23,6 +23,7 @@ written in Stet, whose pages are experimental, and has been tried only in Chromi
 
 In Trace and in the open cluster, each report has a **Cause**, for what a member learned on a visit.
 The reports that causes took off are shown under the rest, and their causes can be changed there too.
+A report that's put down to a part says so on the printed list.
 
 Among the tabs, the arrow keys, Home and End move the focus, and Enter or Space opens the panel. So
 a tab that's only passed over doesn't change the list.
@@ -47,17 +48,19 @@ tested.
 | What's still open is counted | "Still open" is the number of listed reports and unlisted returns that were never marked fixed. On a list of reports from the log, it's 0 exactly when every report and return on the list was marked fixed. | That the sheet shows that total, and says which ones are open, which is read back for every cluster, and every chain of two or more, at the opening settings. |
 | Nobody is named without agreeing | The list has an entry for each report and each return, which has that report's own door number, description and number if and only if its home agreed. The title depends only on the suspected part, and is the same for every floor. The finding holds only counts, by its type. A tick changes the list of agreements for its own household alone. | That other withheld doors, words and numbers would change nothing that a sheet is given. That the sheet shows no more, which is read back for every cluster, and every chain of two or more, at the opening settings. That the browser prints only the sheet from any panel. That a new browser names nobody. The saving of ticks, with full, damaged or cleared storage, in random sessions of three tabs, and across a crash on a first or a later visit. |
 | A recorded cause is respected | A report's choices are just those given below. It's never linked through, or counted toward, any part but its cause, and a cause never adds a link. One that's set aside is in no chain or cluster, and is no list's return. A chain is empty exactly when its picked report is set aside. With no causes, the rules are given the log unchanged. | That the page gives the counts above a chain, and the returns, the log without those set aside. Chains, lists and clusters are also compared with a plain model, under random causes. |
+| The landlord is told what was found | An entry has a cause exactly when its report is put down to a part, and it's the name of that part. A floor's name has its own door if that household and the report's both agreed, and is otherwise "Floor between two apartments". | The names of drains, walls and roofs. That the sheet ends just those entries with the line, and follows a change of cause or of a tick. That with floors as causes, other withheld doors would change no sheet. The warning about a cause that few homes share. |
 | The landlord is told what was taken off | The reports taken off a chain or a cluster are just those that it would have with no causes, and doesn't have now. | That these and the listed ones add up to the untrimmed list. That the screen shows them, and the closing note counts them. |
 | Causes are kept, and name nobody | Nothing. | Saving, other tabs, full or damaged storage, and a crash. That recording and clearing leave the ticks alone, even unsaved ones. |
 | The keyboard and the mouse give the same list | Nothing. | Going from each panel to each other one, both ways round and by Home and End, after either a chain or a cluster. That the keyboard can reach the list of another chain, and of another cluster, and can change and clear causes. |
-| The list can be printed | Nothing. | That the Print button starts a printout. That lists of 12, 35 and 417 reports, on A4 and Letter, have just the preview's text, with no entry, return or block of the chart split between pages. |
+| The list can be printed | Nothing. | That the Print button starts a printout. That lists of 12, 35 and 417 reports, on A4 and Letter, have just the preview's text, with no entry, return or block of the chart split between pages, even with a cause on each of the 35. |
 
 The compiler enforces the limits in package.stet: only consent.stet, seal.stet and notebook.stet use
 the browser's storage, and only the Evidence panel's file can call for a tick to change. The sheet
-can't use the inquiry, the causes, the log's reports or the views that show them. It can read the
-tower's layout, but isn't told which homes are on its list.
+can't use the inquiry, the saved causes, the log's reports or the views that show them. It can read
+the tower's layout, but isn't told which homes are on its list, and gets a cause only as a name.
 
 The rules for clusters check at run time that the span isn't below zero, which the slider can't give.
+A list checks that a floor which it names by its door is one of the building's.
 `stet review --guards` lists the indexes and sums that are also checked as they run.
 
 ## Which symptoms fit which part
@@ -123,8 +126,8 @@ its own floor, and the floor of the home above it.
 
 - **Withheld isn't anonymous.** A withheld entry or return keeps its dates and its kind of problem,
   which a landlord could match against the log. Its report number is left out, and the building
-  isn't printed. It also keeps the cause that was found. The page warns when ten homes or fewer
-  share the suspected part, or a withheld entry's cause.
+  isn't printed. A withheld entry still has its line about a cause. The page warns when ten homes
+  or fewer share the suspected part, or the part that a withheld entry was put down to.
 - **A list isn't held back when a withheld door could be worked out,** as 602 can from "Floor between
   two apartments" with 506 named. The landlord has the dates in the log anyway, and a household that
   agreed keeps its right to be named. That warning is only in the Evidence panel.

@@ -40,8 +40,8 @@ view Agreements() {
   <section class="consent">
     <h3>"Who has agreed to be named?"</h3>
     <p class="muted">
-      "Tick a household only once it has said yes. The rest still count, and their dates and kinds "
-      "of problem are printed, but not their door numbers or descriptions."
+      "Tick a household only once it has said yes. The rest still count, and their dates, kinds of "
+      "problem and any causes found are printed, but not their door numbers or descriptions."
     </p>
     if consent.is_in_doubt {
       <p class="alert warning">
