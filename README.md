@@ -32,24 +32,32 @@ Six shared faults are hidden among 360 random reports, so some links and cluster
 
 ## Its rules, and how they're checked
 
-The proofs are about the functions in site/src/rules, for calls that return. They take it that no
-two reports share a number, and that each has its home as the tower records it, which is tested of
-the sample. What the page passes to those functions, and all that's drawn, printed or saved, is only
-tested.
+The proofs cover the answers that the rules in site/src/rules give. Three limits apply to them all:
+
+- Which reports, ticks and settings the page gives the rules is only tested. So is which chain or
+  cluster is open, and all that's drawn, printed or saved.
+- They assume that no two reports share a number, and that each report has its home as the tower
+  records it. That's tested of the sample.
+- A report that's set aside counts as never made. So setting aside a later report can lower "Came
+  back" and "Still open" on an earlier list, and that list's closing note won't say so.
+
+A *part* is a drain stack, an outside wall, a roof or a floor. It *explains* a household if the home
+touches it, and has a report that fits it and isn't put down to another part. The next section says
+what touches and fits. A *return* is the first report of a fault since it was marked fixed.
 
 | Rule | Proved | Only tested |
 |-|-|-|
-| Homes are linked by the recorded layout | Two reports are linked exactly when they're within the span, and their homes touch the same part of a chosen kind, which both symptoms fit if that's asked for, and which neither report's cause rules out. Touching and fitting are as in the next section. Changing a door number never changes a link. | The sample layout. Whether the table of symptoms suits a real building isn't checked at all. |
-| Related reports are chained | A chain has every report that links lead to from the picked one, once each, and no other. With "Follow links of links" off, it has just the picked one and those linked straight to it, all of which are in the full chain. The first three counts above it are of the other reports, those in the span, and those linked. | The count "along the chain", the reason beside each report, and which lines are drawn. |
-| The likeliest part is named | No part of a chosen kind explains more of a chain's households than its suspect, which explains at least two. There's no suspect only if none does. The finding's counts are of the households that the suspect explains, and of all on the list. It says that no part explains two only if that's so. | Which part wins a tie, and the wording of the title, the finding and the sheet's closing note. |
-| One home is one household | The households of some reports are just their homes, once each, in the order of their first reports, which the sheet's letters follow. The evidence list, the finding and each cluster count them so, and no outbreak is from one home alone. | That no two households get the same letters. |
-| Clusters are ranked | An outbreak is a whole run of reports about one part, with its least number of households, and no such run is missed. Every part that has had one is ranked, once. Recurring clusters come first, then those with more households, then those with more returns. A cluster's list is made from its outbreaks' reports, and has as many returns as the cluster. | That an outbreak's trace has all its reports. The sample's outbreaks of all four kinds are also compared with the chains. |
-| Faults that returned are listed | A report is marked as a return exactly when it's the first of its symptom from its home since the latest day on which that was marked fixed. A list has just the returns described below, in that order. If a listed fault from the log was marked fixed and then reported again, the list has its return, once. | The wording of the lines, and the total "Came back". |
-| What's still open is counted | "Still open" is the number of listed reports and unlisted returns that were never marked fixed. On a list of reports from the log, it's 0 exactly when every report and return on the list was marked fixed. | That the sheet shows that total, and says which ones are open, which is read back for every cluster, and every chain of two or more, at the opening settings. |
-| Nobody is named without agreeing | The list has an entry for each report and each return, which has that report's own door number, description and number if and only if its home agreed. The title depends only on the suspected part, and is the same for every floor. The finding holds only counts, by its type. A tick changes the list of agreements for its own household alone. | That other withheld doors, words and numbers would change nothing that a sheet is given. That the sheet shows no more, which is read back for every cluster, and every chain of two or more, at the opening settings. That the browser prints only the sheet from any panel. That a new browser names nobody. The saving of ticks, with full, damaged or cleared storage, in random sessions of three tabs, and across a crash on a first or a later visit. |
-| A recorded cause is respected | A report's choices are just those given below. It's never linked through, or counted toward, any part but its cause, and a cause never adds a link. One that's set aside is in no chain or cluster, and is no list's return. A chain is empty exactly when its picked report is set aside. With no causes, the rules are given the log unchanged. | That the page gives the counts above a chain, and the returns, the log without those set aside. Chains, lists and clusters are also compared with a plain model, under random causes. |
-| The landlord is told what was found | An entry has a cause exactly when its report is put down to a part, and it's the name of that part. A floor's name has its own door if that household and the report's both agreed, and is otherwise "Floor between two apartments". | The names of drains, walls and roofs. That the sheet ends just those entries with the line, and follows a change of cause or of a tick. That with floors as causes, other withheld doors would change no sheet. The warning about a cause that few homes share. |
-| The landlord is told what was taken off | The reports taken off a chain or a cluster are just those that it would have with no causes, and doesn't have now. | That these and the listed ones add up to the untrimmed list. That the screen shows them, and the closing note counts them. |
+| Homes are linked by the recorded layout | Two reports are linked exactly when they're within the span, and their homes touch the same part, of a chosen kind, that neither report's cause rules out. With "Only symptoms that fit" on, both symptoms must also fit that part. Changing a door number never changes a link. | The sample layout. Whether the table of symptoms suits a real building isn't checked at all. |
+| Related reports are chained | A chain has every report that links lead to from the picked one, once each, and no other. With "Follow links of links" off, it has just the picked one and those linked straight to it, all of which are in the full chain. The counts "other reports", "within … days" and "linked to this one" are right. | The count "along the chain", the reason beside each report, and which lines are drawn. |
+| The likeliest part is named | A chain's suspect is a part, of a chosen kind, that explains the most of its households. It has one exactly when such a part explains two or more. The finding under the title has the right counts, and says that no part explains two households only if that's so. | Which part wins a tie, and the wording of the title, the finding and the sheet's closing note. |
+| One home is one household | The evidence list, the finding and each cluster count a home once, however often it reported. No outbreak is from one home alone. A list's households are in the order of their first reports, and not of their doors. | That no two households get the same letters. |
+| Clusters are ranked | An outbreak is a whole run of reports about one part, each within the span of the last, from at least three households, or two for a roof or a floor. No such run is missed. Every part that has had one is ranked, once. Recurring clusters come first, then those with more households, then those with more returns. A cluster's list is made from its outbreaks' reports, and has as many returns as the cluster. | That an outbreak's trace has all its reports. The sample's outbreaks of all four kinds are also compared with the chains. |
+| Faults that returned are listed | A report is marked as a return exactly when it's the first of its symptom from its home since the latest day on which that was marked fixed. A list has just the returns under "Which returns a list has", in that order. If a listed fault was marked fixed and then reported again, the list has its return, once. | The wording of the lines, and the total "Came back". |
+| What's still open is counted | "Still open" is the number of listed reports and unlisted returns that were never marked fixed. It's 0 exactly when every report and return on the list was marked fixed. | That the sheet shows that total, and says which ones are open, which is read back for every cluster, and every chain of two or more, at the opening settings. |
+| Nobody is named without agreeing | Each report and return on a list has its door number, description and report number exactly when its household is ticked. A cause names a floor by its door exactly when that door's household and the report's own are both ticked. The title never says which floor is suspected, and the finding has only counts. A tick changes only its own household's answer. | That a sheet would be the same if the withheld doors, words and numbers were different, even with floors as causes. That the sheet shows no more, which is read back for every cluster, and every chain of two or more, at the opening settings. That the browser prints only the sheet from any panel. That a new browser names nobody, and that all ticks are dropped if a withdrawal may have been lost. The saving of ticks, with full, damaged or cleared storage, in random sessions of three tabs, and across a crash on a first or a later visit. |
+| A recorded cause is respected | A report's choices are just those under "What a cause does". It's never linked through, or counted toward, any part but its cause, and a cause never adds a link. One that's set aside is in no chain or cluster, and is no list's return. A chain is empty exactly when its picked report is set aside. With no causes, the whole log is used, unchanged. | That the page leaves set-aside reports out when it finds returns, and the counts above a chain. Chains, lists and clusters are also compared with a plain model, under random causes. |
+| The landlord is told what was found | An entry has a cause exactly when its report is put down to a part, and the cause is that part. A floor whose door is withheld is always called "Floor between two apartments", even if nobody lives below it. | The names of drains, walls and roofs. That the sheet ends just those entries with the line, and follows a change of cause or of a tick. The warning about a cause that few homes share. |
+| The landlord is told how many reports were taken off | The reports taken off a chain or a cluster are just those that it would have with no causes, and doesn't have now. | That these and the listed ones add up to the untrimmed list. That the screen shows them, and the closing note counts them. |
 | Causes are kept, and name nobody | Nothing. | Saving, other tabs, full or damaged storage, and a crash. That recording and clearing leave the ticks alone, even unsaved ones. |
 | The keyboard and the mouse give the same list | Nothing. | Going from each panel to each other one, both ways round and by Home and End, after either a chain or a cluster. That the keyboard can reach the list of another chain, and of another cluster, and can change and clear causes. |
 | The list can be printed | Nothing. | That the Print button starts a printout. That lists of 12, 35 and 417 reports, on A4 and Letter, have just the preview's text, with no entry, return or block of the chart split between pages, even with a cause on each of the 35. |
