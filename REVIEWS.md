@@ -57,3 +57,47 @@ in Trace, and go back to Clusters. "Drain stack B" is open.
 5. **The closing note doesn't say that "Follow links of links" was off.** With it off, the opening
    chain's totals are 6, 7, 6 and 0 in place of 10, 12, 10 and 0, and the note is the same word for
    word. It owns up to every other way of narrowing. Should it to this one?
+
+## 8 Jan 2027, second review, at b1a23b4
+
+No new bug, and four more things for the owner to decide. The code hasn't changed since the review
+above, so its bug and its questions stand. This one looked where that didn't. Each case was again
+seen in the built page, in Chromium, and starts in a new browser.
+
+### What was tried
+
+- **What's drawn.** 1,000 chains, from every report at the opening settings, and then with random
+  settings and causes, against a separate model. The lit windows and their marks, the timeline, the
+  counts above a chain, each row's reason and the sheet's chart all agreed. So did each home's card.
+- **The printout** had just the sheet's text with a tooltip, a menu, the list of doors or the notice
+  of a failed save showing, and in landscape, on A5 and at 200%.
+- **Storage** that the browser blocks, site data cleared under an open tab, and a second crash while
+  the first was being recovered from. No withdrawn household was named, and no crash lost a cause.
+- **Controls.** The table's search and filters, odd text in "Go to door", typing in the cause menu,
+  zooming and dragging, short windows, and touch. A double click or tap on "Make the evidence list"
+  doesn't tick the box that takes its place. No other browser was tried, and no screen reader.
+
+### For the owner to decide
+
+6. **A report that the council put down to a part can be missing from that part's list.** Pick the
+   damp ceiling at 608, 26 Dec 2026, which is still open, and put it down to drain stack B. The
+   cluster "Drain stack B" still has the totals 16, 35, 16 and 4, and nothing in it or on its sheet
+   mentions the report, since it's in no outbreak. Its own list is headed "No shared fault found",
+   above "Cause found by the council: Drain stack B." That follows README.md, but the ticket calls
+   such a finding the council's best evidence. Should a cluster's list have every one for its part?
+7. **A report that was taken off can still be printed, and counted against the part.** Open the
+   cluster "Drain stack B", put 703's report of 13 Mar 2026 down to the floor under 807, and tick
+   703. The note says that 1 report was taken off. But "Came back" stays at 16, and the sheet has
+   "Household D, door 703: Damp ceiling, marked fixed 9 Mar 2026, reported again 13 Mar 2026 (not
+   listed below)." So the drain's list counts a return that the council knows came from elsewhere.
+   README.md's rules for returns ask for that line, yet it also says that the sheet counts the
+   reports taken off and "says nothing else about them". Which should give way?
+8. **The same list can blame three different walls.** Pick the mold at 703, 17 Sep 2026, then that
+   at 708, 25 Sep 2026, and then that at 801, 29 Sep 2026. Each list has the same four reports, but
+   the titles are the south, the west and the north wall, floors 6–10. Each explains 2 of the 4
+   households, and neither the screen nor the sheet says that it's a tie. Two members could send a
+   crew to opposite sides of the tower on the same evidence. Should a tie be shown?
+9. **Searching for a date in March finds most of the year.** In Reports, "Mar 2026" gives 178 reports
+   and lights 85 homes, since "Mar" is also in "Marked fixed". March has 23 reports, from 18 homes.
+   "Feb 2026" gives just February's, and "March 2026" gives none. "2026-03" works, but the page never
+   writes a date that way. Should the search leave out the status, which has its own filter?
