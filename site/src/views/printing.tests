@@ -216,3 +216,64 @@ test "and so has the sheet of every chain of two or more reports" {
     expect_all_that_is_open(tab, chain)
   }
 }
+
+fn boxes(tab: BrowserTab) -> List<Text> { tab.texts(css(".households label")) }
+
+fn found_causes(tab: BrowserTab) -> List<Text> {
+  tab.texts(css(".panel .found")).map(it => it.replace("Cause found by the council: ", ""))
+}
+
+test "a door that was ticked on another list can be withdrawn where its floor is a cause" {
+  set_time_limit(120s)
+  tab = open_tab("/")
+  pick(tab, "No heating at 902, 1 Nov 2026")
+  for control in ["Evidence", "Door 902 has agreed"] { tab.click(control) }
+  pick(tab, "Damp ceiling at 806, 23 Feb 2025")
+  set_cause(tab, "the picked report", "Floor under door 902")
+  for control in ["Evidence", "Door 806 has agreed"] { tab.click(control) }
+  expect found_causes(tab) == ["Floor under door 902."]
+  expect boxes(tab) == ["806 A", "902 floor only"] and tab.is_checked("Door 902 has agreed")
+  tab.click("Door 902 has agreed")
+  expect not tab.has_text(css(".panel .sheet"), "902")
+  pick(tab, "No heating at 902, 1 Nov 2026")
+  tab.click("Evidence")
+  expect not tab.is_checked("Door 902 has agreed")
+}
+
+test "a floor's box comes last, adds nothing to the totals or the chart, and goes with the cause" {
+  set_time_limit(120s)
+  tab = open_tab("/")
+  set_cause(tab, "the picked report", "Floor under door 807")
+  for control in ["Evidence", "Door 703 has agreed"] { tab.click(control) }
+  expect boxes(tab).size == 11 and boxes(tab).last() == "807 floor only"
+  for is_ticked in [false, true, false] {
+    if tab.is_checked("Door 807 has agreed") != is_ticked { tab.click("Door 807 has agreed") }
+    expect found_causes(tab)
+      == [if is_ticked { "Floor under door 807." } else { "Floor between two apartments." }]
+    expect tab.has_text(css(".panel .sheet"), "807") == is_ticked
+    expect tab.texts(css(".panel .totals dd")) == ["10", "12", "10", "0"]
+    expect tab.count(css(".panel .lane")) == 10
+  }
+
+  tab.click("Trace")
+  set_cause(tab, "the picked report", "Not known")
+  tab.click("Evidence")
+  expect boxes(tab).size == 10
+}
+
+test "a home that has never reported can agree to its floor being named, and that's kept" {
+  set_time_limit(120s)
+  stain = "Damp ceiling at 1202, 2 Sep 2026"
+  tab = open_tab("/")
+  pick(tab, stain)
+  set_cause(tab, "the picked report", "Floor under door 1305")
+  tab.click("Evidence")
+  expect boxes(tab) == ["1202 A", "1305 floor only"]
+  for door in ["1202", "1305"] { tab.click("Door {door} has agreed") }
+  expect found_causes(tab) == ["Floor under door 1305."]
+  expect tab.texts(css(".panel .totals dd")) == ["1", "1", "0", "0"]
+  tab.reload()
+  pick(tab, stain)
+  tab.click("Evidence")
+  expect tab.is_checked("Door 1202 has agreed") and tab.is_checked("Door 1305 has agreed")
+}
