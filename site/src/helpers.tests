@@ -1,15 +1,17 @@
 // Steps that the page tests share.
+import json { Json }
 import test_tabs { BrowserTab, css, open_tab, role }
 import ./rules/helpers { home }
 import ./rules/layout { HomeId }
+import ./rules/reports { Cause, ReportId }
 
 // Some ticks for tests to start from, so that lists have both named and withheld households.
 const agreeing_doors = "104 107 207 303 506 608 703 808 1001 1101 1203 1301 1401 1406"
 
 pub const agreeing: List<HomeId> = agreeing_doors.split(' ').list().map(door => home(door).id)
 
-pub fn open_with_ticks() -> BrowserTab {
-  numbers = agreeing.map(id => "{Int(id)}").join(",")
+pub fn open_with_ticks(homes: [HomeId] = agreeing) -> BrowserTab {
+  numbers = homes.map(id => "{Int(id)}").join(",")
   tab = open_tab("/")
   tab.store(:unsent, "consent", "\{\"agreed\":[{numbers}]}")
   tab
@@ -21,6 +23,14 @@ pub fn pick(tab: BrowserTab, report: Str) { tab.click(css("rect[data-tip='{repor
 pub fn set_cause(tab: BrowserTab, report: Str, cause: Str) {
   tab.click("Cause of {report}")
   tab.click(role(:option, cause))
+}
+
+data Stored { causes: Map<ReportId, Cause> }
+Stored is Json
+
+// Replaces all the causes at once, and the tab hears of it as it would of another tab's change.
+pub fn store_causes(tab: BrowserTab, causes: Map<ReportId, Cause>) {
+  tab.store(:unsent, "causes", json.encode(Stored { causes }))
 }
 
 // The opening chain's reports that aren't from the cracked stack.

@@ -79,6 +79,13 @@ pub fn compile(chosen: [Report], log: [Report], agreed: [HomeId], building: [Hom
     line.entry.details is none or agreed.has(households(chosen)[line.entry.household])
   }
 
+  // A tick that has no box beside this list can't be taken back there, so it names nobody on it.
+  spec ticked_here = agreed.filter(id => homes_to_ask(chosen).has(id))
+  claim every at, entry in result.entries { is_fair_copy(entry, chosen[at], ticked_here, building) }
+  claim every line in result.returns {
+    line.entry.details is none or ticked_here.has(households(chosen)[line.entry.household])
+  }
+
   // A finding is never left out, and never made up.
   claim every at, entry in result.entries {
     (entry.cause is not none) == (chosen[at].cause is :part(_))
@@ -132,6 +139,9 @@ pub fn compile(chosen: [Report], log: [Report], agreed: [HomeId], building: [Hom
 
   Evidence { entries, returns: lines, households: homes.size, still_open }
 }
+
+// The homes that have a box to tick beside the list of these reports.
+pub fn homes_to_ask(chosen: [Report]) -> List<HomeId> { households(chosen) }
 
 // This compares whole records, so a field that's added later can't carry anything unnoticed.
 spec fn is_fair_copy(entry: Entry, report: Report, agreed: [HomeId], building: [Home]) -> Bool {

@@ -5,7 +5,6 @@ import ../inquiry
 import ../notebook
 import ../rules/evidence
 import ../rules/layout { Part }
-import ../rules/reports { households }
 import ../sample/tower
 import ./sheet { Sheet }
 
@@ -51,7 +50,7 @@ view Agreements() {
       <p class="alert warning">"These ticks couldn't be saved, and will be lost with this tab."</p>
     }
     <div class="households">
-      for at, id in households(inquiry.case.reports) key id {
+      for at, id in evidence.homes_to_ask(inquiry.case.reports) key id {
         door = tower.home(id).door
         <label>
           <input

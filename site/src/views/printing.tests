@@ -1,5 +1,7 @@
+import random
 import test_tabs { BrowserTab, css, open_tab, role, wait }
-import ../helpers { agreeing, open_with_ticks, pick, set_cause }
+import ../helpers { agreeing, open_with_ticks, pick, set_cause, store_causes }
+import ../rules/causes
 import ../rules/chains
 import ../rules/clusters
 import ../rules/links { Search }
@@ -276,4 +278,33 @@ test "a home that has never reported can agree to its floor being named, and tha
   pick(tab, stain)
   tab.click("Evidence")
   expect tab.is_checked("Door 1202 has agreed") and tab.is_checked("Door 1305 has agreed")
+}
+
+fn printed_doors(tab: BrowserTab) -> List<Text> {
+  numbers_in(tab.texts(css(".panel .sheet"))[0]).filter(it => not it.starts_with("R"))
+}
+
+test "under random causes, each door on a sheet has a ticked box, and unticking takes it off" {
+  set_time_limit(300s)
+  var rng = random.new(each(1, 2))
+  recorded = Map.of(log.all_reports(), report => {
+    offered = causes.choices(report).filter(it => it is not :set_aside)
+    (report.id, offered[rng.below(offered.size)])
+  })
+
+  tab = open_with_ticks(homes: tower.homes.map(it => it.id))
+  store_causes(tab, recorded)
+  var on_floors = recorded.filter((_, cause) => cause is :part(:floor_of(_))).keys()
+  rng.shuffle(edit on_floors)
+  for id in on_floors[..12] {
+    tab.click(css(".timeline rect:nth-of-type({Int(id)})"))
+    tab.click("Evidence")
+    doors = printed_doors(tab)
+    expect doors == tab.texts(css(".households input:checked + strong")).sorted()
+    for door in doors {
+      tab.click("Door {door} has agreed")
+      expect not printed_doors(tab).has(door)
+      tab.click("Door {door} has agreed")
+    }
+  }
 }
