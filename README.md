@@ -55,6 +55,7 @@ what touches and fits. A *return* is the first report of a fault since it was ma
 | Faults that returned are listed | A report is marked as a return exactly when it's the first of its symptom from its home since the latest day on which that was marked fixed. A list has just the returns under "Which returns a list has", in that order. If a listed fault was marked fixed and then reported again, the list has its return, once. | The wording of the lines, and the total "Came back". |
 | What's still open is counted | "Still open" is the number of listed reports and unlisted returns that were never marked fixed. It's 0 exactly when every report and return on the list was marked fixed. | That the sheet shows that total, and says which ones are open, which is read back for every cluster, and every chain of two or more, at the opening settings. |
 | Nobody is named without agreeing | Each report and return on a list has its door number, description and report number exactly when its household is ticked. A cause names a floor by its door exactly when that door's household and the report's own are both ticked. The title never says which floor is suspected, and the finding has only counts. A tick changes only its own household's answer. | That a sheet would be the same if the withheld doors, words and numbers were different, even with floors as causes. That the sheet shows no more, which is read back for every cluster, and every chain of two or more, at the opening settings. That the browser prints only the sheet from any panel. That a new browser names nobody, and that all ticks are dropped if a withdrawal may have been lost. The saving of ticks, with full, damaged or cleared storage, in random sessions of three tabs, and across a crash on a first or a later visit. |
+| A printed door can be withdrawn on the spot | A list's boxes are those of its households, in order, and then of any others whose floors are its causes, once each. A tick that isn't one of those puts no door, description or report number on its entries or returns. | That the panel draws those boxes, and their letters. That each door on a sheet has a ticked one, and goes when it's unticked, which is read back under random causes. |
 | A recorded cause is respected | A report's choices are just those under "What a cause does". It's never linked through, or counted toward, any part but its cause, and a cause never adds a link. One that's set aside is in no chain or cluster, and is no list's return. A chain is empty exactly when its picked report is set aside. With no causes, the whole log is used, unchanged. | That the page leaves set-aside reports out when it finds returns, and the counts above a chain. Chains, lists and clusters are also compared with a plain model, under random causes. |
 | The landlord is told what was found | An entry has a cause exactly when its report is put down to a part, and the cause is that part. A floor whose door is withheld is always called "Floor between two apartments", even if nobody lives below it. | The names of drains, walls and roofs. That the sheet ends just those entries with the line, and follows a change of cause or of a tick. The warning about a cause that few homes share. |
 | The landlord is told how many reports were taken off | The reports taken off a chain or a cluster are just those that it would have with no causes, and doesn't have now. | That these and the listed ones add up to the untrimmed list. That the screen shows them, and the closing note counts them. |
@@ -120,6 +121,9 @@ its own floor, and the floor of the home above it.
   household and the report's own have agreed. Otherwise it says "Floor between two apartments". The
   door may be that of a neighbor who isn't on the list, and on a withheld entry it would say just
   where that home is.
+- **A household whose floor is a listed report's cause has a box** beside that list, even if it has
+  never reported anything. If it has no listed report, its box comes after the others, in the order
+  of those causes, says "floor only" in place of a letter, and adds nothing to the totals or the chart.
 - **If the open cluster vanishes,** the first stands in. One that only changes rank as a member
   records its causes stays open.
 - **Causes are kept in this browser,** and its other tabs follow them. If they can't be saved, they
@@ -142,8 +146,9 @@ its own floor, and the floor of the home above it.
 - **The sheet's closing note** gives the span, says whether symptoms had to fit, and says if any kind
   of connection was left out. It doesn't say which, since that could give away a withheld door.
 - **The screen is for the council,** and shows every door and description.
-- **Agreement** is by household, and covers all its reports. A browser with no saved ticks starts
-  with nobody named, and a household that was unticked stays withheld until a member ticks it.
+- **Agreement** is by household, and covers all its reports and its floor, on every list. A browser
+  with no saved ticks starts with nobody named, and a household that was unticked stays withheld
+  until a member ticks it.
 - **If a withdrawal may have been lost, nobody is named** until they're ticked again, and the page
   says so. That's when the saved ticks can't be read, when the browser has never been able to save,
   and after a withdrawal that couldn't be saved: in other tabs at once, and in its own after a

@@ -1,7 +1,7 @@
 // The evidence list. The printed sheet is drawn from these entries and never sees a Report, so what
 // isn't here can't be printed.
 import ./layout { Home, HomeId }
-import ./reports { Day, Report, ReportId, Symptom, households }
+import ./reports { Cause, Day, Report, ReportId, Symptom, households }
 import ./returns { failed_fix, follows_fix_of, returns_of }
 
 // The report's number is private too, since the landlord could look up the door by it.
@@ -80,7 +80,7 @@ pub fn compile(chosen: [Report], log: [Report], agreed: [HomeId], building: [Hom
   }
 
   // A tick that has no box beside this list can't be taken back there, so it names nobody on it.
-  spec ticked_here = agreed.filter(id => homes_to_ask(chosen).has(id))
+  spec ticked_here = agreed.filter(id => has_box(id, chosen))
   claim every at, entry in result.entries { is_fair_copy(entry, chosen[at], ticked_here, building) }
   claim every line in result.returns {
     line.entry.details is none or ticked_here.has(households(chosen)[line.entry.household])
@@ -140,8 +140,27 @@ pub fn compile(chosen: [Report], log: [Report], agreed: [HomeId], building: [Hom
   Evidence { entries, returns: lines, households: homes.size, still_open }
 }
 
-// The homes that have a box to tick beside the list of these reports.
-pub fn homes_to_ask(chosen: [Report]) -> List<HomeId> { households(chosen) }
+// The homes that have a box to tick beside the list of these reports: its households, and then any
+// others whose floors are its causes.
+pub fn homes_to_ask(chosen: [Report]) -> List<HomeId> {
+  claim every id: HomeId { result.has(id) == has_box(id, chosen) }
+  claim result.all_distinct(id => id)
+
+  // So a box's place gives its household's letter.
+  claim result.size >= households(chosen).size
+  claim every at, id in households(chosen) { result[at] == id }
+
+  var homes = households(chosen)
+  for report in chosen {
+    if report.cause is :part(:floor_of(upper)) and not homes.has(upper) { homes.push(upper) }
+  }
+
+  homes
+}
+
+spec fn has_box(id: HomeId, chosen: [Report]) -> Bool {
+  chosen.any(it => it.home.id == id or it.cause == Cause.part(:floor_of(id)))
+}
 
 // This compares whole records, so a field that's added later can't carry anything unnoticed.
 spec fn is_fair_copy(entry: Entry, report: Report, agreed: [HomeId], building: [Home]) -> Bool {

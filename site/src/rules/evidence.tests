@@ -51,6 +51,19 @@ test "a floor is named by its door only if that household and the report's own b
   }
 }
 
+test "a floor's household is asked once, and in its own place if it has a listed report" {
+  upstairs = each("602", "807", "902")
+  made = [
+    report("703", 1, :damp_ceiling, cause: :part(:floor_of(home("807").id))),
+    report("506", 2, :damp_ceiling, cause: :part(:floor_of(home("602").id))),
+    report("806", 3, :damp_ceiling, cause: :part(:floor_of(home("902").id))),
+    report("703", 4, :damp_ceiling, cause: :part(:floor_of(home("807").id))),
+    report(upstairs, 5, :wet_floor),
+  ]
+  doors = ["703", "506", "806", upstairs] + ["807", "602", "902"].filter(it => it != upstairs)
+  expect homes_to_ask(made) == doors.map(it => home(it).id)
+}
+
 test "a return is listed even if the repair that failed isn't among the chosen reports" {
   expect compile(log[..2], log, [], tower.homes).returns
       .map(it => "{it.entry.day} {it.entry.failed_fix else 0}")

@@ -52,7 +52,8 @@ view Agreements() {
     <div class="households">
       for at, id in evidence.homes_to_ask(inquiry.case.reports) key id {
         door = tower.home(id).door
-        <label>
+        is_listed = at < @listed.households
+        <label class.floor-only={not is_listed}>
           <input
             type="checkbox"
             aria-label="Door {door} has agreed"
@@ -60,7 +61,9 @@ view Agreements() {
             on.change={consent.record(id, checked)}
           />
           <strong>{door}</strong>
-          <span class="letters">{evidence.household_letters(at)}</span>
+          <span class="letters">
+            if is_listed { {evidence.household_letters(at)} } else { "floor only" }
+          </span>
         </label>
       }
     </div>
