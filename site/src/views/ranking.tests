@@ -158,3 +158,35 @@ test "a cluster that opens below a long one stays in sight" {
   wait(1s)
   expect 0.0 <= tab.bounding_box(css(".open .summary strong")).y < F64(height)
 }
+
+const ceiling_at_1405 = "Damp ceiling at 1405, 13 Jun 2025"
+
+fn with_main_roof_first() -> BrowserTab {
+  tab = open_tab("/")
+  tab.click("Clusters")
+  tab.type("Span of days", "2")
+  expect open_name(tab) == ["Main roof"]
+  tab
+}
+
+test "the list of a cluster that was never clicked outlasts another tab's cause" {
+  set_time_limit(120s)
+  tab = with_main_roof_first()
+  tab.click("Make the evidence list")
+  other = open_tab("/")
+  pick(other, ceiling_at_1405)
+  set_cause(other, "the picked report", "Set aside")
+  expect list_heading(tab) == "Main roof: 2, 2, 1, 0 {took("2 reports")}"
+}
+
+test "that cluster outlasts a cause recorded in Trace too, until the span is moved" {
+  set_time_limit(120s)
+  tab = with_main_roof_first()
+  tab.click("12 Jun 2025 · 2 homes")
+  set_cause(tab, ceiling_at_1405, "Set aside")
+  tab.click("Clusters")
+  expect tab.texts(css(".summary strong"))[..2] == ["Drain stack B", "Main roof"]
+  expect open_name(tab) == ["Main roof"]
+  for span in ["3", "2"] { tab.type("Span of days", span) }
+  expect open_name(tab) == ["Drain stack B"]
+}
