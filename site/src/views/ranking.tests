@@ -1,5 +1,9 @@
+import random
 import test_tabs { BrowserTab, css, open_tab, wait }
-import ../helpers { list_heading, pick, press_keys, set_cause, tab_to, took }
+import ../helpers { list_heading, pick, press_keys, set_cause, store_causes, tab_to, took }
+import ../rules/causes
+import ../rules/reports { Cause, ReportId }
+import ../sample/log
 
 with test_tabs
 
@@ -189,4 +193,52 @@ test "that cluster outlasts a cause recorded in Trace too, until the span is mov
   expect open_name(tab) == ["Main roof"]
   for span in ["3", "2"] { tab.type("Span of days", span) }
   expect open_name(tab) == ["Drain stack B"]
+}
+
+fn ranked_names(recorded: Map<ReportId, Cause>, span: Int) -> List<Text> {
+  counted = causes.counted(causes.apply(recorded, log.all_reports()))
+  clusters.rank(counted, span).map(it => part_name(it.part))
+}
+
+fn wanted_or_first(wanted: Text?, ranked: [Text]) -> Text? {
+  ranked.first_where(it => wanted == it) else ranked.first()
+}
+
+// Each round starts and ends in Clusters. The spans are short, so that causes often reorder them.
+test "in random sessions, a cause replaces the cluster that was seen only by making it vanish" {
+  set_time_limit(300s)
+  var rng = random.new(each(1, 2, 3, 4)), recorded = Map<ReportId, Cause>(), span = 10
+  var clicked: Text? = none
+  tab = open_tab("/")
+  tab.click("Clusters")
+  for round in 0..30 {
+    seen = open_name(tab).first() else panic("a cluster is always open")
+    panel = ["Clusters", "Trace", "Evidence", "Reports"][rng.below(4)]
+    tab.click(panel)
+    var kept: Text? = seen
+    if panel is "Clusters" | "Trace" and rng.chance(0.6) {
+      span = [1, 2, 3].filter(it => it != span)[rng.below(2)]
+      tab.type("Span of days", "{span}")
+
+      // The span goes back to the heading that was clicked. What it opens in Trace isn't yet seen.
+      opened = wanted_or_first(clicked, ranked_names(recorded, span))
+      kept = if panel == "Clusters" or opened == seen { opened } else { clicked }
+    }
+
+    if rng.chance(0.8) {
+      // The terrace's cluster is spared, so that one is always open.
+      set_aside = log.all_reports().filter(it => it.home.roof != :terrace and rng.chance(0.15))
+      recorded = Map.of(set_aside, it => (it.id, Cause.set_aside))
+      store_causes(tab, recorded)
+    }
+
+    tab.click("Clusters")
+    ranked = ranked_names(recorded, span)
+    expect open_name(tab).first() == wanted_or_first(kept, ranked)
+    if round >= 15 and rng.chance(0.3) {
+      name = ranked[rng.below(ranked.size)]
+      open_cluster(tab, name)
+      clicked = name
+    }
+  }
 }
