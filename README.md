@@ -60,6 +60,7 @@ what touches and fits. A *return* is the first report of a fault since it was ma
 | The landlord is told what was found | An entry has a cause exactly when its report is put down to a part, and the cause is that part. A floor whose door is withheld is always called "Floor between two apartments", even if nobody lives below it. | The names of drains, walls and roofs. That the sheet ends just those entries with the line, and follows a change of cause or of a tick. The warning about a cause that few homes share. |
 | The landlord is told how many reports were taken off | The reports taken off a chain or a cluster are just those that it would have with no causes, and doesn't have now. | That these and the listed ones add up to the untrimmed list. That the screen shows them, and the closing note counts them. |
 | Causes are kept, and name nobody | Nothing. | Saving, other tabs, full or damaged storage, and a crash. That recording and clearing leave the ticks alone, even unsaved ones. |
+| A cause doesn't swap the open cluster | Nothing. | Causes from Trace, from the cluster's own rows and from another tab, and random sessions of causes, spans and clicks in every panel. |
 | The keyboard and the mouse give the same list | Nothing. | Going from each panel to each other one, both ways round and by Home and End, after either a chain or a cluster. That the keyboard can reach the list of another chain, and of another cluster, and can change and clear causes. |
 | The list can be printed | Nothing. | That the Print button starts a printout. That lists of 12, 35 and 417 reports, on A4 and Letter, have just the preview's text, with no entry, return or block of the chart split between pages, even with a cause on each of the 35. |
 
@@ -124,8 +125,10 @@ its own floor, and the floor of the home above it.
 - **A household whose floor is a listed report's cause has a box** beside that list, even if it has
   never reported anything. If it has no listed report, its box comes after the others, in the order
   of those causes, says "floor only" in place of a letter, and adds nothing to the totals or the chart.
-- **If the open cluster vanishes,** the first stands in. One that only changes rank as a member
-  records its causes stays open.
+- **A cluster that has been open on screen,** in Clusters or as its list, stays open through any
+  change of cause, in any panel or tab. If it vanishes, the first stands in, and then stays open in
+  its turn. Moving the span opens the cluster that was last clicked, or had a cause recorded in its
+  own rows. If there's no such cluster at that span, it opens the first.
 - **Causes are kept in this browser,** and its other tabs follow them. If they can't be saved, they
   apply in that tab alone, which says so, and doesn't follow the others until it has saved or been
   reloaded. If the saved ones can't be read, or one of them isn't among its report's choices, every

@@ -24,6 +24,10 @@ pub var follows_chain = true
 var subject = Subject.chain
 var opened_part: Part? = none
 
+// The cluster that a member last chose, and the one that was last open on screen.
+var chosen_part: Part? = none
+var seen_part: Part? = none
+
 pub live picked = notebook.report(@picked_id)
 
 pub live chain = causes.chain(@picked, notebook.all, @search, @follows_chain)
@@ -32,6 +36,16 @@ pub live ranking = clusters.rank(notebook.counted, @search.span)
 
 // A span or a cause can dissolve the cluster that was opened, and then the first stands in for it.
 pub live cluster: Cluster? = @ranking.get(@ranking.find_where(it => @opened_part == it.part) else 0)
+
+// A cluster that's seen is held open, so that a cause in any tab can't swap it by reordering them.
+task hold_seen_cluster {
+  run while @subject is :cluster and @panel is :clusters | :evidence
+  restart on @cluster?.part
+
+  seen = @cluster else return
+  @seen_part = seen.part
+  @opened_part = seen.part
+}
 
 // The chain or the cluster, whichever was looked at last.
 pub live case = match @subject {
@@ -65,7 +79,10 @@ pub fn pick(id: ReportId) {
   show(:trace)
 }
 
-pub fn open_cluster(part: Part) { @opened_part = part }
+pub fn open_cluster(part: Part) {
+  @chosen_part = part
+  @opened_part = part
+}
 
 // Sets the search to the one that found the outbreak, and picks its first report.
 pub fn trace_outbreak(part: Part, first: ReportId) {
@@ -79,7 +96,12 @@ pub fn set_route(route: Route, is_on: Bool) {
   if is_on { @search.routes.push(route) }
 }
 
-pub fn set_span(days: Int) { @search.span = days }
+// This goes back to the chosen cluster, or else the first, which stays held if it's the one seen.
+pub fn set_span(days: Int) {
+  @search.span = days
+  @opened_part = @chosen_part
+  if @seen_part is some(seen) and @cluster?.part == seen { @opened_part = seen }
+}
 
 pub fn set_needs_fitting_symptom(is_on: Bool) { @search.needs_fitting_symptom = is_on }
 

@@ -42,7 +42,7 @@ view Card(rank: Int, cluster: Cluster) {
   is_open = inquiry.cluster?.part == cluster.part
 
   fn keep_open() {
-    // The first is open without having been chosen, and would close if a cause lowered its rank.
+    // Working on a cluster chooses it, as a click on its heading does.
     inquiry.open_cluster(cluster.part)
 
     // If this card has moved or gone, the member is taken to the one that's open.
