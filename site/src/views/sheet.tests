@@ -329,3 +329,35 @@ test "neither an unlisted return nor a report that was taken off has the line" {
   expect return_lines(tab).last()
     == "Household A: Drain backing up, marked fixed 18 Feb 2026, reported again 14 Sep 2026 (not listed below)."
 }
+
+test "a return that was put down to another part counts only where it's listed or none is suspected" {
+  set_time_limit(120s)
+  tab = open_tab("/")
+  open_cluster(tab, "Drain stack B")
+  set_cause(tab, "Damp ceiling at 703, 13 Mar 2026", "Floor under door 807")
+  expect tab.texts(css(".open .figures .returned")) == ["15 came back"]
+  tab.click("Evidence")
+  expect totals(tab) == "16, 34, 15, 4" and method(tab).ends_with(took("1 report"))
+  expect not prints(tab, "13 Mar 2026")
+
+  pick(tab, "Damp ceiling at 703, 5 Mar 2026")
+  tab.click("Evidence")
+  expect totals(tab) == "10, 12, 10, 0"
+  expect tab.texts(css(".panel .entries time")).has("13 Mar 2026")
+
+  for control in ["Trace", "Shared drain", "Apartment above", "Evidence"] { tab.click(control) }
+  expect title(tab) == "No shared fault found" and totals(tab) == "1, 1, 2, 0"
+  expect return_lines(tab)[1].ends_with("reported again 13 Mar 2026 (not listed below).")
+}
+
+test "a return that's lost to another part isn't still open, and isn't counted as taken off" {
+  set_time_limit(120s)
+  (cause, expected) = each(("Floor under door 806", "5, 6, 3, 1"), ("Drain stack B", "5, 6, 4, 2"))
+  tab = open_tab("/")
+  pick(tab, "Damp ceiling at 702, 21 Oct 2026")
+  set_cause(tab, "the picked report", cause)
+  pick(tab, "Damp ceiling at 702, 25 Sep 2025")
+  tab.click("Evidence")
+  expect title(tab) == "Drain stack B" and totals(tab) == expected
+  expect not prints(tab, "off this list")
+}
