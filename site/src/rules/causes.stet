@@ -1,6 +1,7 @@
 // The causes that the council has recorded, and what they take off a chain or a cluster.
 import ./chains { Step }
 import ./clusters { Cluster }
+import ./layout { Part }
 import ./links { Search }
 import ./reports { Cause, Report, ReportId }
 import ./returns { returns_of }
@@ -66,8 +67,8 @@ pub fn chain(picked: Report, log: [Report], search: Search, follows_chain: Bool)
   }
 }
 
-pub proof fn no_return_is_set_aside(listed: [Report], log: [Report]) {
-  claim every report in returns_of(listed, counted(log)) { report.cause is not :set_aside }
+pub proof fn no_return_is_set_aside(listed: [Report], suspect: Part?, log: [Report]) {
+  claim every report in returns_of(listed, suspect, counted(log)) { report.cause is not :set_aside }
 }
 
 // The reports that would be in this chain if no causes were recorded, and aren't in `steps`.

@@ -109,12 +109,18 @@ fn model_chain(
   found
 }
 
-// With nobody named, it's the list of the same reports with no causes, plus each one's part.
-fn model_list(listed: [Report], whole: [Report], left: [Report]) -> Evidence {
-  var list = evidence.compile(plain(listed), left, [], tower.homes)
+// With nobody named, it's the list of the same reports with no causes, plus each one's part, and
+// less the unlisted returns that were put down to a part other than its suspect.
+fn model_list(listed: [Report], suspect: Part?, whole: [Report], left: [Report]) -> Evidence {
+  var list = evidence.compile(plain(listed), none, left, [], tower.homes)
   for at, each_report in listed { list.entries[at].cause = part_found(each_report) }
-  for at, again in returns_of(plain(listed), left) {
-    list.returns[at].entry.cause = part_found(whole[Int(again.id) - 1])
+  for at, again in reverse returns_of(plain(listed), none, left) {
+    caused = whole[Int(again.id) - 1]
+    list.returns[at].entry.cause = part_found(caused)
+    if suspect is some(part) and not listed.has(caused) and not caused.allows(part) {
+      _ = list.returns.remove(at)
+      if caused.fixed_on is none { list.still_open -= 1 }
+    }
   }
 
   list
@@ -135,10 +141,11 @@ test "with random causes, chains, their lists and what's taken off agree with a 
   left = plain(whole.filter(it => it.cause is not :set_aside))
   for picked in whole {
     steps = chain(picked, whole, search, follows_chain)
-    listed = cases.of_chain(steps, search).reports
+    case = cases.of_chain(steps, search)
+    listed = case.reports
     expect ids(listed) == ids(model_chain(picked, whole, search, follows_chain))
-    expect evidence.compile(listed, counted(whole), [], tower.homes)
-      == model_list(listed, whole, left)
+    expect evidence.compile(listed, case.suspect, counted(whole), [], tower.homes)
+      == model_list(listed, case.suspect, whole, left)
 
     // A cause never adds a report, so those listed and those taken off are the untrimmed chain.
     expect ids(listed + taken_off_chain(steps, picked, whole, search, follows_chain))
@@ -150,6 +157,7 @@ test "and so do clusters" {
   set_time_limit(120s)
   (whole, span) = (with_random_causes(each(1, 2, 3)), each(3, 10, 60))
   ranked = clusters.rank(counted(whole), span)
+  left = plain(whole.filter(it => it.cause is not :set_aside))
   untrimmed = clusters.rank(log.all_reports(), span)
   expect ranked.all(cluster => untrimmed.any(it => it.part == cluster.part))
   for before in untrimmed {
@@ -158,6 +166,10 @@ test "and so do clusters" {
     found = ranked.filter(it => it.part == before.part)
     expect found.map(it => it.outbreaks.map(ids)) == expected.map(it => it.outbreaks.map(ids))
     for cluster in found {
+      list = model_list(cluster.reports(), cluster.part, whole, left)
+      expect evidence.compile(cluster.reports(), cluster.part, counted(whole), [], tower.homes)
+        == list
+      expect cluster.returns == list.returns.size
       expect ids(cluster.reports() + taken_off_cluster(cluster, whole, span))
         == ids(before.reports())
     }

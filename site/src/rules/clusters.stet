@@ -28,7 +28,10 @@ pub fn rank(log: [Report], span: Int) -> List<Cluster> {
   require span >= 0
 
   claim every at in 1..result.size { not outranks(result[at], result[at - 1]) }
-  claim every cluster in result { cluster.returns == returns_of(cluster.reports(), log).size }
+  claim every cluster in result {
+    cluster.returns == returns_of(cluster.reports(), cluster.part, log).size
+  }
+
   claim every cluster in result { cluster.households == households(cluster.reports()).size }
   claim every cluster in result {
     not cluster.outbreaks.is_empty() and cluster.outbreaks == outbreaks_at(cluster.part, log, span)
@@ -82,7 +85,7 @@ pub fn around(part: Part, log: [Report], span: Int) -> Cluster {
 
   claim result.part == part and result.outbreaks == outbreaks_at(part, log, span)
   claim result.households == households(result.reports()).size
-  claim result.returns == returns_of(result.reports(), log).size
+  claim result.returns == returns_of(result.reports(), part, log).size
 
   // One home's complaints, however many, are never passed off as an outbreak.
   claim every outbreak in result.outbreaks {
@@ -95,7 +98,7 @@ pub fn around(part: Part, log: [Report], span: Int) -> Cluster {
     part,
     outbreaks,
     households: households(reports).size,
-    returns: returns_of(reports, log).size,
+    returns: returns_of(reports, part, log).size,
   }
 }
 

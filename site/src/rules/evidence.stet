@@ -1,8 +1,8 @@
 // The evidence list. The printed sheet is drawn from these entries and never sees a Report, so what
 // isn't here can't be printed.
-import ./layout { Home, HomeId }
+import ./layout { Home, HomeId, Part }
 import ./reports { Cause, Day, Report, ReportId, Symptom, households }
-import ./returns { failed_fix, follows_fix_of, returns_of }
+import ./returns { failed_fix, follows_fix_of, is_from_elsewhere, returns_of }
 
 // The report's number is private too, since the landlord could look up the door by it.
 pub data Details { door: Text, description: Text, report: ReportId }
@@ -32,7 +32,13 @@ pub data Evidence {
 // Lists the chosen reports in the order given. `agreed` has the homes that have agreed to share
 // their details, and silence isn't agreement. `building` has every home, since a cause can be the
 // floor of one that has no report.
-pub fn compile(chosen: [Report], log: [Report], agreed: [HomeId], building: [Home]) -> Evidence {
+pub fn compile(
+  chosen: [Report],
+  suspect: Part?,
+  log: [Report],
+  agreed: [HomeId],
+  building: [Home],
+) -> Evidence {
   claim result.entries.size == chosen.size
   claim every at, entry in result.entries { is_fair_copy(entry, chosen[at], agreed, building) }
   claim every at, entry in result.entries { entry.failed_fix == failed_fix(chosen[at], log) }
@@ -42,9 +48,9 @@ pub fn compile(chosen: [Report], log: [Report], agreed: [HomeId], building: [Hom
 
   claim result.households == households(chosen).size
 
-  claim result.returns.size == returns_of(chosen, log).size
+  claim result.returns.size == returns_of(chosen, suspect, log).size
   claim every at, line in result.returns {
-    report = returns_of(chosen, log)[at]
+    report = returns_of(chosen, suspect, log)[at]
     is_fair_copy(line.entry, report, agreed, building)
       and line.entry.failed_fix == failed_fix(report, log)
       and households(chosen)[line.entry.household] == report.home.id
@@ -52,7 +58,7 @@ pub fn compile(chosen: [Report], log: [Report], agreed: [HomeId], building: [Hom
   }
 
   claim result.still_open
-    == chosen.count(it => it.fixed_on is none) + returns_of(chosen, log).count(report => {
+    == chosen.count(it => it.fixed_on is none) + returns_of(chosen, suspect, log).count(report => {
       report.fixed_on is none and not chosen.any(it => it.id == report.id)
     })
 
@@ -99,22 +105,28 @@ pub fn compile(chosen: [Report], log: [Report], agreed: [HomeId], building: [Hom
     }
   }
 
-  // A listed repair never seems to have held if the fault was reported again, anywhere in the log.
+  // A listed repair never seems to have held if the fault was reported again, anywhere in the log,
+  // unless the council put that report down to a part other than the suspect.
   claim every repaired in chosen {
     every later in log {
       if log.has(repaired) and follows_fix_of(later, repaired) {
-        any line in result.returns {
-          households(chosen)[line.entry.household] == repaired.home.id
-            and line.entry.symptom == repaired.symptom
-            and (repaired.fixed_on else 0) < line.entry.day <= later.day
-        }
+        log.any(report => {
+          follows_fix_of(report, repaired)
+            and report.day <= later.day
+            and is_from_elsewhere(report, chosen, suspect)
+        })
+          or any line in result.returns {
+            households(chosen)[line.entry.household] == repaired.home.id
+              and line.entry.symptom == repaired.symptom
+              and (repaired.fixed_on else 0) < line.entry.day <= later.day
+          }
       }
     }
   }
 
   homes = households(chosen)
   entries = chosen.map(report => entry_for(report, homes, log, agreed, building))
-  lines = returns_of(chosen, log).map(report => Return {
+  lines = returns_of(chosen, suspect, log).map(report => Return {
     entry: entry_for(report, homes, log, agreed, building),
     is_listed: chosen.any(it => it.id == report.id),
   })
@@ -125,11 +137,14 @@ pub fn compile(chosen: [Report], log: [Report], agreed: [HomeId], building: [Hom
 
   prove if log.all_distinct(it => it.id) and chosen.all(it => log.has(it)) {
     every at, line in lines {
-      not line.is_listed or chosen.has(returns_of(chosen, log)[at])
+      not line.is_listed or chosen.has(returns_of(chosen, suspect, log)[at])
     }
   }
 
-  prove every at, line in lines { line.entry.fixed_on == returns_of(chosen, log)[at].fixed_on }
+  prove every at, line in lines {
+    line.entry.fixed_on == returns_of(chosen, suspect, log)[at].fixed_on
+  }
+
   prove every at, entry in entries { entry.fixed_on == chosen[at].fixed_on }
   prove (entries.count(it => it.fixed_on is none) == 0)
     == entries.all(it => it.fixed_on is not none)

@@ -7,20 +7,20 @@ const log: List<Report> = [
   report("703", 10, :slow_drain, fixed_on: 20),
 ]
 
-expect compile([], log, [], tower.homes)
+expect compile([], none, log, [], tower.homes)
   == Evidence { entries: [], returns: [], households: 0, still_open: 0 }
 
 expect [0, 25, 26, 27, 103].map(it => household_letters(it)) == ["A", "Z", "AA", "AB", "CZ"]
 expect Set.of(List.filled_by(1000, at => household_letters(at))).size == 1000
 
 test "a household keeps one number whether or not it agreed" {
-  evidence = compile(log, log, [home(each("104", "703")).id], tower.homes)
+  evidence = compile(log, none, log, [home(each("104", "703")).id], tower.homes)
   expect evidence.entries.map(it => "{it.day}: {it.household}") == ["30: 0", "40: 1", "10: 1"]
   expect evidence.households == 2
 }
 
 test "only a household that agreed has its details listed" {
-  entries = compile(log, log, [home("104").id], tower.homes).entries
+  entries = compile(log, none, log, [home("104").id], tower.homes).entries
   shared = Details { door: "104", description: "Words from 104", report: log[0].id }
   expect entries.map(it => it.details) == [some(shared), none, none]
 }
@@ -31,7 +31,7 @@ test "an entry names the part that its report was put down to, whether or not it
     report("1001", 2, :damp_ceiling),
     report("1001", 3, :damp_ceiling, cause: :part(:drain(:b))),
   ]
-  entries = compile(made, made, each([], [home("1001").id]), tower.homes).entries
+  entries = compile(made, none, made, each([], [home("1001").id]), tower.homes).entries
   expect entries.map(it => it.cause else "") == ["Terrace roof", "", "Drain stack B"]
 }
 
@@ -47,7 +47,7 @@ test "a floor is named by its door only if that household and the report's own b
   agreed = doors.split(' ').list().map(it => home(it).id)
   for (door, expected) in [("602", above), ("506", below)] {
     made = [report(door, 1, :damp_ceiling, cause: :part(:floor_of(home("602").id)))]
-    expect compile(made, made, agreed, tower.homes).entries[0].cause == expected
+    expect compile(made, none, made, agreed, tower.homes).entries[0].cause == expected
   }
 }
 
@@ -65,7 +65,7 @@ test "a floor's household is asked once, and in its own place if it has a listed
 }
 
 test "a return is listed even if the repair that failed isn't among the chosen reports" {
-  expect compile(log[..2], log, [], tower.homes).returns
+  expect compile(log[..2], none, log, [], tower.homes).returns
       .map(it => "{it.entry.day} {it.entry.failed_fix else 0}")
     == ["40 20"]
 }
@@ -79,7 +79,7 @@ test "a listed repair brings in its next report, but no reminder, and nothing fu
     report("703", 701, :mold),
     report("703", 729, :mold),
   ]
-  lines = compile(whole[..each(1, 2, 3)], whole, [], tower.homes).returns
+  lines = compile(whole[..each(1, 2, 3)], none, whole, [], tower.homes).returns
   expect lines.map(it => "{it.entry.day} {it.entry.failed_fix else 0}") == ["700 21"]
 }
 
@@ -89,7 +89,7 @@ test "a repair that's dated before its own report brings in no other repair's re
     report("703", 1, :mold, fixed_on: 2),
     report("703", 10, :mold),
   ]
-  expect compile(whole[..1], whole, [], tower.homes).returns.is_empty()
+  expect compile(whole[..1], none, whole, [], tower.homes).returns.is_empty()
 }
 
 // With so few homes, problems and days, reports often tie, overlap, or have a mistyped repair date.
@@ -141,7 +141,7 @@ fn expected_returns(chosen: [Report], whole: [Report], agreed_door: Str) -> List
 test "any list's returns agree with a plain model" (drawn: DrawnLog) {
   whole = log_of(drawn)
   chosen = whole.filter(it => drawn[drawn.size - Int(it.id)].is_listed)
-  expect compile(chosen, whole, [home("104").id], tower.homes).returns
+  expect compile(chosen, none, whole, [home("104").id], tower.homes).returns
     == expected_returns(chosen, whole, "104")
 }
 
@@ -150,6 +150,6 @@ test "each report on a list that was never fixed is still open, once" (drawn: Dr
   chosen = whole.filter(it => drawn[drawn.size - Int(it.id)].is_listed)
   brought_in = chosen.filter_map(it => next_after_repair(it, whole))
   on_list = whole.filter(it => chosen.has(it) or brought_in.has(it.id))
-  expect compile(chosen, whole, [], tower.homes).still_open
+  expect compile(chosen, none, whole, [], tower.homes).still_open
     == on_list.count(it => it.fixed_on is none)
 }

@@ -1,5 +1,6 @@
 // Faults that came back after the landlord had marked them fixed.
-import ./reports { Day, Report }
+import ./layout { Part }
+import ./reports { Cause, Day, Report }
 
 // A report made on the very day of the repair may have come before it, so that doesn't count.
 pub spec fn follows_fix_of(later: Report, earlier: Report) -> Bool {
@@ -35,15 +36,30 @@ pub fn failed_fix(report: Report, log: [Report]) -> Day? {
 
 // The returns that bear on some listed reports: those among them, and the next report after each of
 // their repairs, however much later. It looks no further on from a report that isn't listed.
-pub fn returns_of(listed: [Report], log: [Report]) -> List<Report> {
-  claim is_permutation(result, log.filter(it => is_return_of(it, listed, log)))
+// `suspect` is the part that they'll be counted against.
+pub fn returns_of(listed: [Report], suspect: Part?, log: [Report]) -> List<Report> {
+  claim is_permutation(
+    result,
+    log.filter(it => is_return_of(it, listed, log) and not is_from_elsewhere(it, listed, suspect)),
+  )
   claim every at in 1..result.size { not comes_before(result[at], result[at - 1]) }
 
-  // No failed repair goes unmentioned, and no return is counted twice.
+  // No part is blamed for what the council traced to another, unless that's listed with its cause.
+  claim every report in result {
+    if suspect is some(part) and not listed.any(it => it.id == report.id) {
+      report.cause is :not_known | :set_aside or report.cause == Cause.part(part)
+    }
+  }
+
+  // No other failed repair goes unmentioned, and no return is counted twice.
   claim every repaired in listed {
     every later in log {
       if log.has(repaired) and follows_fix_of(later, repaired) {
-        any report in result { follows_fix_of(report, repaired) and report.day <= later.day }
+        any report in log {
+          follows_fix_of(report, repaired)
+            and report.day <= later.day
+            and (result.has(report) or is_from_elsewhere(report, listed, suspect))
+        }
       }
     }
   } by {
@@ -66,6 +82,11 @@ spec fn is_return_of(report: Report, listed: [Report], log: [Report]) -> Bool {
     chosen.id == report.id
       or (follows_fix_of(report, chosen) and is_first_since(chosen.fixed_on else 0, report, log))
   }
+}
+
+pub spec fn is_from_elsewhere(report: Report, listed: [Report], suspect: Part?) -> Bool {
+  :part(found) = report.cause else return false
+  suspect is not none and suspect != found and not listed.any(it => it.id == report.id)
 }
 
 // Of the reports that follow a repair, the earliest is a return.

@@ -68,7 +68,7 @@ test "a cluster's list is in order of date, and its finding is of all its househ
 
 test "each cluster has as many returns as its evidence list" {
   for cluster in clusters.rank(all, each(3, 10, 60)) {
-    listed = evidence.compile(cases.of_cluster(cluster).reports, all, [], tower.homes)
+    listed = evidence.compile(cases.of_cluster(cluster).reports, cluster.part, all, [], tower.homes)
     expect cluster.returns == listed.returns.size
   }
 }
@@ -134,7 +134,11 @@ fn sheets(
   found = whole.map(it => cases.of_chain(chains.follow(it, whole, search), search))
     + clusters.rank(whole, search.span).map(cases.of_cluster)
   found.map(
-    it => (it.title(), it.finding(), evidence.compile(it.reports, whole, agreeing, building))
+    it => (
+      it.title(),
+      it.finding(),
+      evidence.compile(it.reports, it.suspect, whole, agreeing, building),
+    )
   )
 }
 

@@ -10,7 +10,9 @@ import ./sheet { Sheet }
 
 const few_homes = 10
 
-live listed = evidence.compile(inquiry.case.reports, notebook.counted, consent.agreed, tower.homes)
+live listed = evidence.compile(
+  inquiry.case.reports, inquiry.case.suspect, notebook.counted, consent.agreed, tower.homes,
+)
 
 pub view Printing() {
   <header class="row">

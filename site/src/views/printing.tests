@@ -181,7 +181,7 @@ fn expect_only_agreed_details(tab: BrowserTab, listed: [Report]) {
 
 // A reader who counts what the sheet says is open gets its total, and so does one who has the log.
 fn expect_all_that_is_open(tab: BrowserTab, listed: [Report]) {
-  on_list = Set.of(listed + returns_of(listed, log.all_reports())).keys()
+  on_list = Set.of(listed + returns_of(listed, none, log.all_reports())).keys()
   open = on_list.count(it => it.fixed_on is none)
   entries = tab.texts(css(".panel .entries small")).count(it => it.ends_with("Still open."))
   lines = tab.texts(css(".panel .returns li"))
