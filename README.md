@@ -39,7 +39,8 @@ The proofs cover the answers that the rules in site/src/rules give. Three limits
 - They assume that no two reports share a number, and that each report has its home as the tower
   records it. That's tested of the sample.
 - A report that's set aside counts as never made. So setting aside a later report can lower "Came
-  back" and "Still open" on an earlier list, and that list's closing note won't say so.
+  back" and "Still open" on an earlier list, as can putting it down to a part other than that list's
+  suspect, and the list's closing note won't say so.
 
 A *part* is a drain stack, an outside wall, a roof or a floor. It *explains* a household if the home
 touches it, and has a report that fits it and isn't put down to another part. The next section says
@@ -52,7 +53,7 @@ what touches and fits. A *return* is the first report of a fault since it was ma
 | The likeliest part is named | A chain's suspect is a part, of a chosen kind, that explains the most of its households. It has one exactly when such a part explains two or more. The finding under the title has the right counts, and says that no part explains two households only if that's so. | Which part wins a tie, and the wording of the title, the finding and the sheet's closing note. |
 | One home is one household | The evidence list, the finding and each cluster count a home once, however often it reported. No outbreak is from one home alone. A list's households are in the order of their first reports, and not of their doors. | That no two households get the same letters. |
 | Clusters are ranked | An outbreak is a whole run of reports about one part, each within the span of the last, from at least three households, or two for a roof or a floor. No such run is missed. Every part that has had one is ranked, once. Recurring clusters come first, then those with more households, then those with more returns. A cluster's list is made from its outbreaks' reports, and has as many returns as the cluster. | That an outbreak's trace has all its reports. The sample's outbreaks of all four kinds are also compared with the chains. |
-| Faults that returned are listed | A report is marked as a return exactly when it's the first of its symptom from its home since the latest day on which that was marked fixed. A list has just the returns under "Which returns a list has", in that order. If a listed fault was marked fixed and then reported again, the list has its return, once. | The wording of the lines, and the total "Came back". |
+| Faults that returned are listed | A report is marked as a return exactly when it's the first of its symptom from its home since the latest day on which that was marked fixed. A list has just the returns under "Which returns a list has", in that order. If a listed fault was marked fixed and then reported again, the list has its return, once, unless that's unlisted and put down to a part other than the suspect. Neither a list nor a cluster counts such a return. | That the page gives a list its own suspect. The wording of the lines, and the total "Came back". |
 | What's still open is counted | "Still open" is the number of listed reports and unlisted returns that were never marked fixed. It's 0 exactly when every report and return on the list was marked fixed. | That the sheet shows that total, and says which ones are open, which is read back for every cluster, and every chain of two or more, at the opening settings. |
 | Nobody is named without agreeing | Each report and return on a list has its door number, description and report number exactly when its household is ticked. A cause names a floor by its door exactly when that door's household and the report's own are both ticked. The title never says which floor is suspected, and the finding has only counts. A tick changes only its own household's answer. | That a sheet would be the same if the withheld doors, words and numbers were different, even with floors as causes. That the sheet shows no more, which is read back for every cluster, and every chain of two or more, at the opening settings. That the browser prints only the sheet from any panel. That a new browser names nobody, and that all ticks are dropped if a withdrawal may have been lost. The saving of ticks, with full, damaged or cleared storage, in random sessions of three tabs, and across a crash on a first or a later visit. |
 | A printed door can be withdrawn on the spot | A list's boxes are those of its households, in order, and then of any others whose floors are its causes, once each. A tick that isn't one of those puts no door, description or report number on its entries or returns. | That the panel draws those boxes, and their letters. That each door on a sheet has a ticked one, and goes when it's unticked, which is read back under random causes. |
@@ -92,6 +93,9 @@ its own floor, and the floor of the home above it.
 - Its returns are the listed reports that are returns, and also, for each listed report that was
   marked fixed, the first report of that problem from that home after the day of the repair, however
   much later. It looks no further on from a report that isn't listed.
+- A list that suspects a part leaves out any unlisted return that was put down to a different one,
+  and no later report takes its place. A listed return always stays, and so does every return on a
+  list that suspects no part.
 - Each return has one line, with the latest repair before it. Lines go by the day reported again,
   then by report number. If the returning report isn't listed, its line ends "(not listed below).", or
   "(still open, not listed below)." if it was never marked fixed.
@@ -107,14 +111,16 @@ its own floor, and the floor of the home above it.
   one part that its home touches and its symptom fits.
 - **A report that's put down to a part** links only through that part, even with "Only symptoms that
   fit" off, and counts only toward it, for the suspect, the finding and outbreaks. It can still be on
-  a chain whose suspect is another part. Which reports are returns doesn't change.
+  a chain whose suspect is another part. It's still a return if it was one, but a list that suspects
+  another part has that return only if the report is listed.
 - **A report that's set aside** is treated as if it weren't in the log, for chains, the counts above
   them, clusters, returns and lists. It stays in the Reports table and on the timeline. If it's
   picked, it has no chain, and its list has no reports.
 - **A report is taken off** a chain or a cluster if it would be in it with no causes recorded, at the
   same settings, and isn't now. So if the picked report is set aside, its whole chain is taken off.
-  The sheet's closing note ends with how many were, even on an empty list, and the sheet says
-  nothing else about them.
+  The sheet's closing note ends with how many were, even on an empty list. That number doesn't count
+  the returns that a list lost, because they were set aside or put down to another part. A report
+  that was taken off can otherwise still be a return, with its line, under the rules above.
 - **A listed report that's put down to a part** has one more line, boxed, at the end of its entry:
   "Cause found by the council: Drain stack B." That's its own cause, whatever the title is, and
   whether or not its household agreed. No other entry has the line, and nor has a line about a return.

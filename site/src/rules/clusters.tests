@@ -46,3 +46,13 @@ test "a report that's put down to a floor leaves its drain's outbreak, and stays
       .map(it => it.part)
     == [floor]
 }
+
+test "a return that's put down to another part doesn't raise a cluster's rank" {
+  floor = Part.floor_of(home("807").id)
+  (cause, first) = each((Cause.not_known, "Drain stack B"), (Cause.part(floor), "Drain stack A"))
+  log = blocked(["101", "102", "301"], 50) + blocked(["104", "303"], 50) + [
+    report("703", 52, :damp_ceiling, fixed_on: 60),
+    report("703", 99, :damp_ceiling, cause: cause),
+  ]
+  expect rank(log, 10)[0].part.label() == first
+}

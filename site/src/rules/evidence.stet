@@ -87,7 +87,12 @@ pub fn compile(
 
   // A tick that has no box beside this list can't be taken back there, so it names nobody on it.
   spec ticked_here = agreed.filter(id => has_box(id, chosen))
-  claim every at, entry in result.entries { is_fair_copy(entry, chosen[at], ticked_here, building) }
+  claim every at, entry in result.entries {
+    is_fair_copy(entry, chosen[at], ticked_here, building)
+  } by {
+    other_ticks_change_nothing(entry, chosen[at], chosen, agreed, building)
+  }
+
   claim every line in result.returns {
     line.entry.details is none or ticked_here.has(households(chosen)[line.entry.household])
   }
@@ -110,16 +115,15 @@ pub fn compile(
   claim every repaired in chosen {
     every later in log {
       if log.has(repaired) and follows_fix_of(later, repaired) {
-        log.any(report => {
+        any report in log {
           follows_fix_of(report, repaired)
             and report.day <= later.day
-            and is_from_elsewhere(report, chosen, suspect)
-        })
-          or any line in result.returns {
-            households(chosen)[line.entry.household] == repaired.home.id
-              and line.entry.symptom == repaired.symptom
-              and (repaired.fixed_on else 0) < line.entry.day <= later.day
-          }
+            and (is_from_elsewhere(report, chosen, suspect) or any line in result.returns {
+              households(chosen)[line.entry.household] == repaired.home.id
+                and line.entry.symptom == repaired.symptom
+                and line.entry.day == report.day
+            })
+        }
       }
     }
   }
@@ -175,6 +179,18 @@ pub fn homes_to_ask(chosen: [Report]) -> List<HomeId> {
 
 spec fn has_box(id: HomeId, chosen: [Report]) -> Bool {
   chosen.any(it => it.home.id == id or it.cause == Cause.part(:floor_of(id)))
+}
+
+proof fn other_ticks_change_nothing(
+  entry: Entry,
+  report: Report,
+  chosen: [Report],
+  agreed: [HomeId],
+  building: [Home],
+) {
+  require chosen.has(report) and is_fair_copy(entry, report, agreed, building)
+
+  claim is_fair_copy(entry, report, agreed.filter(id => has_box(id, chosen)), building)
 }
 
 // This compares whole records, so a field that's added later can't carry anything unnoticed.

@@ -71,6 +71,7 @@ pub fn returns_of(listed: [Report], suspect: Part?, log: [Report]) -> List<Repor
   found = log.filter(report => {
     listed.any(it => it.id == report.id or is_next_after_fix(report, it, log))
       and failed_fix(report, log) is not none
+      and (may_count_against(report, suspect) or listed.any(it => it.id == report.id))
   })
 
   found.sorted_by(it => (it.day, Int(it.id)))
@@ -102,6 +103,10 @@ proof fn failed_repair_has_return(repaired: Report, later: Report, log: [Report]
   first =
     log.filter(it => follows_fix_of(it, repaired)).min_by(it => (it.day, Int(it.id))) else return
   prove is_next_after_fix(first, repaired, log)
+}
+
+fn may_count_against(report: Report, suspect: Part?) -> Bool {
+  if report.cause is :part(found) and suspect is some(part) { found == part } else { true }
 }
 
 fn is_next_after_fix(report: Report, earlier: Report, log: [Report]) -> Bool {

@@ -1,4 +1,4 @@
-import ./helpers { report }
+import ./helpers { home, report }
 import ./reports { ReportId }
 
 test "a fault returns only after the day on which it was marked fixed" {
@@ -35,4 +35,16 @@ test "one failed repair is one return, however often it's chased" {
   same_day = Report { ..first, id: ReportId(Int(first.id) + 1) }
   log = [report("703", 10, :mold, fixed_on: 20), same_day, first, report("703", 33, :mold)]
   expect log.map(it => failed_fix(it, log)) == [none, none, some(20), none]
+}
+
+test "no later report takes the place of an unlisted return that was put down to another part" {
+  log = [
+    report("703", 10, :damp_ceiling, fixed_on: 20),
+    report("703", 30, :damp_ceiling, cause: :part(:floor_of(home("807").id))),
+    report("703", 40, :damp_ceiling, cause: :part(:drain(:b))),
+  ]
+  expect returns_of(log[..1], Part.drain(:b), log).is_empty()
+  expect returns_of(log[..2], Part.drain(:b), log) == [log[1]]
+  expect returns_of(log[..1], Part.floor_of(home("807").id), log) == [log[1]]
+  expect returns_of(log[..1], none, log) == [log[1]]
 }
