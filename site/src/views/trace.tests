@@ -1,5 +1,6 @@
 // The figures in the page tests were worked out from the log by a separate script.
-import test_tabs { css, open_tab }
+import test_tabs { BrowserTab, css, open_tab }
+import ../helpers { pick }
 
 with test_tabs
 
@@ -56,4 +57,37 @@ test "a report in the chain can be picked in its turn" {
   tab.click(css(".chain li:last-child > button"))
   expect tab.is_visible("Drain backing up at door 1206")
   expect tab.count(css(".door-plate")) == 12
+}
+
+// The title and the finding, which are the same in Trace and on the sheet.
+fn finding(tab: BrowserTab) -> List<Text> {
+  traced = tab.texts(css(".finding :is(h2, p)"))
+  tab.click("Evidence")
+  expect tab.texts(css(".panel .sheet :is(h2, .verdict)")) == traced
+  tab.click("Trace")
+  traced
+}
+
+const both_explained = "One fault here could explain reports from both households."
+
+test "a chain's finding counts the other parts of the ticked kinds that tie with its suspect" {
+  set_time_limit(120s)
+  tab = open_tab("/")
+  pick(tab, "Water on the floor at 602, 9 May 2025")
+  expect finding(tab) == ["Drain stack C", "{both_explained} 1 other part could explain as many."]
+  tab.click("Shared drain")
+  expect finding(tab) == ["Floor between two apartments", both_explained]
+  pick(tab, "Mold at 801, 29 Sep 2026")
+  expect finding(tab) == [
+    "North wall, floors 6–10",
+    "One fault here could explain reports from 2 of these 4 households. 2 other parts could explain as many.",
+  ]
+}
+
+test "a cluster's finding has no word of a tie" {
+  tab = open_tab("/")
+  tab.click("Clusters")
+  tab.click(css("strong", text: "Floor under door 602"))
+  tab.click("Evidence")
+  expect tab.texts(css(".panel .verdict")) == [both_explained]
 }
