@@ -175,3 +175,28 @@ test "and so do clusters" {
     }
   }
 }
+
+// The model tries every part of the tower, and counts doors.
+test "with or without causes, each chain's finding ends with how many other parts tie" {
+  set_time_limit(120s)
+  whole = if each(false, true) { with_random_causes(1) } else { log.all_reports() }
+  search = each(
+    Search {},
+    Search { routes: [:wall, :above], span: 30 },
+    Search { span: 3, needs_fitting_symptom: false },
+  )
+  parts = Set.of(tower.homes.flat_map(it => it.parts()))
+    .keys()
+    .filter(it => search.routes.has(it.route()))
+  for picked in whole {
+    case = cases.of_chain(chain(picked, whole, search, true), search)
+    counts = parts.map(part => Set.of(doors(case.reports.filter(it => it.points_to(part)))).size)
+    most = counts.max() else 0
+    others = if most < 2 { 0 } else { counts.count(it => it == most) - 1 }
+    expect case.finding().sentence().cut('.').1 == match others {
+      0 => ""
+      1 => " 1 other part could explain as many."
+      else => " {others} other parts could explain as many."
+    }
+  }
+}
