@@ -50,7 +50,7 @@ what touches and fits. A *return* is the first report of a fault since it was ma
 |-|-|-|
 | Homes are linked by the recorded layout | Two reports are linked exactly when they're within the span, and their homes touch the same part, of a chosen kind, that neither report's cause rules out. With "Only symptoms that fit" on, both symptoms must also fit that part. Changing a door number never changes a link. | The sample layout. Whether the table of symptoms suits a real building isn't checked at all. |
 | Related reports are chained | A chain has every report that links lead to from the picked one, once each, and no other. With "Follow links of links" off, it has just the picked one and those linked straight to it, all of which are in the full chain. The counts "other reports", "within … days" and "linked to this one" are right. | The count "along the chain", the reason beside each report, and which lines are drawn. |
-| The likeliest part is named | A chain's suspect is a part, of a chosen kind, that explains the most of its households. It has one exactly when such a part explains two or more. The finding under the title has the right counts, and says that no part explains two households only if that's so. | Which part wins a tie, and the wording of the title, the finding and the sheet's closing note. |
+| The likeliest part is named | A chain's suspect is a part, of a chosen kind, that explains the most of its households. It has one exactly when such a part explains two or more. The parts that tie with it are just the others, of the chosen kinds, that explain as many, once each, and a cluster has none. The finding under the title has the right counts, of households and of those ties, and says that no part explains two households only if that's so. | Which part wins a tie, and the wording of the title, the finding and the sheet's closing note. The sentence about ties is compared with a count over the whole tower, for every chain at three settings, with and without causes. |
 | One home is one household | The evidence list, the finding and each cluster count a home once, however often it reported. No outbreak is from one home alone. A list's households are in the order of their first reports, and not of their doors. | That no two households get the same letters. |
 | Clusters are ranked | An outbreak is a whole run of reports about one part, each within the span of the last, from at least three households, or two for a roof or a floor. No such run is missed. Every part that has had one is ranked, once. Recurring clusters come first, then those with more households, then those with more returns. A cluster's list is made from its outbreaks' reports, and has as many returns as the cluster. | That an outbreak's trace has all its reports. The sample's outbreaks of all four kinds are also compared with the chains. |
 | Faults that returned are listed | A report is marked as a return exactly when it's the first of its symptom from its home since the latest day on which that was marked fixed. A list has just the returns under "Which returns a list has", in that order. If a listed fault was marked fixed and then reported again, the list has its return, once, unless that's unlisted and put down to a part other than the suspect. Neither a list nor a cluster counts such a return. | That the page gives a list its own suspect. The wording of the lines, and the total "Came back". |
@@ -171,6 +171,8 @@ its own floor, and the floor of the home above it.
 - **The apartment above** links both ways, so a leaking bath also finds the ceiling below it.
 - **The suspected part** of a chain is the one, of the ticked kinds, that could explain the most of
   its households, if that's two or more. No link has to go through it, but one that does wins a tie.
+  The finding then ends with how many others of those kinds tie, as in "1 other part could explain
+  as many.", in Trace and on the sheet. It doesn't name them, and a cluster's finding has no such words.
 - **An outbreak** takes three households on a drain or a wall, or two on a roof or a floor. A
   cluster is all of one part's outbreaks, and is recurring if it has two or more.
 - **An outbreak's trace may turn a corner,** since it follows every wall. That's how the south wall's

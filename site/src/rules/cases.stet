@@ -13,12 +13,21 @@ pub data Case {
   links: List<Link> = [],
   // The part that's put to the landlord as the likely cause.
   suspect: Part? = none,
+  // The other parts that explain as many households. A cluster is about one part, so it has none.
+  tied: List<Part> = [],
 }
 
 pub fn of_chain(steps: [Step], search: Search) -> Case {
   claim is_permutation(result.reports, steps.map(it => it.report))
   claim every at in 1..result.reports.size { result.reports[at - 1].day <= result.reports[at].day }
   claim is_right_suspect(result.suspect, result.reports, search.routes)
+
+  // No tie is hidden, none is made up, and none is counted twice.
+  claim every part: Part {
+    result.tied.has(part) == is_tied(part, result.suspect, result.reports, search.routes)
+  }
+
+  claim result.tied.all_distinct(part => part)
 
   // Nothing is lit between two homes unless they share it.
   claim every link in result.links { link.from.touches(link.part) and link.to.touches(link.part) }
@@ -31,7 +40,8 @@ pub fn of_chain(steps: [Step], search: Search) -> Case {
       .map(part => Link { from: from.home, to: step.report.home, part })
   })
 
-  Case { reports, links, suspect: likeliest(reports, search.routes, links.map(it => it.part)) }
+  suspect = likeliest(reports, search.routes, links.map(it => it.part))
+  Case { reports, links, suspect, tied: tied_with(suspect, reports, search.routes) }
 }
 
 // Of all parts of the chosen kinds, it explains the most households, and at least two.
@@ -52,17 +62,7 @@ spec fn is_right_suspect(suspect: Part?, reports: [Report], routes: [Route]) -> 
 fn likeliest(reports: [Report], routes: [Route], preferred: [Part]) -> Part? {
   claim is_right_suspect(result, reports, routes)
 
-  parts = Set.of(preferred + reports.flat_map(it => it.home.parts())).keys()
-  prove every report in reports {
-    every part: Part {
-      if report.points_to(part) { parts.has(part) }
-    }
-  }
-
-  prove every part: Part {
-    if explained_by(part, reports) > 0 { parts.has(part) }
-  }
-
+  parts = candidates(reports, preferred)
   var suspect: Part? = none, most = 1
   for at, part in parts {
     invariant match suspect {
@@ -85,8 +85,46 @@ fn likeliest(reports: [Report], routes: [Route], preferred: [Part]) -> Part? {
   suspect
 }
 
+fn candidates(reports: [Report], preferred: [Part]) -> List<Part> {
+  claim every part: Part {
+    if explained_by(part, reports) > 0 { result.has(part) }
+  }
+
+  claim result.all_distinct(part => part)
+
+  parts = Set.of(preferred + reports.flat_map(it => it.home.parts())).keys()
+  prove every report in reports {
+    every part: Part {
+      if report.points_to(part) { parts.has(part) }
+    }
+  }
+
+  parts
+}
+
+spec fn is_tied(part: Part, suspect: Part?, reports: [Report], routes: [Route]) -> Bool {
+  best = suspect else return false
+  part != best
+    and routes.has(part.route())
+    and explained_by(part, reports) == explained_by(best, reports)
+}
+
+fn tied_with(suspect: Part?, reports: [Report], routes: [Route]) -> List<Part> {
+  proved require if suspect is some(best) { explained_by(best, reports) > 0 }
+
+  claim every part: Part { result.has(part) == is_tied(part, suspect, reports, routes) }
+  claim result.all_distinct(part => part)
+
+  best = suspect else return []
+  most = explained_by(best, reports)
+  candidates(reports, []).filter(
+    part => part != best and routes.has(part.route()) and explained_by(part, reports) == most
+  )
+}
+
 pub fn of_cluster(cluster: Cluster) -> Case {
   claim result.reports == cluster.reports() and result.suspect == cluster.part
+  claim result.tied.is_empty()
 
   var links = List<Link>()
   for outbreak in cluster.outbreaks {
@@ -125,7 +163,11 @@ pub proof fn other_causes_never_count(part: Part, reports: [Report]) {
 }
 
 // What's printed under the title. It holds only counts, so it can't name a door.
-pub type Finding = one_household | no_part | no_chosen_part | shared(explained: Size, total: Size)
+pub type Finding =
+  | one_household
+  | no_part
+  | no_chosen_part
+  | shared(explained: Size, total: Size, ties: Size)
 
 pub fn Case.finding(self) -> Finding {
   claim (result is :one_household) == (households(@reports).size < 2)
@@ -133,14 +175,18 @@ pub fn Case.finding(self) -> Finding {
     :one_household => true
     :no_part => @suspect is none and every part: Part { explained_by(part, @reports) < 2 }
     :no_chosen_part => @suspect is none and any part: Part { explained_by(part, @reports) >= 2 }
-    :shared(explained, total) => @suspect is some(part)
+    :shared(explained, total, ties) => @suspect is some(part)
       and explained == explained_by(part, @reports)
       and total == households(@reports).size
+      and ties == @tied.size
   }
 
   total = households(@reports).size
   if total < 2 { return :one_household }
-  if @suspect is some(part) { return :shared(explained_by(part, @reports), total) }
+  if @suspect is some(part) {
+    return :shared(explained_by(part, @reports), total, @tied.size)
+  }
+
   if likeliest(@reports, Route.all, []) is none { :no_part } else { :no_chosen_part }
 }
 
@@ -149,12 +195,17 @@ pub fn Finding.sentence(self) -> Text {
     :one_household => return "No other household's report is linked to this one."
     :no_part => return "No single part of the building explains two of these households."
     :no_chosen_part => return "No connection that was followed explains two of these households."
-    :shared(explained, total) if explained < total => "{explained} of these {total}"
-    :shared(_, 2) => "both"
-    :shared(_, total) => "all {total}"
+    :shared(explained, total, _) if explained < total => "{explained} of these {total}"
+    :shared(_, 2, _) => "both"
+    :shared(_, total, _) => "all {total}"
   }
 
-  "One fault here could explain reports from {share} households."
+  var text = "One fault here could explain reports from {share} households."
+  if self is :shared(_, _, ties) and ties > 0 {
+    text += " {ties.with_noun("other part", "other parts")} could explain as many."
+  }
+
+  text
 }
 
 pub fn Case.title(self) -> Text { @suspect?.label() else "No shared fault found" }

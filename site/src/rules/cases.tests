@@ -73,7 +73,7 @@ test "a part of a kind that wasn't chosen isn't suspected, and isn't denied eith
 test "the finding says \"both\" or \"all\" only if every household is explained" {
   (explained, total, share) =
     each((2, 2, "both"), (2, 3, "2 of these 3"), (3, 3, "all 3"), (9, 10, "9 of these 10"))
-  expect Finding.shared(explained, total).sentence()
+  expect Finding.shared(explained, total, 0).sentence()
     == "One fault here could explain reports from {share} households."
 }
 
@@ -84,5 +84,5 @@ test "a report counts only toward its cause, and can be on a chain with another 
     report("104", 3, :slow_drain),
     report("303", 4, :slow_drain),
   ])
-  expect found.title() == "Drain stack B" and found.finding() == :shared(3, 4)
+  expect found.title() == "Drain stack B" and found.finding() == :shared(3, 4, 0)
 }

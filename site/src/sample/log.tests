@@ -62,7 +62,7 @@ test "a cluster's list is in order of date, and its finding is of all its househ
   for cluster in clusters.rank(all, each(3, 10, 60)) {
     case = cases.of_cluster(cluster)
     expect case.reports == all.filter(it => case.reports.has(it))
-    expect case.finding() == :shared(cluster.households, cluster.households)
+    expect case.finding() == :shared(cluster.households, cluster.households, 0)
   }
 }
 
