@@ -106,3 +106,27 @@ test "clearing all causes asks first, and can be done by keyboard" {
   expect tab.count(css("tbody .cause")) == 0 and tab.is_focused("Clear all causes")
   expect list_heading(tab) == "Drain stack B: 10, 12, 10, 0"
 }
+
+fn tally_for(tab: BrowserTab, typed: Str) -> Text {
+  tab.type(css("input[type=search]"), typed)
+  tab.texts(css(".tally"))[0]
+}
+
+test "a search for a date finds just the reports made then, and no search reads the status" {
+  set_time_limit(120s)
+  tab = open_tab("/")
+  tab.click("Reports")
+  for (typed, expected) in [
+    ("Mar 2026", "23 reports from 18 households"),
+    ("mar 2026", "23 reports from 18 households"),
+    ("Mar 2025", "19 reports from 17 households"),
+    ("703 Mar", "3 reports from 1 household"),
+    ("mold", "44 reports from 36 households"),
+    ("5 Mar 2026", "1 report from 1 household"),
+  ] {
+    expect tally_for(tab, typed) == expected
+  }
+
+  expect tab.is_visible("Damp ceiling at 703, 5 Mar 2026")
+  expect tab.texts(css(".window.lit .door")) == ["703"]
+}
