@@ -1,3 +1,4 @@
+import random
 import test_tabs { BrowserTab, css, open_tab }
 import ../helpers { list_heading, press_keys, set_cause, strays, tab_to }
 import ../sample/log
@@ -129,4 +130,54 @@ test "a search for a date finds just the reports made then, and no search reads 
 
   expect tab.is_visible("Damp ceiling at 703, 5 Mar 2026")
   expect tab.texts(css(".window.lit .door")) == ["703"]
+}
+
+fn tally_of(reports: [Report]) -> Text {
+  homes = Set.of(reports.map(it => it.home.door)).size
+  "{reports.size.with_noun("report", "reports")} from {homes.with_noun("household", "households")}"
+}
+
+test "every month, and a day of each, finds what the log has for it, however it's typed" {
+  set_time_limit(300s)
+  var rng = random.new(1)
+  tab = open_tab("/")
+  tab.click("Reports")
+  for year in 2025..=2026 {
+    for month, name in "Jan Feb Mar Apr May Jun Jul Aug Sep Oct Nov Dec".split(' ').list() {
+      in_month = log.all_reports().filter(report => {
+        date = calendar.date_of(report.day)
+        date.year == year and date.month == month + 1
+      })
+
+      // One digit is also in later days, in doors, and perhaps in the year.
+      day = 1 + rng.below(9)
+      on_day = in_month.filter(it => calendar.date_of(it.day).day == day)
+      for (date, expected) in [("{name} {year}", in_month), ("{day} {name} {year}", on_day)] {
+        spellings: List<Text> = [
+          date,
+          date.lower_ascii(),
+          " {date.upper_ascii().replace(" ", "  ")} ",
+        ]
+        expect tally_for(tab, spellings[rng.below(3)]) == tally_of(expected)
+        expect not tab.is_visible("This home has reported nothing.")
+      }
+    }
+  }
+}
+
+test "any other search finds the reports that have its words, other than in their status" {
+  set_time_limit(120s)
+  tab = open_tab("/")
+  tab.click("Reports")
+  for typed in [
+    "Marked", "fixed", "still open", "Mar", "mold Mar 2026", "703 Mar 2026", "2026-03",
+  ] {
+    expected = log.all_reports().filter(it => {
+      dates = "{calendar.date_text(it.day)} {calendar.date_of(it.day)}"
+      row = "{it.symptom.label} {it.description} {it.home.door} {dates}".lower_ascii()
+      typed.lower_ascii().split(' ').list().all(word => row.contains(word))
+    })
+
+    expect tally_for(tab, typed) == tally_of(expected)
+  }
 }
