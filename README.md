@@ -62,6 +62,7 @@ what touches and fits. A *return* is the first report of a fault since it was ma
 | The landlord is told how many reports were taken off | The reports taken off a chain or a cluster are just those that it would have with no causes, and doesn't have now. | That these and the listed ones add up to the untrimmed list. That the screen shows them, and the closing note counts them. |
 | Causes are kept, and name nobody | Nothing. | Saving, other tabs, full or damaged storage, and a crash. That recording and clearing leave the ticks alone, even unsaved ones. |
 | A cause doesn't swap the open cluster | Nothing. | Causes from Trace, from the cluster's own rows and from another tab, and random sessions of causes, spans and clicks in every panel. |
+| A search for a date finds just that date | Nothing. | Every month and a day of each, against the log. That other searches ignore the status, and that the filters still apply. |
 | The keyboard and the mouse give the same list | Nothing. | Going from each panel to each other one, both ways round and by Home and End, after either a chain or a cluster. That the keyboard can reach the list of another chain, and of another cluster, and can change and clear causes. |
 | The list can be printed | Nothing. | That the Print button starts a printout. That lists of 12, 35 and 417 reports, on A4 and Letter, have just the preview's text, with no entry, return or block of the chart split between pages, even with a cause on each of the 35. |
 
@@ -154,6 +155,9 @@ its own floor, and the floor of the home above it.
   agreed keeps its right to be named. That warning is only in the Evidence panel.
 - **The sheet's closing note** gives the span, says whether symptoms had to fit, and says if any kind
   of connection was left out. It doesn't say which, since that could give away a withheld door.
+- **A search in Reports** that's only a day or a month of the log as the table writes it, such as
+  "5 Mar 2026" or "mar 2026", finds just the reports made then. Any other, even "05 Mar 2026", finds
+  those that have all its words in their problem, description, door or date. None reads the status.
 - **The screen is for the council,** and shows every door and description.
 - **Agreement** is by household, and covers all its reports and its floor, on every list. A browser
   with no saved ticks starts with nobody named, and a household that was unticked stays withheld

@@ -1,6 +1,6 @@
 // The dates of the log's days.
 import time
-import ../rules/reports { Day }
+import ../rules/reports { Day, log_days }
 
 const first_day = time.Date { year: 2025, month: 1, day: 1 }
 
@@ -22,5 +22,19 @@ pub fn month_text(day: Day) -> Text {
 
 pub fn date_text(day: Day) -> Text { "{date_of(day).day} {month_text(day)}" }
 
+// The log's dates that are written like this, with or without the day, in either letter case.
+pub fn dates_written(text: Str) -> List<time.Date> {
+  var found = List<time.Date>()
+  for day in 0..log_days {
+    if text.equals_no_case_ascii(date_text(day)) or text.equals_no_case_ascii(month_text(day)) {
+      found.push(date_of(day))
+    }
+  }
+
+  found
+}
+
+expect dates_written("5 MAR 2026") == [time.Date { year: 2026, month: 3, day: 5 }]
+expect dates_written("feb 2026").size == 28 and dates_written("703 Mar 2026").is_empty()
 expect date_text(0) == "1 Jan 2025" and date_text(729) == "31 Dec 2026"
 expect parse_day("2026-01-01") == 365 and parse_day("2027-01-01") is none

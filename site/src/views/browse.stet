@@ -1,7 +1,7 @@
 // The whole log as a table, from which a member picks a report.
 import fields
 import time
-import extra/data_table { Query, column }
+import extra/data_table { FilterOption, Query, column }
 import widgets/combobox
 import widgets/dialog
 import ../inquiry
@@ -32,11 +32,22 @@ pub var home: Home? = none
 var query = Query {}
 
 live columns = [
-  column("problem", "Problem", filter: true, cell_class: "wrap", also_shows: ["description"]),
+  column(
+    "problem",
+    "Problem",
+    options: choices(@lines.map(it => it.problem)),
+    cell_class: "wrap",
+    also_shows: ["description"],
+  ),
   column("door", "Door"),
   column("date", "Reported", also_shows: ["date_text"]),
-  column("status", "Status", filter: true),
+  column("status", "Status", options: choices(@lines.map(it => it.status)), searchable: false),
 ]
+
+// Left to itself, a filter would offer only the values in the rows that a date has left.
+fn choices(values: [Text]) -> List<FilterOption> {
+  Set.of(values).keys().sorted().map(value => FilterOption { value, label: value })
+}
 
 live needs_cause = @query.filter_value("cause") != ""
 
@@ -45,8 +56,11 @@ live lines = notebook.all
   .filter(it => not @needs_cause or it.cause is not :not_known)
   .map(line_for)
 
+// The table looks for each word anywhere in a row, so "5 Mar 2026" would also find the 15th.
+live searched_dates = calendar.dates_written(@query.search_words().join(" "))
+
 live table = data_table.table(
-  @lines,
+  @lines.filter(it => @searched_dates.is_empty() or @searched_dates.has(it.date)),
   line => "{line.id}",
   @columns,
   @query,

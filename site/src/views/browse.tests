@@ -181,3 +181,23 @@ test "any other search finds the reports that have its words, other than in thei
     expect tally_for(tab, typed) == tally_of(expected)
   }
 }
+
+test "the filters keep their choices, and still apply, under a search for a date" {
+  set_time_limit(120s)
+  tab = open_tab("/")
+  set_cause(tab, "the picked report", "Drain stack B")
+  tab.click("Reports")
+  expect tally_for(tab, "5 Mar 2026") == "1 report from 1 household"
+  for control in ["Filter by Status", "Still open"] { tab.click(control) }
+  tab.press("escape")
+  expect tab.texts(css(".tally")) == ["0 reports from 0 households"]
+  expect tally_for(tab, "Mar 2026") == tally_of(log.all_reports().filter(it => {
+    calendar.month_text(it.day) == "Mar 2026" and it.fixed_on is none
+  }))
+
+  // The one report that has a cause was marked fixed.
+  tab.click(causes_switch)
+  for typed in ["Mar 2026", ""] {
+    expect tally_for(tab, typed) == "0 reports from 0 households"
+  }
+}
