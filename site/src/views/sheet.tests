@@ -361,3 +361,21 @@ test "a return that's lost to another part isn't still open, and isn't counted a
   expect title(tab) == "Drain stack B" and totals(tab) == expected
   expect not prints(tab, "off this list")
 }
+
+const set_aside_words = "There are no reports to list, since the picked report is set aside."
+
+const no_cluster_words =
+  "There are no reports to list. Trace a report, or try a longer span of days."
+
+test "the empty list of a report that's set aside says why, and an empty ranking's gives advice" {
+  set_time_limit(120s)
+  tab = open_tab("/")
+  pick(tab, "Drain backing up at 104, 14 Sep 2026")
+  set_cause(tab, "the picked report", "Set aside")
+  tab.click("Evidence")
+  expect tab.texts(css(".panel .sheet > p")) == [set_aside_words, took("3 reports")]
+  tab.click("Clusters")
+  tab.type("Span of days", "0")
+  tab.click("Evidence")
+  expect tab.texts(css(".panel .sheet > p")) == [no_cluster_words]
+}
