@@ -379,3 +379,21 @@ test "the empty list of a report that's set aside says why, and an empty ranking
   tab.click("Evidence")
   expect tab.texts(css(".panel .sheet > p")) == [no_cluster_words]
 }
+
+test "however a list comes to be empty, it suggests a longer span exactly when that fills it" {
+  set_time_limit(120s)
+  tab = open_tab("/")
+  set_cause(tab, "the picked report", each("Not known", "Set aside"))
+  for panel in ["Trace", "Clusters"] {
+    var advised = false, was_empty = false
+    for span in ["0", "60"] {
+      tab.click(panel)
+      tab.type("Span of days", span)
+      tab.click("Evidence")
+      is_empty = tab.count(css(".panel .entries li")) == 0
+      if was_empty { expect advised == not is_empty }
+      (advised, was_empty) = (prints(tab, no_cluster_words), is_empty)
+      expect prints(tab, set_aside_words) == (is_empty and not advised)
+    }
+  }
+}
