@@ -116,7 +116,7 @@ its own floor, and the floor of the home above it.
   another part has that return only if the report is listed.
 - **A report that's set aside** is treated as if it weren't in the log, for chains, the counts above
   them, clusters, returns and lists. It stays in the Reports table and on the timeline. If it's
-  picked, it has no chain, and its list has no reports.
+  picked, it has no chain, and its list has no reports, and says why.
 - **A report is taken off** a chain or a cluster if it would be in it with no causes recorded, at the
   same settings, and isn't now. So if the picked report is set aside, its whole chain is taken off.
   The sheet's closing note ends with how many were, even on an empty list. That number doesn't count

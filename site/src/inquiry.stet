@@ -53,6 +53,9 @@ pub live case = match @subject {
   :cluster => @cluster.map(cases.of_cluster) else Case {}
 }
 
+// Whether that case is the empty chain of a report that's set aside.
+pub live is_case_set_aside = @subject is :chain and @picked.cause is :set_aside
+
 // The reports that the causes took off that case. With no causes, it needn't be found twice.
 pub live taken_off: List<Report> = match @subject {
   _ if notebook.is_empty => []

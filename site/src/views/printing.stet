@@ -34,6 +34,7 @@ pub view Printout() {
     search={inquiry.case_search}
     listed={@listed}
     taken_off={inquiry.taken_off.size}
+    is_set_aside={inquiry.is_case_set_aside}
   />
 }
 

@@ -9,14 +9,25 @@ import ../sample/calendar { date_text }
 import ../sample/tower
 import ./wording { days, reference, repair_text, return_text }
 
-pub view Sheet(title: Str, finding: Finding, search: Search, listed: Evidence, taken_off: Size) {
+pub view Sheet(
+  title: Str,
+  finding: Finding,
+  search: Search,
+  listed: Evidence,
+  taken_off: Size,
+  is_set_aside: Bool,
+) {
   <article class="sheet light">
     <header>
       <p class="eyebrow">"{tower.name} Tenants' Council · Evidence list · Made-up data"</p>
       <h2>{title}</h2>
     </header>
     if listed.entries.is_empty() {
-      <p>"There are no reports to list. Trace a report, or try a longer span of days."</p>
+      if is_set_aside {
+        <p>"There are no reports to list, since the picked report is set aside."</p>
+      } else {
+        <p>"There are no reports to list. Trace a report, or try a longer span of days."</p>
+      }
       if taken_off > 0 { <p class="method">{trimming_text(taken_off)}</p> }
     } else {
       <p class="verdict">{finding.sentence()}</p>
