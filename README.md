@@ -56,7 +56,7 @@ what touches and fits. A *return* is the first report of a fault since it was ma
 | Faults that returned are listed | A report is marked as a return exactly when it's the first of its symptom from its home since the latest day on which that was marked fixed. A list has just the returns under "Which returns a list has", in that order. If a listed fault was marked fixed and then reported again, the list has its return, once, unless that's unlisted and put down to a part other than the suspect. Neither a list nor a cluster counts such a return. | That the page gives a list its own suspect. The wording of the lines, and the total "Came back". |
 | What's still open is counted | "Still open" is the number of listed reports and unlisted returns that were never marked fixed. It's 0 exactly when every report and return on the list was marked fixed. | That the sheet shows that total, and says which ones are open, which is read back for every cluster, and every chain of two or more, at the opening settings. |
 | Nobody is named without agreeing | Each report and return on a list has its door number, description and report number exactly when its household is ticked. A cause names a floor by its door exactly when that door's household and the report's own are both ticked. The title never says which floor is suspected, and the finding has only counts. A tick changes only its own household's answer. | That a sheet would be the same if the withheld doors, words and numbers were different, even with floors as causes. That the sheet shows no more, which is read back for every cluster, and every chain of two or more, at the opening settings. That the browser prints only the sheet from any panel. That a new browser names nobody, and that all ticks are dropped if a withdrawal may have been lost. The saving of ticks, with full, damaged or cleared storage, in random sessions of three tabs, and across a crash on a first or a later visit. |
-| A printed door can be withdrawn on the spot | A list's boxes are those of its households, in order, and then of any others whose floors are its causes, once each. A tick that isn't one of those puts no door, description or report number on its entries or returns. | That the panel draws those boxes, and their letters. That each door on a sheet has a ticked one, and goes when it's unticked, which is read back under random causes. |
+| A printed door can be withdrawn on the spot | A list's boxes are those of its households, in order, and then of any others whose floors are its causes, once each. A tick that isn't one of those changes no entry's details or cause, and names no return's household. | That the panel draws those boxes, and their letters. That a return's line gives no cause. That each door on a sheet has a ticked one, and goes when it's unticked, which is read back under random causes. |
 | A recorded cause is respected | A report's choices are just those under "What a cause does". It's never linked through, or counted toward, any part but its cause, and a cause never adds a link. One that's set aside is in no chain or cluster, and is no list's return. A chain is empty exactly when its picked report is set aside. With no causes, the whole log is used, unchanged. | That the page leaves set-aside reports out when it finds returns, and the counts above a chain. Chains, lists and clusters are also compared with a plain model, under random causes. |
 | The landlord is told what was found | An entry has a cause exactly when its report is put down to a part, and the cause is that part. A floor whose door is withheld is always called "Floor between two apartments", even if nobody lives below it. | The names of drains, walls and roofs. That the sheet ends just those entries with the line, and follows a change of cause or of a tick. The warning about a cause that few homes share. |
 | The landlord is told how many reports were taken off | The reports taken off a chain or a cluster are just those that it would have with no causes, and doesn't have now. | That these and the listed ones add up to the untrimmed list. That the screen shows them, and the closing note counts them. |
@@ -135,7 +135,8 @@ its own floor, and the floor of the home above it.
 - **A cluster that has been open on screen,** in Clusters or as its list, stays open through any
   change of cause, in any panel or tab. If it vanishes, the first stands in, and then stays open in
   its turn. Moving the span opens the cluster that was last clicked, or had a cause recorded in its
-  own rows. If there's no such cluster at that span, it opens the first.
+  own rows. If there's no such cluster at that span, it opens the first. If the span is moved in
+  Trace, and that opens a different cluster, it isn't held open until it has been on screen.
 - **Causes are kept in this browser,** and its other tabs follow them. If they can't be saved, they
   apply in that tab alone, which says so, and doesn't follow the others until it has saved or been
   reloaded. If the saved ones can't be read, or one of them isn't among its report's choices, every
@@ -150,14 +151,16 @@ its own floor, and the floor of the home above it.
   which a landlord could match against the log. Its report number is left out, and the building
   isn't printed. A withheld entry still has its line about a cause. The page warns when ten homes
   or fewer share the suspected part, or the part that a withheld entry was put down to.
+  It doesn't warn of a tie, though that hints that two of the homes share another part.
 - **A list isn't held back when a withheld door could be worked out,** as 602 can from "Floor between
   two apartments" with 506 named. The landlord has the dates in the log anyway, and a household that
   agreed keeps its right to be named. That warning is only in the Evidence panel.
 - **The sheet's closing note** gives the span, says whether symptoms had to fit, and says if any kind
   of connection was left out. It doesn't say which, since that could give away a withheld door.
 - **A search in Reports** that's only a day or a month of the log as the table writes it, such as
-  "5 Mar 2026" or "mar 2026", finds just the reports made then. Any other, even "05 Mar 2026", finds
-  those that have all its words in their problem, description, door or date. None reads the status.
+  "5 Mar 2026" or "mar 2026", finds just the reports made then. Any other, even "05 Mar 2026" or
+  "30 Feb 2026", finds those that have all its words in their problem, description, door or date.
+  None reads the status.
 - **The screen is for the council,** and shows every door and description.
 - **Agreement** is by household, and covers all its reports and its floor, on every list. A browser
   with no saved ticks starts with nobody named, and a household that was unticked stays withheld

@@ -24,7 +24,8 @@ pub var follows_chain = true
 var subject = Subject.chain
 var opened_part: Part? = none
 
-// The cluster that a member last chose, and the one that was last open on screen.
+// The cluster that a member last chose, and the one that was last open on screen. They differ when
+// the first is open by default, or stands in for one that vanished.
 var chosen_part: Part? = none
 var seen_part: Part? = none
 

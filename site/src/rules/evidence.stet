@@ -31,7 +31,7 @@ pub data Evidence {
 
 // Lists the chosen reports in the order given. `agreed` has the homes that have agreed to share
 // their details, and silence isn't agreement. `building` has every home, since a cause can be the
-// floor of one that has no report.
+// floor of one that has no report. `suspect` is the part that the list puts to the landlord.
 pub fn compile(
   chosen: [Report],
   suspect: Part?,
