@@ -211,6 +211,7 @@ fn runs(reports: [Report], span: Int) -> List<Outbreak> {
 
   var found = List<Outbreak>(), start = 0
   for end in 1..reports.size + 1 {
+    // The run in hand is never empty, and by the end none is left over.
     invariant 0 <= start < end and (end > reports.size) == (start == reports.size)
 
     // Each finished run ends more than the span before all that's left.
