@@ -1,5 +1,5 @@
 import test_tabs { BrowserTab, css, open_tab, wait }
-import ./helpers { open_with_ticks, press_keys, tab_to }
+import ./helpers { open_cluster, open_panel_name, open_with_ticks, press_keys, tab_to, totals }
 
 with test_tabs
 
@@ -13,7 +13,7 @@ test "every panel fits a phone, and opens at its top" {
     expect not tab.overflows_horizontally(css(".panel"))
   }
 
-  tab.click(css("strong", text: "Terrace roof"))
+  open_cluster(tab, "Terrace roof")
   tab.click("Make the evidence list")
   wait(1s)
   expect tab.bounding_box(css("[role=tablist]")).y >= -1.0
@@ -25,10 +25,8 @@ test "the widest search chains the whole log, and still counts each household on
   tab.click("Only symptoms that fit")
   tab.type("Span of days", "60")
   tab.click("Make the evidence list")
-  expect tab.texts(css(".panel .totals dd"))[..2] == ["102", "417"]
+  expect totals(tab).starts_with("102, 417, ")
 }
-
-fn totals(tab: BrowserTab) -> Text { tab.texts(css(".panel .totals dd")).join(", ") }
 
 test "going past Clusters by keyboard keeps the chain's list, and opening it gives the cluster's" {
   set_time_limit(120s)
@@ -48,8 +46,8 @@ test "going past Clusters by keyboard keeps the chain's list, and opening it giv
 }
 
 // The open panel, and how many reports the browser's Print would list.
-fn outcome(tab: BrowserTab) -> (List<Text>, Int) {
-  (tab.texts(css("[role=tab][aria-selected=true]")), tab.count(css(".printout .entries li")))
+fn outcome(tab: BrowserTab) -> (Text, Int) {
+  (open_panel_name(tab), tab.count(css(".printout .entries li")))
 }
 
 test "from any panel to any other, every way by keyboard gives the same list as a click" {
@@ -63,7 +61,7 @@ test "from any panel to any other, every way by keyboard gives the same list as 
     for to in Panel.all.map(it => it.label) {
       for panel in [looked_at, from, to] { tab.click(panel) }
       clicked = outcome(tab)
-      expect clicked.0 == [to] and clicked.1 is 12 | 35
+      expect clicked.0 == to and clicked.1 is 12 | 35
       for first_key in [arrow, jump] {
         for panel in [looked_at, from] { tab.click(panel) }
         tab.press(first_key)
@@ -86,7 +84,7 @@ test "the arrows, Home and End move round the tabs, and open nothing" {
     ("home", "Reports"),
   ] {
     tab.press(key)
-    expect tab.is_focused(reached) and outcome(tab) == (["Trace"], 12)
+    expect tab.is_focused(reached) and outcome(tab) == ("Trace", 12)
   }
 
   press_keys(tab, "enter tab")

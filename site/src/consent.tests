@@ -1,6 +1,6 @@
 import random
 import test_tabs { BrowserTab, TabStorageArea, css, open_blank_tab, open_tab, role }
-import ./helpers { open_with_ticks }
+import ./helpers { open_cluster, open_with_ticks, prints, title, totals }
 
 with test_tabs
 
@@ -32,8 +32,6 @@ fn ticked(tab: BrowserTab) -> Text {
 
 fn warnings(tab: BrowserTab) -> List<Text> { tab.texts(css(".consent .alert")) }
 
-fn prints(tab: BrowserTab, words: Str) -> Bool { tab.has_text(css(".panel .sheet"), words) }
-
 // What a browser may forget.
 type Loss = nothing | ticks | seal | everything
 
@@ -60,8 +58,8 @@ test "a first visit names nobody, and has no warning" {
   tab = open_list()
   expect tab.count(css(".households input")) == 10 and ticked(tab) == ""
   expect warnings(tab).is_empty()
-  expect tab.texts(css(".panel .sheet h2")) == ["Drain stack B"]
-  expect tab.texts(css(".panel .totals dd")) == ["10", "12", "10", "0"]
+  expect title(tab) == "Drain stack B"
+  expect totals(tab) == "10, 12, 10, 0"
   expect named(tab).is_empty() and not prints(tab, "R0")
   expect tab.texts(css(".panel .entries li p"))
     == List.filled(12, "Door number and description withheld.")
@@ -128,7 +126,7 @@ test "an agreement and a withdrawal each change the list at once, and outlast a 
       expect not prints(tab, private)
     }
 
-    expect tab.texts(css(".panel .totals dd")) == ["10", "12", "10", "0"]
+    expect totals(tab) == "10, 12, 10, 0"
     tab.reload()
     tab.click("Evidence")
   }
@@ -334,8 +332,7 @@ test "a seal that an earlier version left is believed only if it was whole" {
 test "a member is warned when a withheld door could be worked out" {
   tab = open_ticked_list()
   expect not tab.is_visible(css(".alert"))
-  tab.click("Clusters")
-  tab.click(css("strong", text: "Floor under door 602"))
+  open_cluster(tab, "Floor under door 602")
   tab.click("Evidence")
   expect tab.has_text(css(".alert"), "Only 2 homes share")
   tab.click("Door 602 has agreed")

@@ -1,4 +1,4 @@
-// Steps that the page tests share.
+// The steps and questions that the page tests share.
 import json { Json }
 import test_tabs { BrowserTab, css, open_tab, role }
 import ./rules/helpers { home }
@@ -20,9 +20,19 @@ pub fn open_with_ticks(homes: [HomeId] = agreeing) -> BrowserTab {
 // A report is named as in "Damp ceiling at 703, 5 Mar 2026".
 pub fn pick(tab: BrowserTab, report: Str) { tab.click(css("rect[data-tip='{report}']")) }
 
+pub fn open_cluster(tab: BrowserTab, name: Str) {
+  tab.click("Clusters")
+  tab.click(css(".summary strong", text: name))
+}
+
 pub fn set_cause(tab: BrowserTab, report: Str, cause: Str) {
   tab.click("Cause of {report}")
   tab.click(role(:option, cause))
+}
+
+// This ends in Trace.
+pub fn clear_all_causes(tab: BrowserTab) {
+  for control in ["Reports", "Clear all causes", "Clear them", "Trace"] { tab.click(control) }
 }
 
 data Stored { causes: Map<ReportId, Cause> }
@@ -40,16 +50,38 @@ pub const strays: List<Text> = [
   "Drain backing up at 1303, 10 Mar 2026",
 ]
 
-// The title, then Households, Reports, Came back and Still open, and any end to the closing note.
+fn only_text(tab: BrowserTab, selector: Str) -> Text {
+  [text] = tab.texts(css(selector)) else panic("just one element should match")
+  text
+}
+
+pub fn open_panel_name(tab: BrowserTab) -> Text { only_text(tab, "[role=tab][aria-selected=true]") }
+
+pub fn open_cluster_name(tab: BrowserTab) -> Text { only_text(tab, ".open .summary strong") }
+
+// This and the next five read the sheet in the Evidence panel, which has to be open.
+pub fn sheet_text(tab: BrowserTab) -> Text { only_text(tab, ".panel .sheet") }
+
+pub fn prints(tab: BrowserTab, words: Str) -> Bool { tab.has_text(css(".panel .sheet"), words) }
+
+pub fn title(tab: BrowserTab) -> Text { only_text(tab, ".panel .sheet h2") }
+
+// These are Households, Reports, Came back and Still open.
+pub fn totals(tab: BrowserTab) -> Text { tab.texts(css(".panel .totals dd")).join(", ") }
+
+pub fn return_lines(tab: BrowserTab) -> List<Text> { tab.texts(css(".panel .returns li")) }
+
+pub fn closing_note(tab: BrowserTab) -> Text { only_text(tab, ".panel .method") }
+
+// The title, the totals and any end to the closing note. It goes back to the panel that was open.
 pub fn list_heading(tab: BrowserTab) -> Text {
-  open_panel = tab.texts(css("[role=tab][aria-selected=true]"))[0]
+  panel = open_panel_name(tab)
   tab.click("Evidence")
-  title = tab.texts(css(".panel .sheet h2"))[0]
-  totals = tab.texts(css(".panel .totals dd")).join(", ")
-  ending = tab.texts(css(".panel .method"))[0].cut_text("the household has agreed.").1
+  ending = closing_note(tab).cut_text("the household has agreed.").1
     else panic("the note speaks of agreement")
-  tab.click(open_panel)
-  "{title}: {totals}{ending}"
+  heading = "{title(tab)}: {totals(tab)}{ending}"
+  tab.click(panel)
+  heading
 }
 
 pub fn took(reports: Str) -> Text { "The council's own inquiries took {reports} off this list." }

@@ -1,5 +1,5 @@
 import test_tabs { BrowserTab, css, open_tab, role }
-import ./helpers { list_heading, open_with_ticks, set_cause, strays, took }
+import ./helpers { clear_all_causes, list_heading, open_with_ticks, set_cause, strays, took }
 
 with test_tabs
 
@@ -16,10 +16,6 @@ fn warnings(tab: BrowserTab) -> List<Text> { tab.texts(css(".causes-warning")) }
 fn set_strays_aside(tab: BrowserTab) {
   tab.click("Trace")
   for report in strays { set_cause(tab, report, "Set aside") }
-}
-
-fn clear_all(tab: BrowserTab) {
-  for control in ["Reports", "Clear all causes", "Clear them", "Trace"] { tab.click(control) }
 }
 
 fn named(tab: BrowserTab) -> List<Text> {
@@ -42,7 +38,7 @@ test "causes reach another tab, outlast a reload, can be cleared, and apply even
   for control in ["Reports", "Only reports with a cause"] { first.click(control) }
   expect first.texts(css("tbody td:nth-child(2)")) == ["1303", "1007", "1406"]
 
-  clear_all(first)
+  clear_all_causes(first)
   for tab in [first, second] { expect list_heading(tab) == whole and named(tab) == ["703"] }
 
   first.set_storage_full(true)
@@ -84,7 +80,7 @@ test "causes can be cleared when storage is full, whether or not they were saved
   tab.set_storage_full(was_full)
   set_cause(tab, strays[0], "Set aside")
   tab.set_storage_full(true)
-  clear_all(tab)
+  clear_all_causes(tab)
   expect list_heading(tab) == whole
 
   // A tab whose save has failed doesn't follow the others, so its warning stays.
@@ -100,7 +96,7 @@ test "a change applies when it brings a tab's unsaved causes back to what they o
   set_cause(tab, strays[0], "Set aside")
   tab.set_storage_full(false)
   set_cause(other, strays[0], "Set aside")
-  if each(false, true) { clear_all(tab) } else { set_cause(tab, strays[0], "Not known") }
+  if each(false, true) { clear_all_causes(tab) } else { set_cause(tab, strays[0], "Not known") }
   expect list_heading(tab) == whole
 
   // The other tab follows, or else this one says that its causes aren't saved.
@@ -140,7 +136,7 @@ test "if the saved causes can't be read, none applies, and the page says so unti
   tab.reload()
   expect list_heading(tab) == whole and tab.count(css(".recorded")) == 0
   expect warnings(tab) == [unreadable_warning]
-  if is_cleared { clear_all(tab) } else { set_cause(tab, strays[0], "Drain stack B") }
+  if is_cleared { clear_all_causes(tab) } else { set_cause(tab, strays[0], "Drain stack B") }
   expect warnings(tab).is_empty() and named(tab) == ["1406", "104", "207", "703", "808"]
 }
 
@@ -161,7 +157,7 @@ test "causes in any tab leave alone even the ticks that couldn't be saved" {
   tab.set_storage_full(each(false, true))
   for member in [tab, other] {
     set_strays_aside(member)
-    clear_all(member)
+    clear_all_causes(member)
     expect named(tab) == ["1406", "104", "207", "406", "703", "808"]
     expect named(other) == ["1406", "104", "207", "703", "808"]
   }

@@ -1,11 +1,11 @@
 import test_tabs { css, open_tab }
+import ../helpers { open_cluster }
 
 expect Period { first: 5, last: 5 }.x(5) == 30
 
 test "the chart has a lane for each household, and a mark for each report" with test_tabs {
   tab = open_tab("/")
-  tab.click("Clusters")
-  tab.click(css("strong", text: "Floor under door 602"))
+  open_cluster(tab, "Floor under door 602")
   tab.click("Evidence")
   expect tab.texts(css(".panel .lanes text")) == ["A", "B", "6 May 2025", "31 Dec 2026"]
   expect tab.count(css(".panel .lanes circle")) == 3 and tab.count(css(".panel .again")) == 4

@@ -1,6 +1,9 @@
 import random
 import test_tabs { BrowserTab, css, open_tab, role, wait }
-import ../helpers { agreeing, open_with_ticks, pick, set_cause, store_causes }
+import ../helpers {
+  agreeing, open_cluster, open_with_ticks, pick, prints, return_lines, set_cause, sheet_text,
+  store_causes, title, totals,
+}
 import ../rules/causes
 import ../rules/chains
 import ../rules/clusters
@@ -14,12 +17,11 @@ with test_tabs
 
 test "a cluster's list has its totals, its returns, and details only by agreement" {
   tab = open_with_ticks()
-  tab.click("Clusters")
-  tab.click(css("strong", text: "Floor under door 602"))
+  open_cluster(tab, "Floor under door 602")
   tab.click("Make the evidence list")
-  expect tab.texts(css(".panel .sheet h2")) == ["Floor between two apartments"]
-  expect tab.texts(css(".panel .totals dd")) == ["2", "7", "4", "3"]
-  expect tab.texts(css(".panel .returns li")) == [
+  expect title(tab) == "Floor between two apartments"
+  expect totals(tab) == "2, 7, 4, 3"
+  expect return_lines(tab) == [
     "Household B: Water on the floor, marked fixed 14 May 2025, reported again 12 Jan 2026.",
     "Household A, door 506: Damp ceiling, marked fixed 16 May 2025, reported again 15 Jan 2026.",
     "Household A, door 506: Damp ceiling, marked fixed 29 Jan 2026, reported again 24 Aug 2026.",
@@ -33,7 +35,7 @@ test "a cluster's list has its totals, its returns, and details only by agreemen
     "Still open.",
   ]
   expect tab.count(css(".panel .withheld")) == 3
-  printed = tab.texts(css(".panel .sheet"))[0]
+  printed = sheet_text(tab)
   expect printed.contains("Nobody has come.")
   expect not printed.contains("602") and not printed.contains("A puddle creeps")
 }
@@ -41,9 +43,9 @@ test "a cluster's list has its totals, its returns, and details only by agreemen
 test "the list is of the chain or the cluster, whichever was looked at last" {
   tab = open_with_ticks()
   tab.click("Make the evidence list")
-  expect tab.texts(css(".panel .totals dd")) == ["10", "12", "10", "0"]
+  expect totals(tab) == "10, 12, 10, 0"
   for panel in ["Clusters", "Reports", "Evidence"] { tab.click(panel) }
-  expect tab.texts(css(".panel .totals dd"))[..3] == ["16", "35", "16"]
+  expect totals(tab) == "16, 35, 16, 4"
 }
 
 test "there's nothing to print when there's no cluster" {
@@ -51,7 +53,7 @@ test "there's nothing to print when there's no cluster" {
   tab.click("Clusters")
   tab.type("Span of days", "0")
   tab.click("Evidence")
-  expect tab.is_disabled("Print") and tab.has_text(css(".panel .sheet"), "no reports to list")
+  expect tab.is_disabled("Print") and prints(tab, "no reports to list")
 }
 
 fn warnings(tab: BrowserTab) -> List<Text> {
@@ -67,7 +69,7 @@ test "the panel warns, once, when a withheld entry's cause is a part that few ho
   pick(tab, "Damp ceiling at 1001, 28 Jul 2025")
   set_cause(tab, "the picked report", "Terrace roof")
   expect warnings(tab) == ["A withheld entry gives a cause that few homes share"]
-  expect not tab.has_text(css(".panel .sheet"), "might work out")
+  expect not prints(tab, "might work out")
   tab.click("Door 1001 has agreed")
   expect warnings(tab).is_empty()
   tab.click("Trace")
@@ -160,7 +162,7 @@ fn numbers_in(text: Str) -> List<Text> {
 }
 
 fn expect_only_agreed_details(tab: BrowserTab, listed: [Report]) {
-  printed = tab.texts(css(".panel .sheet"))[0]
+  printed = sheet_text(tab)
   named = listed.filter(it => agreeing.has(it.home.id))
   allowed = named.flat_map(it => [it.home.door, "R{Int(it.id).zero_pad(4)}"])
   expect numbers_in(printed) == Set.of(allowed).keys().sorted()
@@ -184,9 +186,8 @@ fn expect_all_that_is_open(tab: BrowserTab, listed: [Report]) {
   on_list = Set.of(listed + returns_of(listed, none, log.all_reports())).keys()
   open = on_list.count(it => it.fixed_on is none)
   entries = tab.texts(css(".panel .entries small")).count(it => it.ends_with("Still open."))
-  lines = tab.texts(css(".panel .returns li"))
-    .count(it => it.ends_with("(still open, not listed below)."))
-  expect tab.texts(css(".panel .totals dd"))[3] == "{open}" and entries + lines == open
+  lines = return_lines(tab).count(it => it.ends_with("(still open, not listed below)."))
+  expect totals(tab).ends_with(", {open}") and entries + lines == open
 }
 
 test "every cluster's sheet has the details of just those who agreed, and all that's still open" {
@@ -236,7 +237,7 @@ test "a door that was ticked on another list can be withdrawn where its floor is
   expect found_causes(tab) == ["Floor under door 902."]
   expect boxes(tab) == ["806 A", "902 floor only"] and tab.is_checked("Door 902 has agreed")
   tab.click("Door 902 has agreed")
-  expect not tab.has_text(css(".panel .sheet"), "902")
+  expect not prints(tab, "902")
   pick(tab, "No heating at 902, 1 Nov 2026")
   tab.click("Evidence")
   expect not tab.is_checked("Door 902 has agreed")
@@ -252,8 +253,8 @@ test "a floor's box comes last, adds nothing to the totals or the chart, and goe
     if tab.is_checked("Door 807 has agreed") != is_ticked { tab.click("Door 807 has agreed") }
     expect found_causes(tab)
       == [if is_ticked { "Floor under door 807." } else { "Floor between two apartments." }]
-    expect tab.has_text(css(".panel .sheet"), "807") == is_ticked
-    expect tab.texts(css(".panel .totals dd")) == ["10", "12", "10", "0"]
+    expect prints(tab, "807") == is_ticked
+    expect totals(tab) == "10, 12, 10, 0"
     expect tab.count(css(".panel .lane")) == 10
   }
 
@@ -273,7 +274,7 @@ test "a home that has never reported can agree to its floor being named, and tha
   expect boxes(tab) == ["1202 A", "1305 floor only"]
   for door in ["1202", "1305"] { tab.click("Door {door} has agreed") }
   expect found_causes(tab) == ["Floor under door 1305."]
-  expect tab.texts(css(".panel .totals dd")) == ["1", "1", "0", "0"]
+  expect totals(tab) == "1, 1, 0, 0"
   tab.reload()
   pick(tab, stain)
   tab.click("Evidence")
@@ -281,7 +282,7 @@ test "a home that has never reported can agree to its floor being named, and tha
 }
 
 fn printed_doors(tab: BrowserTab) -> List<Text> {
-  numbers_in(tab.texts(css(".panel .sheet"))[0]).filter(it => not it.starts_with("R"))
+  numbers_in(sheet_text(tab)).filter(it => not it.starts_with("R"))
 }
 
 test "under random causes, each door on a sheet has a ticked box, and unticking takes it off" {

@@ -1,6 +1,9 @@
 import random
 import test_tabs { BrowserTab, css, open_tab, wait }
-import ../helpers { list_heading, pick, press_keys, set_cause, store_causes, tab_to, took }
+import ../helpers {
+  list_heading, open_cluster, open_cluster_name, pick, press_keys, set_cause, store_causes, tab_to,
+  took,
+}
 import ../rules/causes
 import ../rules/reports { Cause, ReportId }
 import ../sample/log
@@ -28,8 +31,7 @@ test "the clusters are ranked, with the recurring ones first" {
 
 test "opening a cluster lights its homes and its wall, and the trace is left as it was" {
   tab = open_tab("/")
-  tab.click("Clusters")
-  tab.click(css("strong", text: "West wall, floors 11–14"))
+  open_cluster(tab, "West wall, floors 11–14")
   expect tab.texts(css(".window.lit .door")).join(" ") == "1101 1106 1204 1203 1301 1306"
   expect tab.count(css(".face.end.shared")) == 8 and tab.count(css(".face.shared")) == 8
 
@@ -43,8 +45,7 @@ test "opening a cluster lights its homes and its wall, and the trace is left as 
 test "tracing an outbreak shows that outbreak, whatever the switches were left at" {
   tab = open_tab("/")
   for control in ["Roof", "Only symptoms that fit", "Follow links of links"] { tab.click(control) }
-  tab.click("Clusters")
-  tab.click(css("strong", text: "Main roof"))
+  open_cluster(tab, "Main roof")
   tab.click("12 Jun 2025 · 3 homes")
   expect tab.texts(css(".door-plate")) == ["1401", "1405", "1402"]
   expect tab.is_checked("Roof") and not tab.is_checked("Shared drain")
@@ -52,30 +53,21 @@ test "tracing an outbreak shows that outbreak, whatever the switches were left a
 
 test "a span too short for any cluster leaves the building dark" {
   tab = open_tab("/")
-  tab.click("Clusters")
-  tab.click(css("strong", text: "Main roof"))
+  open_cluster(tab, "Main roof")
   tab.type("Span of days", "0")
   expect tab.count(css("p", text: "There are none at this span.")) == 2
   expect tab.count(css(".window.lit")) == 0
   tab.type("Span of days", "10")
-  expect tab.texts(css(".open .summary strong")) == ["Main roof"]
+  expect open_cluster_name(tab) == "Main roof"
 }
 
 test "an outbreak's trace has all its reports, and may turn a corner to another wall" {
   tab = open_tab("/")
-  tab.click("Clusters")
-  tab.click(css("strong", text: "South wall, floors 11–14"))
+  open_cluster(tab, "South wall, floors 11–14")
   in_outbreak = tab.texts(css(".window.lit .door"))
   tab.click("14 Nov 2025 · 4 homes")
   expect in_outbreak.size == 4 and in_outbreak.all(it => tab.texts(css(".door-plate")).has(it))
   expect tab.texts(css(".finding h2")) == ["West wall, floors 11–14"]
-}
-
-fn open_name(tab: BrowserTab) -> List<Text> { tab.texts(css(".open .summary strong")) }
-
-fn open_cluster(tab: BrowserTab, name: Str) {
-  tab.click("Clusters")
-  tab.click(css(".summary strong", text: name))
 }
 
 test "an open cluster shows its reports, with their doors, descriptions and causes" {
@@ -93,14 +85,13 @@ test "a cluster loses the reports that are put down to another part, and then va
   open_cluster(tab, "Drain stack C")
   expect list_heading(tab) == "Drain stack C: 4, 5, 3, 4"
   set_cause(tab, "Water on the floor at 602, 30 Aug 2026", floor)
-  expect list_heading(tab)
-    == "Drain stack C: 3, 4, 2, 3 The council's own inquiries took 1 report off this list."
+  expect list_heading(tab) == "Drain stack C: 3, 4, 2, 3 {took("1 report")}"
   expect tab.texts(css(".open .taken-off .door-plate")) == ["602"]
   expect tab.texts(css(".open .taken-off button")) == [floor]
   for day in ["24", "27"] { set_cause(tab, "Damp ceiling at 506, {day} Aug 2026", floor) }
   names = tab.texts(css(".summary strong"))
   expect names.size == 9 and not names.has("Drain stack C")
-  expect open_name(tab) == ["Drain stack B"] and tab.is_focused(css(".open .summary"))
+  expect open_cluster_name(tab) == "Drain stack B" and tab.is_focused(css(".open .summary"))
   expect list_heading(tab) == "Drain stack B: 16, 35, 16, 4"
   open_cluster(tab, floor)
   expect list_heading(tab) == "Floor between two apartments: 2, 7, 4, 3"
@@ -135,9 +126,10 @@ test "the first cluster stays open when one of its causes lowers its rank" {
   tab = open_tab("/")
   tab.click("Clusters")
   tab.type("Span of days", "2")
-  expect open_name(tab) == ["Main roof"]
+  expect open_cluster_name(tab) == "Main roof"
   set_cause(tab, "Damp ceiling at 1405, 13 Jun 2025", "Set aside")
-  expect tab.texts(css(".summary strong"))[0] == "Drain stack B" and open_name(tab) == ["Main roof"]
+  expect tab.texts(css(".summary strong"))[0] == "Drain stack B"
+    and open_cluster_name(tab) == "Main roof"
   expect tab.is_focused(css(".open .summary"))
   expect list_heading(tab).ends_with(took("2 reports"))
 }
@@ -169,7 +161,7 @@ fn with_main_roof_first() -> BrowserTab {
   tab = open_tab("/")
   tab.click("Clusters")
   tab.type("Span of days", "2")
-  expect open_name(tab) == ["Main roof"]
+  expect open_cluster_name(tab) == "Main roof"
   tab
 }
 
@@ -190,9 +182,9 @@ test "that cluster outlasts a cause recorded in Trace too, until the span is mov
   set_cause(tab, ceiling_at_1405, "Set aside")
   tab.click("Clusters")
   expect tab.texts(css(".summary strong"))[..2] == ["Drain stack B", "Main roof"]
-  expect open_name(tab) == ["Main roof"]
+  expect open_cluster_name(tab) == "Main roof"
   for span in ["3", "2"] { tab.type("Span of days", span) }
-  expect open_name(tab) == ["Drain stack B"]
+  expect open_cluster_name(tab) == "Drain stack B"
 }
 
 fn ranked_names(recorded: Map<ReportId, Cause>, span: Int) -> List<Text> {
@@ -212,7 +204,7 @@ test "in random sessions, a cause replaces the cluster that was seen only by mak
   tab = open_tab("/")
   tab.click("Clusters")
   for round in 0..30 {
-    seen = open_name(tab).first() else panic("a cluster is always open")
+    seen = open_cluster_name(tab)
     panel = ["Clusters", "Trace", "Evidence", "Reports"][rng.below(4)]
     tab.click(panel)
     var kept: Text? = seen
@@ -234,7 +226,7 @@ test "in random sessions, a cause replaces the cluster that was seen only by mak
 
     tab.click("Clusters")
     ranked = ranked_names(recorded, span)
-    expect open_name(tab).first() == wanted_or_first(kept, ranked)
+    expect open_cluster_name(tab) == wanted_or_first(kept, ranked)
     if round >= 15 and rng.chance(0.3) {
       name = ranked[rng.below(ranked.size)]
       open_cluster(tab, name)

@@ -1,5 +1,8 @@
 import test_tabs { BrowserTab, css, open_tab, role }
-import ../helpers { list_heading, pick, press_keys, set_cause, strays, tab_to, took }
+import ../helpers {
+  closing_note, list_heading, pick, press_keys, prints, return_lines, set_cause, sheet_text, strays,
+  tab_to, took,
+}
 
 with test_tabs
 
@@ -30,7 +33,7 @@ test "reports that are set aside leave the counts, the drawing, the list and its
   expect list_heading(tab) == "Drain stack B: 8, 9, 8, 0 {took("3 reports")}"
   tab.click("Evidence")
   expect tab.texts(css(".households label"))[0] == "104 A"
-  expect tab.texts(css(".panel .returns li"))
+  expect return_lines(tab)
     .has("Household G: Sewage smell, marked fixed 24 Aug 2025, reported again 18 Mar 2026.")
 }
 
@@ -49,7 +52,7 @@ test "a picked report that's set aside has no list, and the next report is the r
   expect tab.texts(css(".finding h2")) == ["This report is set aside"]
   expect chain_doors(tab) == "" and tab.count(css(".window.lit")) == 0
   tab.click("Make the evidence list")
-  expect tab.has_text(css(".panel .sheet"), "no reports to list") and tab.is_disabled("Print")
+  expect prints(tab, "no reports to list") and tab.is_disabled("Print")
 
   after = returns_in_table(tab, "104")
   expect after[0] == "5 Oct 2026" and after[1..] == before[1..]
@@ -57,7 +60,7 @@ test "a picked report that's set aside has no list, and the next report is the r
   pick(tab, "Damp ceiling at 703, 5 Mar 2026")
   expect list_heading(tab) == "Drain stack B: 10, 12, 10, 0"
   tab.click("Evidence")
-  expect tab.texts(css(".panel .returns li")).last()
+  expect return_lines(tab).last()
     == "Household B: Drain backing up, marked fixed 18 Feb 2026, reported again 5 Oct 2026 (not listed below)."
 }
 
@@ -107,7 +110,7 @@ test "a report that's put down to its own floor doesn't put its door on the list
   set_cause(tab, "the picked report", "Floor under door 602")
   expect list_heading(tab) == "Floor between two apartments: 2, 2, 2, 0"
   tab.click("Evidence")
-  printed = tab.texts(css(".panel .sheet"))[0]
+  printed = sheet_text(tab)
   expect not printed.contains("602") and not printed.contains("506")
 }
 
@@ -146,7 +149,7 @@ test "setting the picked report aside takes off its whole chain, and the empty s
   set_cause(tab, "Damp ceiling at 703, 5 Mar 2026", "Set aside")
   expect taken_off(tab).size == 12 and taken_off(tab)[6] == "703: Set aside"
   tab.click("Evidence")
-  expect tab.texts(css(".panel .method")) == [took("12 reports")]
+  expect closing_note(tab) == took("12 reports")
   tab.click("Trace")
   set_cause(tab, "the picked report", "Not known")
   expect list_heading(tab) == "Drain stack B: 10, 12, 10, 0"
@@ -156,12 +159,12 @@ test "a cause that takes nothing off adds its line, and leaves the rest of the s
   set_time_limit(120s)
   tab = open_tab("/")
   tab.click("Evidence")
-  before = tab.texts(css(".panel .sheet"))
+  before = sheet_text(tab)
   tab.click("Trace")
   set_cause(tab, "the picked report", "Drain stack B")
   expect tab.texts(css(".recorded > button")) == ["Drain stack B", "Drain stack B"]
   tab.click("Evidence")
   line = "Cause found by the council: Drain stack B."
   expect tab.texts(css(".panel .found")) == [line]
-  expect tab.texts(css(".panel .sheet")).map(it => it.replace(" {line}", "")) == before
+  expect sheet_text(tab).replace(" {line}", "") == before
 }

@@ -1,5 +1,8 @@
 import test_tabs { BrowserTab, css, open_tab }
-import ../helpers { open_with_ticks, pick, set_cause, took }
+import ../helpers {
+  clear_all_causes, closing_note, open_cluster, open_with_ticks, pick, prints, return_lines,
+  set_cause, sheet_text, title, took, totals,
+}
 import ../rules/chains
 import ../rules/layout { Route }
 import ../rules/links { Search }
@@ -17,18 +20,10 @@ fn list_for_report(problem: Str, door: Str, date: Str) -> BrowserTab {
 
 fn list_for_cluster(name: Str) -> BrowserTab {
   tab = open_with_ticks()
-  tab.click("Clusters")
-  tab.click(css("strong", text: name))
+  open_cluster(tab, name)
   tab.click("Make the evidence list")
   tab
 }
-
-// These are Households, Reports, Came back and Still open.
-fn totals(tab: BrowserTab) -> Text { tab.texts(css(".panel .totals dd")).join(", ") }
-
-fn return_lines(tab: BrowserTab) -> List<Text> { tab.texts(css(".panel .returns li")) }
-
-fn prints(tab: BrowserTab, words: Str) -> Bool { tab.has_text(css(".panel .sheet"), words) }
 
 test "a listed repair that failed later has a line, however much later that was" {
   tab = list_for_report("Leaking window", "1301", "24 Jan 2025")
@@ -133,8 +128,6 @@ test "later returns stay off the chart and the list of reports, and the caption 
   expect tab.has_text(css(".panel figcaption"), "The chart shows only the listed reports.")
 }
 
-fn method(tab: BrowserTab) -> Text { tab.texts(css(".panel .method")).join("") }
-
 const fit_words = "if one fault could explain both"
 const narrowed_words = "Some kinds of connection weren't followed"
 
@@ -143,14 +136,14 @@ test "a sheet that left out the drain doesn't say that nothing is linked by the 
   tab.click("Shared drain")
   tab.click("Evidence")
   expect prints(tab, "No other household's report is linked to this one.")
-  expect method(tab).starts_with(
+  expect closing_note(tab).starts_with(
     "Reports are linked when they were made within 10 days of each other, in homes that the building's recorded layout connects, {fit_words}. {narrowed_words}, so there may be other links. A link is a reason"
   )
 }
 
 // The search that a reader would take to have been made, unless the note says that it was narrower.
 fn search_as_told(tab: BrowserTab) -> Search? {
-  note = method(tab)
+  note = closing_note(tab)
   if note.contains(narrowed_words) { return none }
   span = note.cut_text("within ").1?.cut(' ').0.to_int() else panic("the note gives a span")
   Search { span, needs_fitting_symptom: note.contains(fit_words) }
@@ -197,16 +190,9 @@ fn findings(tab: BrowserTab, sheet: Str = ".panel") -> List<Text> {
   found
 }
 
-fn title(tab: BrowserTab) -> Text { tab.texts(css(".panel .sheet h2"))[0] }
-
 fn tick(tab: BrowserTab, doors: Str) {
   tab.click("Evidence")
   for door in doors.split(' ') { tab.click("Door {door} has agreed") }
-}
-
-fn open_cluster(tab: BrowserTab, name: Str) {
-  tab.click("Clusters")
-  tab.click(css("strong", text: name))
 }
 
 const drain_at_104 = "Drain backing up at 104, 16 Feb 2026"
@@ -229,10 +215,10 @@ test "just the entries that were put down to a part end with it, in the preview 
     "5 Mar 2026 Household G, door 703: Drain stack B.",
   ]
   expect totals(tab) == "10, 12, 10, 0" and findings(tab) == expected
-  preview = tab.texts(css(".panel .sheet"))
+  preview = sheet_text(tab)
   tab.set_printing(true)
   expect findings(tab, sheet: ".printout") == expected
-  expect tab.texts(css(".printout .sheet")) == preview
+  expect tab.texts(css(".printout .sheet")) == [preview]
 }
 
 test "a cluster's list has the lines too, and follows a change in another tab" {
@@ -258,7 +244,7 @@ test "the line has the report's own cause, even under another title" {
   tab.click("Trace")
   set_cause(tab, "Damp ceiling at 1008, 29 Jul 2025", "Terrace roof")
   tab.click("Evidence")
-  expect title(tab) == "Terrace roof" and method(tab).ends_with(took("2 reports"))
+  expect title(tab) == "Terrace roof" and closing_note(tab).ends_with(took("2 reports"))
   expect findings(tab) == [
     "28 Jul 2025 Household A, door 1001: Terrace roof.",
     "29 Jul 2025 Household B, door 1008: Terrace roof.",
@@ -310,7 +296,7 @@ test "a wall is named with its floors, until the causes are cleared" {
   tick(tab, "1301")
   expect totals(tab) == "6, 12, 7, 3"
   expect findings(tab) == ["24 Jan 2025 Household A, door 1301: {wall}."]
-  for control in ["Reports", "Clear all causes", "Clear them"] { tab.click(control) }
+  clear_all_causes(tab)
   open_cluster(tab, wall)
   tab.click("Evidence")
   expect totals(tab) == "6, 12, 7, 3" and findings(tab).is_empty()
@@ -324,7 +310,7 @@ test "neither an unlisted return nor a report that was taken off has the line" {
   pick(tab, "Damp ceiling at 703, 5 Mar 2026")
   set_cause(tab, "Drain backing up at 1406, 13 Feb 2026", "Set aside")
   tab.click("Evidence")
-  expect totals(tab) == "9, 11, 9, 0" and method(tab).ends_with(took("1 report"))
+  expect totals(tab) == "9, 11, 9, 0" and closing_note(tab).ends_with(took("1 report"))
   expect not prints(tab, "Cause found by the council")
   expect return_lines(tab).last()
     == "Household A: Drain backing up, marked fixed 18 Feb 2026, reported again 14 Sep 2026 (not listed below)."
@@ -337,7 +323,7 @@ test "a return that was put down to another part counts only where it's listed o
   set_cause(tab, "Damp ceiling at 703, 13 Mar 2026", "Floor under door 807")
   expect tab.texts(css(".open .figures .returned")) == ["15 came back"]
   tab.click("Evidence")
-  expect totals(tab) == "16, 34, 15, 4" and method(tab).ends_with(took("1 report"))
+  expect totals(tab) == "16, 34, 15, 4" and closing_note(tab).ends_with(took("1 report"))
   expect not prints(tab, "13 Mar 2026")
 
   pick(tab, "Damp ceiling at 703, 5 Mar 2026")

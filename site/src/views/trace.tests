@@ -1,6 +1,6 @@
 // The figures in the page tests were worked out from the log by a separate script.
 import test_tabs { BrowserTab, css, open_tab }
-import ../helpers { pick }
+import ../helpers { open_cluster, pick }
 
 with test_tabs
 
@@ -86,8 +86,7 @@ test "a chain's finding counts the other parts of the ticked kinds that tie with
 
 test "a cluster's finding has no word of a tie" {
   tab = open_tab("/")
-  tab.click("Clusters")
-  tab.click(css("strong", text: "Floor under door 602"))
+  open_cluster(tab, "Floor under door 602")
   tab.click("Evidence")
   expect tab.texts(css(".panel .verdict")) == [both_explained]
 }
