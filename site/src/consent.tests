@@ -1,6 +1,8 @@
 import random
 import test_tabs { BrowserTab, TabStorageArea, css, open_blank_tab, open_tab, role }
-import ./helpers { open_cluster, open_with_ticks, prints, title, totals }
+import ./helpers {
+  is_ticked, open_cluster, open_with_ticks, prints, tick, ticked_doors, title, totals, untick,
+}
 
 with test_tabs
 
@@ -26,11 +28,7 @@ fn reload_list(tab: BrowserTab) {
   tab.click("Evidence")
 }
 
-fn ticked(tab: BrowserTab) -> Text {
-  tab.texts(css(".households input:checked + strong")).join(" ")
-}
-
-fn warnings(tab: BrowserTab) -> List<Text> { tab.texts(css(".consent .alert")) }
+fn tick_warnings(tab: BrowserTab) -> List<Text> { tab.texts(css(".consent .alert")) }
 
 // What a browser may forget.
 type Loss = nothing | ticks | seal | everything
@@ -44,11 +42,8 @@ fn lose(tab: BrowserTab, loss: Loss) {
   }
 }
 
-fn answer(tab: BrowserTab, door: Str, has_agreed: Bool) {
-  if tab.is_checked("Door {door} has agreed") != has_agreed { tab.click("Door {door} has agreed") }
-}
-
-fn named(tab: BrowserTab) -> List<Text> {
+// Each is as in "Household B, door 104".
+fn named_households(tab: BrowserTab) -> List<Text> {
   Set.of(tab.texts(css(".panel .sheet strong")).map(it => Text(it.cut(':').0)))
     .keys()
     .filter(it => it.contains("door"))
@@ -56,24 +51,24 @@ fn named(tab: BrowserTab) -> List<Text> {
 
 test "a first visit names nobody, and has no warning" {
   tab = open_list()
-  expect tab.count(css(".households input")) == 10 and ticked(tab) == ""
-  expect warnings(tab).is_empty()
+  expect tab.count(css(".households input")) == 10 and ticked_doors(tab) == ""
+  expect tick_warnings(tab).is_empty()
   expect title(tab) == "Drain stack B"
   expect totals(tab) == "10, 12, 10, 0"
-  expect named(tab).is_empty() and not prints(tab, "R0")
+  expect named_households(tab).is_empty() and not prints(tab, "R0")
   expect tab.texts(css(".panel .entries li p"))
     == List.filled(12, "Door number and description withheld.")
 }
 
 test "a household that withdrew isn't named after the browser's data is cleared" {
   tab = open_list()
-  for door in ["104", "703"] { answer(tab, door, true) }
+  tick(tab, "104 703")
   reload_list(tab)
-  expect named(tab) == ["Household B, door 104", "Household G, door 703"]
-  answer(tab, "703", false)
+  expect named_households(tab) == ["Household B, door 104", "Household G, door 703"]
+  untick(tab, "703")
   lose(tab, :everything)
   reload_list(tab)
-  expect named(tab).is_empty() and warnings(tab).is_empty()
+  expect named_households(tab).is_empty() and tick_warnings(tab).is_empty()
 }
 
 test "nor once a browser that could never save gets room" {
@@ -82,10 +77,11 @@ test "nor once a browser that could never save gets room" {
   tab.set_storage_full(true)
   tab.visit("/")
   tab.click("Evidence")
-  for has_agreed in [true, false] { answer(tab, "703", has_agreed) }
+  tick(tab, "703")
+  untick(tab, "703")
   tab.set_storage_full(false)
   reload_list(tab)
-  expect named(tab).is_empty()
+  expect named_households(tab).is_empty()
 }
 
 type Fills = at_no_time | before_the_visit | before_the_withdrawal
@@ -100,16 +96,19 @@ test "whenever storage fills, and whatever it then loses, only those who said ye
   if each(false, true) { tab.store(:unsent, "consent", `{"agreed":[3,50]}`) }
   tab.set_storage_full(fills is :before_the_visit)
   reload_list(tab)
-  for door in ["104", "703"] { answer(tab, door, true) }
+  for door in ["104", "703"] {
+    if not is_ticked(tab, door) { tick(tab, door) }
+  }
+
   tab.set_storage_full(fills is not :at_no_time)
-  answer(tab, "703", false)
+  untick(tab, "703")
   tab.set_storage_full(false)
   lose(tab, loss)
   reload_list(tab)
   if fills is :at_no_time and loss is :nothing | :seal {
-    expect named(tab) == ["Household B, door 104"]
+    expect named_households(tab) == ["Household B, door 104"]
   } else {
-    expect named(tab).all(it => it == "Household B, door 104")
+    expect named_households(tab).all(it => it == "Household B, door 104")
   }
 }
 
@@ -118,8 +117,8 @@ test "an agreement and a withdrawal each change the list at once, and outlast a 
   expect prints(tab, "door 703")
     and prints(tab, "The stain they")
     and not prints(tab, "cooking fat")
-  tab.click("Door 406 has agreed")
-  tab.click("Door 703 has agreed")
+  tick(tab, "406")
+  untick(tab, "703")
   for _ in 0..2 {
     expect prints(tab, "Household D, door 406") and prints(tab, "cooking fat")
     for private in ["703", "The stain they", "Wet again", "R0249"] {
@@ -134,8 +133,8 @@ test "an agreement and a withdrawal each change the list at once, and outlast a 
 
 test "a withdrawal in one tab reaches another, and isn't undone by it" {
   (first, second) = (open_ticked_list(), open_list())
-  first.click("Door 703 has agreed")
-  second.click("Door 406 has agreed")
+  untick(first, "703")
+  tick(second, "406")
   for tab in [first, second] { expect prints(tab, "door 406") and not prints(tab, "703") }
 }
 
@@ -143,89 +142,91 @@ test "a damaged register means that nobody has agreed, even after the next chang
   tab = open_ticked_list()
   tab.store(:unsent, "consent", "\{")
   expect tab.count(css(".panel .withheld")) == 12
-  tab.click("Door 406 has agreed")
+  tick(tab, "406")
   expect tab.count(css(".panel .withheld")) == 11
 }
 
 test "a withdrawal takes effect even when the register can't be saved" {
   tab = open_ticked_list()
   tab.set_storage_full(true)
-  tab.click("Door 703 has agreed")
-  expect not tab.is_checked("Door 703 has agreed") and not prints(tab, "703")
-  expect ticked(tab) == "1406 104 207 808"
+  untick(tab, "703")
+  expect not is_ticked(tab, "703") and not prints(tab, "703")
+  expect ticked_doors(tab) == "1406 104 207 808"
   expect tab.has_text(role(:alert), "Your changes couldn't be saved on this device.")
-  expect warnings(tab) == [unsaved_warning]
+  expect tick_warnings(tab) == [unsaved_warning]
 }
 
 test "a withdrawal that couldn't be saved still holds after a reload, and in another tab" {
   set_time_limit(120s)
   (tab, other) = (open_ticked_list(), open_list())
-  if each(false, true) { tab.click("Door 406 has agreed") }
+  if each(false, true) { tick(tab, "406") }
   tab.set_storage_full(true)
-  tab.click("Door 703 has agreed")
+  untick(tab, "703")
   tab.set_storage_full(each(true, false))
   reload_list(tab)
   for shown in [tab, other] {
-    expect ticked(shown) == "" and not prints(shown, "703")
+    expect ticked_doors(shown) == "" and not prints(shown, "703")
     expect shown.count(css(".panel .withheld")) == 12
-    expect warnings(shown) == [doubt_warning]
+    expect tick_warnings(shown) == [doubt_warning]
   }
 
   tab.set_storage_full(false)
-  other.click("Door 104 has agreed")
+  tick(other, "104")
   reload_list(tab)
-  for shown in [tab, other] { expect ticked(shown) == "104" and warnings(shown).is_empty() }
+  for shown in [tab, other] {
+    expect ticked_doors(shown) == "104" and tick_warnings(shown).is_empty()
+  }
 }
 
 test "once there's room again, the next tick saves the withdrawal and keeps the rest" {
   tab = open_ticked_list()
   tab.set_storage_full(true)
-  tab.click("Door 703 has agreed")
+  untick(tab, "703")
   tab.set_storage_full(false)
-  tab.click("Door 406 has agreed")
+  tick(tab, "406")
   reload_list(tab)
-  expect ticked(tab) == "1406 104 207 406 808" and warnings(tab).is_empty()
+  expect ticked_doors(tab) == "1406 104 207 406 808" and tick_warnings(tab).is_empty()
 }
 
 test "an agreement that couldn't be saved costs nobody else theirs" {
   tab = open_ticked_list()
   tab.set_storage_full(true)
-  tab.click("Door 406 has agreed")
-  expect ticked(tab) == "1406 104 207 406 703 808"
+  tick(tab, "406")
+  expect ticked_doors(tab) == "1406 104 207 406 703 808"
   reload_list(tab)
-  expect ticked(tab) == "1406 104 207 703 808"
+  expect ticked_doors(tab) == "1406 104 207 703 808"
 }
 
 test "a tab with unsaved ticks hears of another's withdrawal, and doesn't undo it" {
   set_time_limit(120s)
   (tab, other) = (open_ticked_list(), open_list())
   tab.set_storage_full(true)
-  tab.click("Door 406 has agreed")
+  tick(tab, "406")
 
   // A slot that holds unsaved ticks never saves over another tab's.
   (is_still_full, saved_in_the_end) = each((true, "504"), (false, "1406 104 207 808"))
   tab.set_storage_full(is_still_full)
-  other.click("Door 703 has agreed")
+  untick(other, "703")
   expect not prints(tab, "703")
   tab.set_storage_full(false)
-  tab.click("Door 504 has agreed")
+  tick(tab, "504")
   reload_list(other)
-  expect ticked(tab) == "504" and ticked(other) == saved_in_the_end
+  expect ticked_doors(tab) == "504" and ticked_doors(other) == saved_in_the_end
 }
 
 test "two tabs that both have unsaved ticks hear each other's withdrawals" {
   set_time_limit(120s)
   (tab, other) = (open_ticked_list(), open_list())
   tab.set_storage_full(true)
-  tab.click("Door 703 has agreed")
-  other.click("Door 104 has agreed")
-  other.click("Door 104 has agreed")
-  expect ticked(tab) == "" and warnings(tab) == [doubt_warning]
+  untick(tab, "703")
+  tick(other, "104")
+  untick(other, "104")
+  expect ticked_doors(tab) == "" and tick_warnings(tab) == [doubt_warning]
 
   tab.set_storage_full(false)
-  tab.click("Door 406 has agreed")
+  tick(tab, "406")
   reload_list(other)
-  expect ticked(other) == "406" and not prints(other, "door 104")
+  expect ticked_doors(other) == "406" and not prints(other, "door 104")
 }
 
 // Ticks that take no more room than the saved ones can be saved even when storage is full.
@@ -235,10 +236,10 @@ test "a tick counts even if there's room for it but not for the seal" {
   tab.store(:unsent, "consent", `{"agreed":[25]}`)
   tab.store(:local, seal.key, none)
   tab.set_storage_full(true)
-  tab.click("Door 406 has agreed")
-  expect ticked(tab) == "406" and warnings(tab) == [unsaved_warning]
-  tab.click("Door 104 has agreed")
-  expect ticked(tab) == "104 406"
+  tick(tab, "406")
+  expect ticked_doors(tab) == "406" and tick_warnings(tab) == [unsaved_warning]
+  tick(tab, "104")
+  expect ticked_doors(tab) == "104 406"
 }
 
 test "a withdrawal holds when it brings a tab's unsaved ticks back to what they once were" {
@@ -246,17 +247,17 @@ test "a withdrawal holds when it brings a tab's unsaved ticks back to what they 
   tab = open_ticked_list()
   tab.store(:unsent, "consent", `{"agreed":[]}`)
   tab.set_storage_full(true)
-  tab.click("Door 406 has agreed")
+  tick(tab, "406")
 
   // Another tab saves that 703 has agreed.
   tab.store(:unsent, "consent", `{"agreed":[50]}`)
   tab.set_storage_full(each(false, true))
-  tab.click("Door 703 has agreed")
-  expect ticked(tab) == "703"
-  tab.click("Door 703 has agreed")
-  expect ticked(tab) == "" and not prints(tab, "703")
+  tick(tab, "703")
+  expect ticked_doors(tab) == "703"
+  untick(tab, "703")
+  expect ticked_doors(tab) == "" and not prints(tab, "703")
   reload_list(tab)
-  expect ticked(tab) == ""
+  expect ticked_doors(tab) == ""
 }
 
 // Each seed is a session in which three tabs tick, untick and reload, as storage fills and empties.
@@ -277,8 +278,8 @@ test "no tab names a household whose last answer was no" {
       }
       else => {
         at = rng.below(doors.size)
-        said_yes[at] = not tab.is_checked("Door {doors[at]} has agreed")
-        tab.click("Door {doors[at]} has agreed")
+        said_yes[at] = not is_ticked(tab, doors[at])
+        if said_yes[at] { tick(tab, doors[at]) } else { untick(tab, doors[at]) }
         expect prints(tab, "door {doors[at]}") == said_yes[at]
       }
     }
@@ -295,9 +296,9 @@ test "no tab names a household whose last answer was no" {
 test "a tab that didn't hear the seal break can't save the old ticks again" {
   tab = open_ticked_list()
   tab.store(:local, seal.key, none, is_heard: false)
-  tab.click("Door 406 has agreed")
+  tick(tab, "406")
   reload_list(tab)
-  expect ticked(tab) == "406"
+  expect ticked_doors(tab) == "406"
 }
 
 test "a browser that can save nothing starts with nobody named, and can still tick" {
@@ -305,9 +306,9 @@ test "a browser that can save nothing starts with nobody named, and can still ti
   tab.set_storage_full(true)
   tab.visit("/")
   tab.click("Evidence")
-  expect ticked(tab) == "" and warnings(tab) == [doubt_warning]
-  tab.click("Door 406 has agreed")
-  expect ticked(tab) == "406" and warnings(tab) == [unsaved_warning]
+  expect ticked_doors(tab) == "" and tick_warnings(tab) == [doubt_warning]
+  tick(tab, "406")
+  expect ticked_doors(tab) == "406" and tick_warnings(tab) == [unsaved_warning]
 }
 
 test "ticks that were saved before there was a seal are kept" {
@@ -315,7 +316,7 @@ test "ticks that were saved before there was a seal are kept" {
   tab.store(:unsent, "consent", `{"agreed":[25,50]}`)
   for key in ["consent-seal", "consent-visited"] { tab.store(:local, key, none) }
   reload_list(tab)
-  expect ticked(tab) == "406 703" and warnings(tab).is_empty()
+  expect ticked_doors(tab) == "406 703" and tick_warnings(tab).is_empty()
 }
 
 test "a seal that an earlier version left is believed only if it was whole" {
@@ -326,7 +327,7 @@ test "a seal that an earlier version left is believed only if it was whole" {
   tab.store(:local, seal.key, old_seal)
   for key in ["consent-seal", "consent-visited"] { tab.store(:unsent, key, none) }
   reload_list(tab)
-  expect ticked(tab) == expected
+  expect ticked_doors(tab) == expected
 }
 
 test "a member is warned when a withheld door could be worked out" {
@@ -335,7 +336,7 @@ test "a member is warned when a withheld door could be worked out" {
   open_cluster(tab, "Floor under door 602")
   tab.click("Evidence")
   expect tab.has_text(css(".alert"), "Only 2 homes share")
-  tab.click("Door 602 has agreed")
+  tick(tab, "602")
   expect not tab.is_visible(css(".alert"))
 }
 

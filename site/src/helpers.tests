@@ -17,6 +17,28 @@ pub fn open_with_ticks(homes: [HomeId] = agreeing) -> BrowserTab {
   tab
 }
 
+// The boxes are in the Evidence panel, which has to be open.
+pub fn is_ticked(tab: BrowserTab, door: Str) -> Bool { tab.is_checked(box_for(door)) }
+
+// The doors are written as in "104 703". Each box has to change, so no step passes by doing
+// nothing.
+pub fn tick(tab: BrowserTab, doors: Str) { change_boxes(tab, doors, true) }
+
+pub fn untick(tab: BrowserTab, doors: Str) { change_boxes(tab, doors, false) }
+
+fn change_boxes(tab: BrowserTab, doors: Str, has_agreed: Bool) {
+  for door in doors.split(' ') {
+    expect is_ticked(tab, door) != has_agreed
+    tab.click(box_for(door))
+  }
+}
+
+fn box_for(door: Str) -> Text { "Door {door} has agreed" }
+
+pub fn ticked_doors(tab: BrowserTab) -> Text {
+  tab.texts(css(".households input:checked + strong")).join(" ")
+}
+
 // A report is named as in "Damp ceiling at 703, 5 Mar 2026".
 pub fn pick(tab: BrowserTab, report: Str) { tab.click(css("rect[data-tip='{report}']")) }
 

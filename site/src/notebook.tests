@@ -1,5 +1,5 @@
 import test_tabs { BrowserTab, css, open_tab, role }
-import ./helpers { clear_all_causes, list_heading, open_with_ticks, set_cause, strays, took }
+import ./helpers { clear_all_causes, list_heading, open_with_ticks, set_cause, strays, tick, took }
 
 with test_tabs
 
@@ -11,14 +11,14 @@ const unsaved_warning =
 
 const unreadable_warning = "The saved causes couldn't be read, so every cause is “Not known”."
 
-fn warnings(tab: BrowserTab) -> List<Text> { tab.texts(css(".causes-warning")) }
+fn storage_warnings(tab: BrowserTab) -> List<Text> { tab.texts(css(".causes-warning")) }
 
 fn set_strays_aside(tab: BrowserTab) {
   tab.click("Trace")
   for report in strays { set_cause(tab, report, "Set aside") }
 }
 
-fn named(tab: BrowserTab) -> List<Text> {
+fn named_doors(tab: BrowserTab) -> List<Text> {
   tab.click("Evidence")
   who = tab.texts(css(".panel .entries strong")).map(it => Text(it.cut(':').0))
   tab.click("Trace")
@@ -28,24 +28,27 @@ fn named(tab: BrowserTab) -> List<Text> {
 test "causes reach another tab, outlast a reload, can be cleared, and apply even if unsaved" {
   set_time_limit(120s)
   first = open_tab("/")
-  for control in ["Evidence", "Door 703 has agreed"] { first.click(control) }
+  first.click("Evidence")
+  tick(first, "703")
   second = open_tab("/")
   set_strays_aside(first)
   expect list_heading(second) == trimmed
   expect list_heading(open_tab("/", browser: "new")) == whole
   first.reload()
-  expect list_heading(first) == trimmed and warnings(first).is_empty()
+  expect list_heading(first) == trimmed and storage_warnings(first).is_empty()
   for control in ["Reports", "Only reports with a cause"] { first.click(control) }
   expect first.texts(css("tbody td:nth-child(2)")) == ["1303", "1007", "1406"]
 
   clear_all_causes(first)
-  for tab in [first, second] { expect list_heading(tab) == whole and named(tab) == ["703"] }
+  for tab in [first, second] {
+    expect list_heading(tab) == whole and named_doors(tab) == ["703"]
+  }
 
   first.set_storage_full(true)
   set_strays_aside(first)
-  expect list_heading(first) == trimmed and warnings(first) == [unsaved_warning]
-  expect list_heading(second) == whole and warnings(second).is_empty()
-  for tab in [first, second] { expect named(tab) == ["703"] }
+  expect list_heading(first) == trimmed and storage_warnings(first) == [unsaved_warning]
+  expect list_heading(second) == whole and storage_warnings(second).is_empty()
+  for tab in [first, second] { expect named_doors(tab) == ["703"] }
 }
 
 test "tabs that take turns keep each other's causes, even one that hadn't heard" {
@@ -68,7 +71,7 @@ test "once there's room again, the next change saves them all" {
   for report in strays[..2] { set_cause(tab, report, "Set aside") }
   tab.set_storage_full(false)
   set_cause(tab, strays[2], "Set aside")
-  expect warnings(tab).is_empty()
+  expect storage_warnings(tab).is_empty()
   tab.reload()
   expect list_heading(tab) == trimmed
 }
@@ -84,7 +87,7 @@ test "causes can be cleared when storage is full, whether or not they were saved
   expect list_heading(tab) == whole
 
   // A tab whose save has failed doesn't follow the others, so its warning stays.
-  expect warnings(tab).size == if was_full { 1 } else { 0 }
+  expect storage_warnings(tab).size == if was_full { 1 } else { 0 }
   tab.reload()
   expect list_heading(tab) == whole
 }
@@ -100,7 +103,7 @@ test "a change applies when it brings a tab's unsaved causes back to what they o
   expect list_heading(tab) == whole
 
   // The other tab follows, or else this one says that its causes aren't saved.
-  expect (list_heading(other) == whole) == warnings(tab).is_empty()
+  expect (list_heading(other) == whole) == storage_warnings(tab).is_empty()
 }
 
 test "every choice of every report is read back as it was saved" {
@@ -130,14 +133,15 @@ test "if the saved causes can't be read, none applies, and the page says so unti
   set_time_limit(300s)
   tab = open_with_ticks()
   tab.store(:unsent, "causes", `{"causes":[[249,{"part":{"drain":"b"}}]]}`)
-  expect tab.count(css(".recorded")) == 2 and warnings(tab).is_empty()
+  expect tab.count(css(".recorded")) == 2 and storage_warnings(tab).is_empty()
   (damaged, is_cleared) = each(("\{", true), (`{"causes":[[249,{"part":{"roof":"main"}}]]}`, false))
   tab.store(:unsent, "causes", damaged)
   tab.reload()
   expect list_heading(tab) == whole and tab.count(css(".recorded")) == 0
-  expect warnings(tab) == [unreadable_warning]
+  expect storage_warnings(tab) == [unreadable_warning]
   if is_cleared { clear_all_causes(tab) } else { set_cause(tab, strays[0], "Drain stack B") }
-  expect warnings(tab).is_empty() and named(tab) == ["1406", "104", "207", "703", "808"]
+  expect storage_warnings(tab).is_empty()
+    and named_doors(tab) == ["1406", "104", "207", "703", "808"]
 }
 
 test "a cause applies even if the saved ones can neither be read nor replaced" {
@@ -146,20 +150,22 @@ test "a cause applies even if the saved ones can neither be read nor replaced" {
   tab.store(:unsent, "causes", "\{")
   tab.set_storage_full(true)
   set_strays_aside(tab)
-  expect list_heading(tab) == trimmed and warnings(tab) == [unsaved_warning]
+  expect list_heading(tab) == trimmed and storage_warnings(tab) == [unsaved_warning]
 }
 
 test "causes in any tab leave alone even the ticks that couldn't be saved" {
   set_time_limit(120s)
   (tab, other) = (open_with_ticks(), open_tab("/"))
   tab.set_storage_full(true)
-  for control in ["Evidence", "Door 406 has agreed", "Trace"] { tab.click(control) }
+  tab.click("Evidence")
+  tick(tab, "406")
+  tab.click("Trace")
   tab.set_storage_full(each(false, true))
   for member in [tab, other] {
     set_strays_aside(member)
     clear_all_causes(member)
-    expect named(tab) == ["1406", "104", "207", "406", "703", "808"]
-    expect named(other) == ["1406", "104", "207", "703", "808"]
+    expect named_doors(tab) == ["1406", "104", "207", "406", "703", "808"]
+    expect named_doors(other) == ["1406", "104", "207", "703", "808"]
   }
 }
 

@@ -1,8 +1,8 @@
 import random
 import test_tabs { BrowserTab, css, open_tab, role, wait }
 import ../helpers {
-  agreeing, open_cluster, open_with_ticks, pick, prints, return_lines, set_cause, sheet_text,
-  store_causes, title, totals,
+  agreeing, is_ticked, open_cluster, open_with_ticks, pick, prints, return_lines, set_cause,
+  sheet_text, store_causes, tick, ticked_doors, title, totals, untick,
 }
 import ../rules/causes
 import ../rules/chains
@@ -56,7 +56,7 @@ test "there's nothing to print when there's no cluster" {
   expect tab.is_disabled("Print") and prints(tab, "no reports to list")
 }
 
-fn warnings(tab: BrowserTab) -> List<Text> {
+fn guess_warnings(tab: BrowserTab) -> List<Text> {
   tab.click("Evidence")
   tab.texts(css(".panel .warning")).map(it => Text(it.cut(',').0))
 }
@@ -65,16 +65,16 @@ test "the panel warns, once, when a withheld entry's cause is a part that few ho
   set_time_limit(120s)
   tab = open_tab("/")
   set_cause(tab, "the picked report", "Drain stack B")
-  expect warnings(tab).is_empty()
+  expect guess_warnings(tab).is_empty()
   pick(tab, "Damp ceiling at 1001, 28 Jul 2025")
   set_cause(tab, "the picked report", "Terrace roof")
-  expect warnings(tab) == ["A withheld entry gives a cause that few homes share"]
+  expect guess_warnings(tab) == ["A withheld entry gives a cause that few homes share"]
   expect not prints(tab, "might work out")
-  tab.click("Door 1001 has agreed")
-  expect warnings(tab).is_empty()
+  tick(tab, "1001")
+  expect guess_warnings(tab).is_empty()
   tab.click("Trace")
   set_cause(tab, "Damp ceiling at 1008, 29 Jul 2025", "Terrace roof")
-  expect warnings(tab) == ["Only 2 homes share this part of the building"]
+  expect guess_warnings(tab) == ["Only 2 homes share this part of the building"]
 }
 
 // Every door number in the text. A number after "Back" is a count of days.
@@ -230,33 +230,41 @@ test "a door that was ticked on another list can be withdrawn where its floor is
   set_time_limit(120s)
   tab = open_tab("/")
   pick(tab, "No heating at 902, 1 Nov 2026")
-  for control in ["Evidence", "Door 902 has agreed"] { tab.click(control) }
+  tab.click("Evidence")
+  tick(tab, "902")
   pick(tab, "Damp ceiling at 806, 23 Feb 2025")
   set_cause(tab, "the picked report", "Floor under door 902")
-  for control in ["Evidence", "Door 806 has agreed"] { tab.click(control) }
+  tab.click("Evidence")
+  tick(tab, "806")
   expect found_causes(tab) == ["Floor under door 902."]
-  expect boxes(tab) == ["806 A", "902 floor only"] and tab.is_checked("Door 902 has agreed")
-  tab.click("Door 902 has agreed")
+  expect boxes(tab) == ["806 A", "902 floor only"] and is_ticked(tab, "902")
+  untick(tab, "902")
   expect not prints(tab, "902")
   pick(tab, "No heating at 902, 1 Nov 2026")
   tab.click("Evidence")
-  expect not tab.is_checked("Door 902 has agreed")
+  expect not is_ticked(tab, "902")
+}
+
+fn expect_only_the_cause_shows_807(tab: BrowserTab, has_agreed: Bool) {
+  expect found_causes(tab)
+    == [if has_agreed { "Floor under door 807." } else { "Floor between two apartments." }]
+  expect prints(tab, "807") == has_agreed
+  expect totals(tab) == "10, 12, 10, 0"
+  expect tab.count(css(".panel .lane")) == 10
 }
 
 test "a floor's box comes last, adds nothing to the totals or the chart, and goes with the cause" {
   set_time_limit(120s)
   tab = open_tab("/")
   set_cause(tab, "the picked report", "Floor under door 807")
-  for control in ["Evidence", "Door 703 has agreed"] { tab.click(control) }
+  tab.click("Evidence")
+  tick(tab, "703")
   expect boxes(tab).size == 11 and boxes(tab).last() == "807 floor only"
-  for is_ticked in [false, true, false] {
-    if tab.is_checked("Door 807 has agreed") != is_ticked { tab.click("Door 807 has agreed") }
-    expect found_causes(tab)
-      == [if is_ticked { "Floor under door 807." } else { "Floor between two apartments." }]
-    expect prints(tab, "807") == is_ticked
-    expect totals(tab) == "10, 12, 10, 0"
-    expect tab.count(css(".panel .lane")) == 10
-  }
+  expect_only_the_cause_shows_807(tab, false)
+  tick(tab, "807")
+  expect_only_the_cause_shows_807(tab, true)
+  untick(tab, "807")
+  expect_only_the_cause_shows_807(tab, false)
 
   tab.click("Trace")
   set_cause(tab, "the picked report", "Not known")
@@ -272,13 +280,13 @@ test "a home that has never reported can agree to its floor being named, and tha
   set_cause(tab, "the picked report", "Floor under door 1305")
   tab.click("Evidence")
   expect boxes(tab) == ["1202 A", "1305 floor only"]
-  for door in ["1202", "1305"] { tab.click("Door {door} has agreed") }
+  tick(tab, "1202 1305")
   expect found_causes(tab) == ["Floor under door 1305."]
   expect totals(tab) == "1, 1, 0, 0"
   tab.reload()
   pick(tab, stain)
   tab.click("Evidence")
-  expect tab.is_checked("Door 1202 has agreed") and tab.is_checked("Door 1305 has agreed")
+  expect is_ticked(tab, "1202") and is_ticked(tab, "1305")
 }
 
 fn printed_doors(tab: BrowserTab) -> List<Text> {
@@ -301,11 +309,11 @@ test "under random causes, each door on a sheet has a ticked box, and unticking 
     tab.click(css(".timeline rect:nth-of-type({Int(id)})"))
     tab.click("Evidence")
     doors = printed_doors(tab)
-    expect doors == tab.texts(css(".households input:checked + strong")).sorted()
+    expect doors == ticked_doors(tab).words().list().map(it => Text(it)).sorted()
     for door in doors {
-      tab.click("Door {door} has agreed")
+      untick(tab, door)
       expect not printed_doors(tab).has(door)
-      tab.click("Door {door} has agreed")
+      tick(tab, door)
     }
   }
 }

@@ -1,7 +1,7 @@
 import test_tabs { BrowserTab, css, open_tab }
 import ../helpers {
   clear_all_causes, closing_note, open_cluster, open_with_ticks, pick, prints, return_lines,
-  set_cause, sheet_text, title, took, totals,
+  set_cause, sheet_text, tick, title, took, totals, untick,
 }
 import ../rules/chains
 import ../rules/layout { Route }
@@ -76,7 +76,7 @@ test "a later return names its household only by agreement" {
     "Household A, door 506: Damp ceiling, marked fixed 16 May 2025, reported again 15 Jan 2026 (not listed below).",
   ]
   expect not prints(tab, "602")
-  tab.click("Door 506 has agreed")
+  untick(tab, "506")
   expect totals(tab) == "2, 2, 2, 0" and not prints(tab, "506")
 }
 
@@ -190,11 +190,6 @@ fn findings(tab: BrowserTab, sheet: Str = ".panel") -> List<Text> {
   found
 }
 
-fn tick(tab: BrowserTab, doors: Str) {
-  tab.click("Evidence")
-  for door in doors.split(' ') { tab.click("Door {door} has agreed") }
-}
-
 const drain_at_104 = "Drain backing up at 104, 16 Feb 2026"
 
 fn with_two_put_down_to_the_stack() -> BrowserTab {
@@ -203,6 +198,7 @@ fn with_two_put_down_to_the_stack() -> BrowserTab {
     set_cause(tab, report, "Drain stack B")
   }
 
+  tab.click("Evidence")
   tick(tab, "703")
   tab
 }
@@ -238,6 +234,7 @@ test "the line has the report's own cause, even under another title" {
   tab = open_tab("/")
   pick(tab, "Damp ceiling at 1001, 28 Jul 2025")
   set_cause(tab, "the picked report", "Terrace roof")
+  tab.click("Evidence")
   tick(tab, "1001 1008")
   expect title(tab) == "Drain stack B" and totals(tab) == "4, 4, 2, 0"
   expect findings(tab) == ["28 Jul 2025 Household A, door 1001: Terrace roof."]
@@ -256,10 +253,11 @@ test "a floor is named by its door until that household withdraws" {
   tab = open_tab("/")
   pick(tab, "Water on the floor at 602, 9 May 2025")
   set_cause(tab, "the picked report", "Floor under door 602")
+  tab.click("Evidence")
   tick(tab, "506 602")
   expect title(tab) == "Floor between two apartments" and totals(tab) == "2, 2, 2, 0"
   expect findings(tab) == ["9 May 2025 Household B, door 602: Floor under door 602."]
-  tab.click("Door 602 has agreed")
+  untick(tab, "602")
   expect findings(tab) == ["9 May 2025 Household B: Floor between two apartments."]
   expect not prints(tab, "602")
 }
@@ -269,12 +267,13 @@ test "the floor above a home has its door only if both households agreed" {
   tab = open_tab("/")
   pick(tab, "Damp ceiling at 506, 6 May 2025")
   set_cause(tab, "the picked report", "Floor under door 602")
+  tab.click("Evidence")
   tick(tab, "506")
   expect findings(tab) == ["6 May 2025 Household A, door 506: Floor between two apartments."]
   expect not prints(tab, "602")
-  tab.click("Door 602 has agreed")
+  tick(tab, "602")
   expect findings(tab) == ["6 May 2025 Household A, door 506: Floor under door 602."]
-  tab.click("Door 506 has agreed")
+  untick(tab, "506")
   expect findings(tab) == ["6 May 2025 Household A: Floor between two apartments."]
 }
 
@@ -282,6 +281,7 @@ test "an upstairs neighbor who isn't on the list isn't named by a cause" {
   set_time_limit(120s)
   tab = open_tab("/")
   set_cause(tab, "the picked report", "Floor under door 807")
+  tab.click("Evidence")
   tick(tab, "703")
   expect findings(tab) == ["5 Mar 2026 Household G, door 703: Floor between two apartments."]
   expect not prints(tab, "807")
@@ -293,6 +293,7 @@ test "a wall is named with its floors, until the causes are cleared" {
   tab = open_tab("/")
   open_cluster(tab, wall)
   set_cause(tab, "Leaking window at 1301, 24 Jan 2025", wall)
+  tab.click("Evidence")
   tick(tab, "1301")
   expect totals(tab) == "6, 12, 7, 3"
   expect findings(tab) == ["24 Jan 2025 Household A, door 1301: {wall}."]
