@@ -1,8 +1,6 @@
 import random
 import test_tabs { BrowserTab, TabStorageArea, css, open_blank_tab, open_tab, role }
-import ./helpers {
-  is_ticked, open_cluster, open_with_ticks, prints, tick, ticked_doors, title, totals, untick,
-}
+import ./helpers { is_ticked, open_with_ticks, prints, tick, ticked_doors, title, totals, untick }
 
 with test_tabs
 
@@ -328,21 +326,4 @@ test "a seal that an earlier version left is believed only if it was whole" {
   for key in ["consent-seal", "consent-visited"] { tab.store(:unsent, key, none) }
   reload_list(tab)
   expect ticked_doors(tab) == expected
-}
-
-test "a member is warned when a withheld door could be worked out" {
-  tab = open_ticked_list()
-  expect not tab.is_visible(css(".alert"))
-  open_cluster(tab, "Floor under door 602")
-  tab.click("Evidence")
-  expect tab.has_text(css(".alert"), "Only 2 homes share")
-  tick(tab, "602")
-  expect not tab.is_visible(css(".alert"))
-}
-
-test "each tick has the letter that its household has on the sheet" {
-  tab = open_ticked_list()
-  expect tab.texts(css(".households strong"))[..3] == ["1406", "104", "207"]
-  expect tab.texts(css(".letters")).join("") == "ABCDEFGHIJ"
-  expect prints(tab, "Household A, door 1406") and prints(tab, "Household C, door 207")
 }

@@ -1,3 +1,4 @@
+import ../sample/log as sample
 import ./chains
 import ./helpers { doors, report }
 
@@ -85,4 +86,34 @@ test "a report counts only toward its cause, and can be on a chain with another 
     report("303", 4, :slow_drain),
   ])
   expect found.title() == "Drain stack B" and found.finding() == :shared(3, 4, 0)
+}
+
+test "a cluster's list is in order of date, and its finding is of all its households" {
+  for cluster in clusters.rank(sample.all_reports(), each(3, 10, 60)) {
+    case = of_cluster(cluster)
+    expect case.reports == sample.all_reports().filter(it => case.reports.has(it))
+    expect case.finding() == :shared(cluster.households, cluster.households, 0)
+  }
+}
+
+test "no followed part explains more of a chain's households than its suspect" {
+  search = Search {
+    routes: each(Route.all, [:wall, :above]),
+    needs_fitting_symptom: each(true, false),
+    span: each(3, 10),
+  }
+
+  for picked in sample.all_reports() {
+    case = of_chain(chains.first_links(picked, sample.all_reports(), search), search)
+    explained = case.reports
+      .flat_map(it => it.home.parts())
+      .filter(it => search.routes.has(it.route()))
+      .map(part => {
+        Set.of(case.reports.filter(it => it.points_to(part)).map(it => it.home.door)).size
+      })
+
+    most = explained.max() else 0
+    expect case.suspect.map(it => explained_by(it, case.reports))
+      == if most >= 2 { some(most) } else { none }
+  }
 }

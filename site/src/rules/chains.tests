@@ -1,3 +1,4 @@
+import ../sample/log as sample
 import ./helpers { report }
 
 // All but 101 drain into stack B.
@@ -29,4 +30,13 @@ test "the first links are only those to the picked report" {
 test "with no routes, or no other reports, the picked one stands alone" {
   expect outline(follow(log[1], log, Search { routes: [] })) == "104>104"
   expect outline(follow(log[1], [], Search {})) == "104>104"
+}
+
+test "the count along the chain is of the reports that aren't linked straight to the picked one" {
+  search = Search { span: each(0, 10) }
+  for picked in sample.all_reports() {
+    steps = follow(picked, sample.all_reports(), search)
+    further = steps[1..].count(it => not search.links(picked, it.report))
+    expect steps.size - 1 - search.narrow(picked, sample.all_reports()).linked == further
+  }
 }

@@ -1,4 +1,10 @@
+import ../sample/log as sample
+import ../sample/tower
+import ./cases
+import ./chains
+import ./evidence
 import ./helpers { doors, home, report }
+import ./links { Search }
 import ./reports { Day }
 
 fn blocked(door_numbers: [Str], first_day: Day) -> List<Report> {
@@ -55,4 +61,55 @@ test "a return that's put down to another part doesn't raise a cluster's rank" {
     report("703", 99, :damp_ceiling, cause: cause),
   ]
   expect rank(log, 10)[0].part.label() == first
+}
+
+// Chains are proved complete, and are found in quite another way than outbreaks are.
+test "the outbreaks on drains and roofs are exactly the chains with enough households" {
+  (route, least) = each((Route.drain, 3), (Route.roof, 2))
+  search = Search { routes: [route], span: each(0, 3, 10, 30) }
+  var expected = Set<List<Int>>()
+  for picked in sample.all_reports() {
+    steps = chains.follow(picked, sample.all_reports(), search)
+    if Set.of(steps.map(it => it.report.home.door)).size >= least {
+      expected.add(steps.map(it => Int(it.report.id)).sorted())
+    }
+  }
+
+  ranked = rank(sample.all_reports(), search.span).filter(it => it.part.route() == route)
+  outbreaks = ranked.flat_map(it => it.outbreaks)
+  expect outbreaks.size == expected.size
+  expect outbreaks.all(outbreak => expected.has(outbreak.map(it => Int(it.id))))
+}
+
+// A chain can turn a corner or go down several floors, so here it's given only one part's reports.
+test "the outbreaks on each wall and floor are exactly its chains with enough households" {
+  (route, least) = each((Route.wall, 3), (Route.above, 2))
+  search = Search { routes: [route], span: each(0, 3, 10, 30, 60) }
+  ranked = rank(sample.all_reports(), search.span)
+  for part in Set.of(tower.homes.flat_map(it => it.parts()).filter(it => it.route() == route)) {
+    about = sample.all_reports().filter(it => it.points_to(part))
+    var expected = Set<List<Int>>()
+    for picked in about {
+      steps = chains.follow(picked, about, search)
+      if Set.of(steps.map(it => it.report.home.door)).size >= least {
+        expected.add(steps.map(it => Int(it.report.id)).sorted())
+      }
+    }
+
+    outbreaks = ranked.filter(it => it.part == part).flat_map(it => it.outbreaks)
+    expect outbreaks.map(outbreak => outbreak.map(it => Int(it.id))) == expected.keys()
+  }
+}
+
+test "each cluster has as many returns as its evidence list" {
+  for cluster in rank(sample.all_reports(), each(3, 10, 60)) {
+    list = evidence.compile(
+      cases.of_cluster(cluster).reports,
+      cluster.part,
+      sample.all_reports(),
+      [],
+      tower.homes,
+    )
+    expect cluster.returns == list.returns.size
+  }
 }
