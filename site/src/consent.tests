@@ -69,7 +69,7 @@ test "a household that withdrew isn't named after the browser's data is cleared"
   expect named_households(tab).is_empty() and tick_warnings(tab).is_empty()
 }
 
-test "nor once a browser that could never save gets room" {
+test "a household that withdrew isn't named once a browser that could never save gets room" {
   set_time_limit(120s)
   tab = open_blank_tab()
   tab.set_storage_full(true)

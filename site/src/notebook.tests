@@ -64,7 +64,7 @@ test "tabs that take turns keep each other's causes, even one that hadn't heard"
   for tab in [first, second] { expect list_heading(tab) == trimmed }
 }
 
-test "once there's room again, the next change saves them all" {
+test "once there's room again, the next cause saves the unsaved ones too" {
   set_time_limit(120s)
   tab = open_tab("/")
   tab.set_storage_full(true)

@@ -153,7 +153,7 @@ test "with random causes, chains, their lists and what's taken off agree with a 
   }
 }
 
-test "and so do clusters" {
+test "with random causes, clusters, their lists and what's taken off agree with a plain model" {
   set_time_limit(120s)
   (whole, span) = (with_random_causes(each(1, 2, 3)), each(3, 10, 60))
   ranked = clusters.rank(counted(whole), span)

@@ -19,7 +19,7 @@ test "a chain goes on from link to link, and stops at a gap longer than the span
   expect outline(follow(log[1], log, Search { span: 11 })) == "104>104 104>703 703>303 303>503"
 }
 
-test "a chain runs back in time too" {
+test "a chain runs back in time as well as forward" {
   expect outline(follow(log[0], log, Search {})) == "303>303 303>703 703>104"
 }
 

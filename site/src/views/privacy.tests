@@ -68,7 +68,7 @@ test "no sheet changes when the withheld doors, words and report numbers do" {
   expect_no_sheet_changes(log.all_reports(), search)
 }
 
-test "even with every report that can be put down to its own floor, or to the one above" {
+test "no sheet changes with the withheld doors, even when floors are the reports' causes" {
   set_time_limit(120s)
   is_own = each(true, false)
   caused = log.all_reports().map(it => {
@@ -116,7 +116,7 @@ test "a tooltip that's open isn't printed" with test_tabs {
   expect doors_in(tab.screen()) == "104 207 703 808 1406"
 }
 
-test "nor is an open list of doors" with test_tabs {
+test "an open list of doors isn't printed" with test_tabs {
   set_time_limit(120s)
   tab = open_with_ticks()
   tab.click("Reports")
@@ -126,7 +126,8 @@ test "nor is an open list of doors" with test_tabs {
   expect not tab.screen().contains("602")
 }
 
-test "nor an open list of causes, or the question about clearing them" with test_tabs {
+test "neither an open list of causes nor the question about clearing them is printed"
+    with test_tabs {
   set_time_limit(120s)
   tab = open_with_ticks()
   tab.set_printing(true)
@@ -205,7 +206,8 @@ test "every cluster's sheet has the details of just those who agreed, and all th
   }
 }
 
-test "and so has the sheet of every chain of two or more reports" with test_tabs {
+test "the sheet of every chain of two or more has just the agreed details, and all that's still open"
+    with test_tabs {
   set_time_limit(300s)
   tab = open_with_ticks()
   var seen = Set<ReportId>()

@@ -175,7 +175,7 @@ test "the list of a cluster that was never clicked outlasts another tab's cause"
   expect list_heading(tab) == "Main roof: 2, 2, 1, 0 {took("2 reports")}"
 }
 
-test "that cluster outlasts a cause recorded in Trace too, until the span is moved" {
+test "a cluster that was never clicked outlasts a cause recorded in Trace, until the span is moved" {
   set_time_limit(120s)
   tab = with_main_roof_first()
   tab.click("12 Jun 2025 · 2 homes")

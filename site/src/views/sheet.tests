@@ -36,7 +36,7 @@ test "a listed repair that failed later has a line, however much later that was"
   expect not prints(tab, "There are none")
 }
 
-test "a withheld household's return is said to be still open too" {
+test "a withheld household's unfixed return is said to be still open" {
   tab = open_tab("/")
   tab.click(css(".door", text: "1301"))
   tab.click("Leaking window at 1301, 24 Jan 2025")
@@ -203,7 +203,7 @@ fn with_two_put_down_to_the_stack() -> BrowserTab {
   tab
 }
 
-test "just the entries that were put down to a part end with it, in the preview and on paper" {
+test "just the entries that were put down to a part end with their cause, on screen and on paper" {
   set_time_limit(120s)
   tab = with_two_put_down_to_the_stack()
   expected: List<Text> = [
@@ -217,7 +217,7 @@ test "just the entries that were put down to a part end with it, in the preview 
   expect tab.texts(css(".printout .sheet")) == [preview]
 }
 
-test "a cluster's list has the lines too, and follows a change in another tab" {
+test "a cluster's list gives its entries' causes, and follows a change in another tab" {
   set_time_limit(120s)
   tab = with_two_put_down_to_the_stack()
   open_cluster(tab, "Drain stack B")
@@ -229,7 +229,7 @@ test "a cluster's list has the lines too, and follows a change in another tab" {
   expect findings(tab) == [named]
 }
 
-test "the line has the report's own cause, even under another title" {
+test "an entry gives its report's own cause, even under another title" {
   set_time_limit(120s)
   tab = open_tab("/")
   pick(tab, "Damp ceiling at 1001, 28 Jul 2025")
@@ -303,7 +303,7 @@ test "a wall is named with its floors, until the causes are cleared" {
   expect totals(tab) == "6, 12, 7, 3" and findings(tab).is_empty()
 }
 
-test "neither an unlisted return nor a report that was taken off has the line" {
+test "the sheet gives no cause for an unlisted return, or for a report that was taken off" {
   set_time_limit(120s)
   tab = open_tab("/")
   pick(tab, "Drain backing up at 104, 14 Sep 2026")
