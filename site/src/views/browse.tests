@@ -132,6 +132,22 @@ test "a search for a date finds just the reports made then, and no search reads 
   expect tab.texts(css(".window.lit .door")) == ["703"]
 }
 
+test "a search for a date keeps to the open home, and a day with a leading zero is only a word" {
+  set_time_limit(120s)
+  tab = open_tab("/")
+  tab.click("Reports")
+  open_by_keys(tab, "703")
+  expect tab.texts(css(".tally")) == ["7 reports from 1 household"]
+  for (typed, expected) in [
+    ("Mar 2026", "2 reports from 1 household"),
+    ("13 Mar 2026", "1 report from 1 household"),
+    ("3 Mar 2026", "0 reports from 0 households"),
+    ("03 Mar 2026", "2 reports from 1 household"),
+  ] {
+    expect tally_for(tab, typed) == expected
+  }
+}
+
 fn tally_of(reports: [Report]) -> Text {
   homes = Set.of(reports.map(it => it.home.door)).size
   "{reports.size.with_noun("report", "reports")} from {homes.with_noun("household", "households")}"

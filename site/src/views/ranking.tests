@@ -187,6 +187,46 @@ test "a cluster that was never clicked outlasts a cause recorded in Trace, until
   expect open_cluster_name(tab) == "Drain stack B"
 }
 
+fn open_rank(tab: BrowserTab) -> Text { tab.texts(css(".open .rank")).join(" ") }
+
+test "a stand-in stays open when the chosen cluster comes back, until the span is moved" {
+  set_time_limit(120s)
+  (tab, other) = (open_tab("/"), open_tab("/"))
+  open_cluster(tab, "Terrace roof")
+  pick(other, "Damp ceiling at 1001, 28 Jul 2025")
+  for cause in ["Set aside", "Not known"] {
+    set_cause(other, "the picked report", cause)
+    expect open_cluster_name(tab) == "Drain stack B"
+  }
+
+  tab.type("Span of days", "11")
+  expect open_cluster_name(tab) == "Terrace roof" and open_rank(tab) == "11"
+}
+
+test "a different cluster that the span opens in Trace isn't held until it has been on screen" {
+  set_time_limit(120s)
+  (tab, other) = (open_tab("/"), open_tab("/"))
+  for panel in ["Clusters", "Trace"] { tab.click(panel) }
+  tab.type("Span of days", "2")
+  pick(other, ceiling_at_1405)
+  set_cause(other, "the picked report", "Set aside")
+  tab.click("Clusters")
+  expect open_cluster_name(tab) == "Drain stack B" and open_rank(tab) == "1"
+  set_cause(other, "the picked report", "Not known")
+  expect open_cluster_name(tab) == "Drain stack B" and open_rank(tab) == "2"
+}
+
+test "a cluster that was seen stays held if the span that's set in Trace opens it again" {
+  set_time_limit(120s)
+  (tab, other) = (with_main_roof_first(), open_tab("/"))
+  tab.click("Trace")
+  tab.type("Span of days", "1")
+  pick(other, ceiling_at_1405)
+  set_cause(other, "the picked report", "Set aside")
+  tab.click("Clusters")
+  expect open_cluster_name(tab) == "Main roof" and open_rank(tab) == "2"
+}
+
 fn ranked_names(recorded: Map<ReportId, Cause>, span: Int) -> List<Text> {
   counted = causes.counted(causes.apply(recorded, log.all_reports()))
   clusters.rank(counted, span).map(it => part_name(it.part))

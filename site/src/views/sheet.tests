@@ -1,7 +1,7 @@
 import test_tabs { BrowserTab, css, open_tab }
 import ../helpers {
-  clear_all_causes, closing_note, open_cluster, open_with_ticks, pick, prints, return_lines,
-  set_cause, sheet_text, tick, title, took, totals, untick,
+  clear_all_causes, closing_note, list_heading, open_cluster, open_with_ticks, pick, prints,
+  return_lines, set_cause, sheet_text, tick, title, took, totals, untick,
 }
 import ../rules/chains
 import ../rules/layout { Route }
@@ -349,6 +349,19 @@ test "a return that's lost to another part isn't still open, and isn't counted a
   expect not prints(tab, "off this list")
 }
 
+test "a cluster and its list both lose an unlisted return that's put down to another part" {
+  set_time_limit(120s)
+  tab = list_for_cluster("Main roof")
+  expect totals(tab) == "4, 7, 4, 1" and return_lines(tab).any(it => it.contains("Mold"))
+  pick(tab, "Mold at 1402, 26 Dec 2025")
+  set_cause(tab, "the picked report", "North wall, floors 11–14")
+  open_cluster(tab, "Main roof")
+  expect tab.texts(css(".open .figures .returned")) == ["3 came back"]
+  tab.click("Evidence")
+  expect totals(tab) == "4, 7, 3, 1" and not return_lines(tab).any(it => it.contains("Mold"))
+  expect not prints(tab, "off this list")
+}
+
 const set_aside_words = "There are no reports to list, since the picked report is set aside."
 
 const no_cluster_words =
@@ -365,6 +378,17 @@ test "the empty list of a report that's set aside says why, and an empty ranking
   tab.type("Span of days", "0")
   tab.click("Evidence")
   expect tab.texts(css(".panel .sheet > p")) == [no_cluster_words]
+}
+
+test "setting the picked report aside empties its chain's list, and only trims its cluster's" {
+  set_time_limit(120s)
+  tab = open_tab("/")
+  set_cause(tab, "the picked report", "Set aside")
+  open_cluster(tab, "Drain stack B")
+  expect list_heading(tab) == "Drain stack B: 16, 34, 15, 4 {took("1 report")}"
+  for panel in ["Trace", "Evidence"] { tab.click(panel) }
+  expect tab.texts(css(".panel .sheet > p")) == [set_aside_words, took("12 reports")]
+  expect tab.count(css(".households input")) == 0
 }
 
 test "however a list comes to be empty, it suggests a longer span exactly when that fills it" {

@@ -1,6 +1,6 @@
 // The figures in the page tests were worked out from the log by a separate script.
 import test_tabs { BrowserTab, css, open_tab }
-import ../helpers { open_cluster, pick }
+import ../helpers { list_heading, open_cluster, pick, set_cause, took }
 
 with test_tabs
 
@@ -82,6 +82,21 @@ test "a chain's finding counts the other parts of the ticked kinds that tie with
     "North wall, floors 6–10",
     "One fault here could explain reports from 2 of these 4 households. 2 other parts could explain as many.",
   ]
+}
+
+test "causes can break a tie, and leave the title as it was" {
+  set_time_limit(120s)
+  wall = "North wall, floors 6–10"
+  tab = open_tab("/")
+  pick(tab, "Mold at 801, 29 Sep 2026")
+  set_cause(tab, "Mold at 703, 17 Sep 2026", "Set aside")
+  expect finding(tab) == [
+    wall,
+    "One fault here could explain reports from 2 of these 3 households. 1 other part could explain as many.",
+  ]
+  set_cause(tab, "Leaking window at 1005, 17 Sep 2026", "South wall, floors 6–10")
+  expect finding(tab) == [wall, both_explained]
+  expect list_heading(tab).ends_with(took("2 reports"))
 }
 
 test "a cluster's finding has no word of a tie" {
