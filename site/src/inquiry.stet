@@ -2,6 +2,7 @@
 import ./notebook
 import ./rules/cases { Case }
 import ./rules/causes
+import ./rules/cluster_choice { ClusterChoice }
 import ./rules/clusters { Cluster }
 import ./rules/layout { Part, Route }
 import ./rules/links { Search }
@@ -22,12 +23,7 @@ var picked_id = log.opening_report().id
 pub var search = Search {}
 pub var follows_chain = true
 var subject = Subject.chain
-var opened_part: Part? = none
-
-// The cluster that a member last chose, and the one that was last open on screen. They differ when
-// the first is open by default, or stands in for one that vanished.
-var chosen_part: Part? = none
-var seen_part: Part? = none
+var choice = ClusterChoice()
 
 pub live picked = notebook.report(@picked_id)
 
@@ -35,17 +31,15 @@ pub live chain = causes.chain(@picked, notebook.all, @search, @follows_chain)
 
 pub live ranking = clusters.rank(notebook.counted, @search.span)
 
-// A span or a cause can dissolve the cluster that was opened, and then the first stands in for it.
-pub live cluster: Cluster? = @ranking.get(@ranking.find_where(it => @opened_part == it.part) else 0)
+pub live cluster = @choice.open_in(@ranking)
 
-// A cluster that's seen is held open, so that a cause in any tab can't swap it by reordering them.
-task hold_seen_cluster {
+// A cluster is on screen in Clusters, and as its list in Evidence.
+task note_cluster_on_screen {
   run while @subject is :cluster and @panel is :clusters | :evidence
   restart on @cluster?.part
 
-  seen = @cluster else return
-  @seen_part = seen.part
-  @opened_part = seen.part
+  shown = @cluster else return
+  @choice.see(shown.part)
 }
 
 // The chain or the cluster, whichever was looked at last.
@@ -83,10 +77,7 @@ pub fn pick(id: ReportId) {
   show(:trace)
 }
 
-pub fn open_cluster(part: Part) {
-  @chosen_part = part
-  @opened_part = part
-}
+pub fn choose_cluster(part: Part) { @choice.choose(part) }
 
 // Sets the search to the one that found the outbreak, and picks its first report.
 pub fn trace_outbreak(part: Part, first: ReportId) {
@@ -100,11 +91,11 @@ pub fn set_route(route: Route, is_on: Bool) {
   if is_on { @search.routes.push(route) }
 }
 
-// This goes back to the chosen cluster, or else the first, which stays held if it's the one seen.
 pub fn set_span(days: Int) {
   @search.span = days
-  @opened_part = @chosen_part
-  if @seen_part is some(seen) and @cluster?.part == seen { @opened_part = seen }
+
+  // Until a cluster has been seen none can be held, so the slider needn't wait for the ranking.
+  if @choice.has_seen_one() { @choice.follow_span(@ranking) }
 }
 
 pub fn set_needs_fitting_symptom(is_on: Bool) { @search.needs_fitting_symptom = is_on }

@@ -43,7 +43,7 @@ view Card(rank: Int, cluster: Cluster) {
 
   fn keep_open() {
     // Working on a cluster chooses it, as a click on its heading does.
-    inquiry.open_cluster(cluster.part)
+    inquiry.choose_cluster(cluster.part)
 
     // If this card has moved or gone, the member is taken to the one that's open.
     now_at = inquiry.ranking.find_where(it => {
@@ -59,7 +59,7 @@ view Card(rank: Int, cluster: Cluster) {
       id={if is_open { open_summary }}
       aria-expanded={is_open}
       on.click={
-        inquiry.open_cluster(cluster.part)
+        inquiry.choose_cluster(cluster.part)
 
         // As a long cluster closes above this one, it could pull it out of sight.
         Window.scroll_into_view(open_summary)
