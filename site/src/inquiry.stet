@@ -18,6 +18,17 @@ pub table Panel | label: Str {
 
 type Subject = chain | cluster
 
+// What the list is about. It has whole reports, so the sheet is given a Handout in its place.
+pub data Topic {
+  case: Case = Case {},
+  // How the case's reports were linked.
+  search: Search,
+  // The reports that the causes took off the case.
+  taken_off: List<Report> = [],
+  // Whether the case is the empty chain of a report that's set aside.
+  is_set_aside: Bool = false,
+}
+
 pub var panel = Panel.trace
 var picked_id = log.opening_report().id
 pub var search = Search {}
@@ -43,25 +54,41 @@ task note_cluster_on_screen {
 }
 
 // The chain or the cluster, whichever was looked at last.
-pub live case = match @subject {
-  :chain => cases.of_chain(@chain, @search)
-  :cluster => @cluster.map(cases.of_cluster) else Case {}
+pub live topic = match @subject {
+  :chain => chain_topic()
+  :cluster => cluster_topic()
 }
 
-// Whether that case is the empty chain of a report that's set aside.
-pub live is_case_set_aside = @subject is :chain and @picked.cause is :set_aside
+// What reads only the case isn't worked out again when just the rest of the topic changes.
+pub live case = @topic.case
 
-// The reports that the causes took off that case. With no causes, it needn't be found twice.
-pub live taken_off: List<Report> = match @subject {
-  _ if notebook.is_empty => []
-  :chain => causes.taken_off_chain(@chain, @picked, notebook.all, @search, @follows_chain)
-  :cluster => @cluster.map(it => causes.taken_off_cluster(it, notebook.all, @search.span)) else []
+// With no causes nothing is taken off, so neither of these has to find its reports twice.
+fn chain_topic() -> Topic {
+  Topic {
+    case: cases.of_chain(@chain, @search),
+    search: @search,
+    taken_off: if notebook.is_empty {
+      []
+    } else {
+      causes.taken_off_chain(@chain, @picked, notebook.all, @search, @follows_chain)
+    },
+    is_set_aside: @picked.cause is :set_aside,
+  }
 }
 
-// How that case's reports were linked. The ranking takes only the span from the trace.
-pub live case_search = match @subject {
-  :chain => @search
-  :cluster => Search { span: @search.span }
+fn cluster_topic() -> Topic {
+  // The ranking takes only the span from the trace.
+  span_only = Search { span: @search.span }
+  open = @cluster else return Topic { search: span_only }
+  Topic {
+    case: cases.of_cluster(open),
+    search: span_only,
+    taken_off: if notebook.is_empty {
+      []
+    } else {
+      causes.taken_off_cluster(open, notebook.all, @search.span)
+    },
+  }
 }
 
 pub fn show(next: Panel) {

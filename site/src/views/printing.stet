@@ -6,13 +6,22 @@ import ../notebook
 import ../rules/evidence
 import ../rules/layout { Part }
 import ../sample/tower
-import ./sheet { Sheet }
+import ./sheet { Handout, Sheet }
 
 const few_homes = 10
 
 live listed = evidence.compile(
   inquiry.case.reports, inquiry.case.suspect, notebook.counted, consent.agreed, tower.homes,
 )
+
+live handout = Handout {
+  title: inquiry.case.title(),
+  finding: inquiry.case.finding(),
+  search: inquiry.topic.search,
+  evidence: @listed,
+  taken_off: inquiry.topic.taken_off.size,
+  is_set_aside: inquiry.topic.is_set_aside,
+}
 
 pub view Printing() {
   <header class="row">
@@ -27,16 +36,7 @@ pub view Printing() {
   <Printout/>
 }
 
-pub view Printout() {
-  <Sheet
-    title={inquiry.case.title()}
-    finding={inquiry.case.finding()}
-    search={inquiry.case_search}
-    listed={@listed}
-    taken_off={inquiry.taken_off.size}
-    is_set_aside={inquiry.is_case_set_aside}
-  />
-}
+pub view Printout() { <Sheet handout={@handout}/> }
 
 view Agreements() {
   <section class="consent">

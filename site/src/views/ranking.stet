@@ -78,7 +78,7 @@ view Card(rank: Int, cluster: Cluster) {
       <Outbreaks cluster={cluster}/>
       <div class="members">
         <Rows reports={cluster.reports()} label="The cluster, by date" on.record={keep_open()}/>
-        <TakenOff reports={inquiry.taken_off} from="cluster" on.record={keep_open()}/>
+        <TakenOff reports={inquiry.topic.taken_off} from="cluster" on.record={keep_open()}/>
       </div>
     }
   </article>

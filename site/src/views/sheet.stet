@@ -9,14 +9,22 @@ import ../sample/calendar { date_text }
 import ../sample/tower
 import ./wording { days, reference, repair_text, return_text }
 
-pub view Sheet(
-  title: Str,
+// All that the sheet is given. It mustn't hold a Report, a Home or a Part, since each of those can
+// tell a withheld door.
+pub data Handout {
+  title: Text,
   finding: Finding,
   search: Search,
-  listed: Evidence,
+  evidence: Evidence,
+  // How many reports the causes took off the list.
   taken_off: Size,
+  // Whether the list is empty because the picked report is set aside.
   is_set_aside: Bool,
-) {
+}
+
+pub view Sheet(handout: Handout) {
+  Handout { title, finding, search, evidence: listed, taken_off, is_set_aside } = handout
+
   <article class="sheet light">
     <header>
       <p class="eyebrow">"{tower.name} Tenants' Council · Evidence list · Made-up data"</p>

@@ -30,7 +30,7 @@ pub view Trace() {
   <ol class="chain" aria-label="The chain, by date">
     for report in inquiry.case.reports { <ChainRow report={report}/> }
   </ol>
-  <TakenOff reports={inquiry.taken_off} from="chain"/>
+  <TakenOff reports={inquiry.topic.taken_off} from="chain"/>
 }
 
 view Picked(report: Report) {
