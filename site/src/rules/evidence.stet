@@ -39,51 +39,32 @@ pub fn compile(
   agreed: [HomeId],
   building: [Home],
 ) -> Evidence {
-  claim result.entries.size == chosen.size
-  claim every at, entry in result.entries { is_fair_copy(entry, chosen[at], agreed, building) }
-  claim every at, entry in result.entries { entry.failed_fix == failed_fix(chosen[at], log) }
+  spec lettered = households(chosen)
+  spec came_back = returns_of(chosen, suspect, log)
+
+  // It has each report and each return, in order, under its own household's letter.
+  claim result.entries.size == chosen.size and result.returns.size == came_back.size
   claim every at, entry in result.entries {
-    households(chosen)[entry.household] == chosen[at].home.id
+    lettered[entry.household] == chosen[at].home.id
+      and entry.failed_fix == failed_fix(chosen[at], log)
   }
 
-  claim result.households == households(chosen).size
-
-  claim result.returns.size == returns_of(chosen, suspect, log).size
   claim every at, line in result.returns {
-    report = returns_of(chosen, suspect, log)[at]
-    is_fair_copy(line.entry, report, agreed, building)
-      and line.entry.failed_fix == failed_fix(report, log)
-      and households(chosen)[line.entry.household] == report.home.id
-      and line.is_listed == chosen.any(it => it.id == report.id)
+    lettered[line.entry.household] == came_back[at].home.id
+      and line.entry.failed_fix == failed_fix(came_back[at], log)
+      and line.is_listed == chosen.any(it => it.id == came_back[at].id)
   }
 
-  claim result.still_open
-    == chosen.count(it => it.fixed_on is none) + returns_of(chosen, suspect, log).count(report => {
-      report.fixed_on is none and not chosen.any(it => it.id == report.id)
-    })
-
-  // The landlord reads that nothing is left to do only if all that's on the list was marked fixed.
-  claim if log.all_distinct(it => it.id) and chosen.all(it => log.has(it)) {
-    (result.still_open == 0)
-      == (result.entries.all(it => it.fixed_on is not none)
-        and result.returns.all(it => it.entry.fixed_on is not none))
+  // Each is copied faithfully, with just what its household agreed to.
+  claim every at, entry in result.entries { is_fair_copy(entry, chosen[at], agreed, building) }
+  claim every at, line in result.returns {
+    is_fair_copy(line.entry, came_back[at], agreed, building)
   }
 
-  // No detail is printed unless it's from a household that agreed.
-  claim every entry in result.entries {
-    if entry.details is some(details) {
-      any report in chosen {
-        agreed.has(report.home.id)
-          and details.door == report.home.door
-          and details.description == report.description
-          and details.report == report.id
-      }
-    }
-  }
-
-  claim every line in result.returns {
-    line.entry.details is none or agreed.has(households(chosen)[line.entry.household])
-  }
+  // Nobody is named without agreeing, by their details or by a floor. These don't go through
+  // is_fair_copy, so that a slip there can't hide a leak.
+  claim every entry in result.entries { has_only_agreed_details(entry, chosen, agreed) }
+  claim every at, entry in result.entries { has_only_agreed_floor(entry, chosen[at], agreed) }
 
   // A tick that has no box beside this list can't be taken back there, so it names nobody on it.
   spec ticked_here = agreed.filter(id => has_box(id, chosen))
@@ -94,39 +75,24 @@ pub fn compile(
   }
 
   claim every line in result.returns {
-    line.entry.details is none or ticked_here.has(households(chosen)[line.entry.household])
+    line.entry.details is none or ticked_here.has(lettered[line.entry.household])
   }
 
-  // A finding is never left out, and never made up.
+  // No cause that was found is left out or made up, and no failed repair seems to have held.
   claim every at, entry in result.entries {
     (entry.cause is not none) == (chosen[at].cause is :part(_))
   }
 
-  // A floor never gives away a door that wasn't agreed to, nor places a withheld household by one.
-  claim every at, entry in result.entries {
-    if chosen[at].cause is :part(:floor_of(upper)) {
-      entry.cause == "Floor between two apartments"
-        or (agreed.has(upper) and entry.details is not none)
-    }
-  }
+  claim shows_every_failed_repair(result.returns, chosen, suspect, log)
 
-  // A listed repair never seems to have held if the fault was reported again, anywhere in the log,
-  // unless the council put that report down to a part other than the suspect.
-  claim every repaired in chosen {
-    every later in log {
-      if log.has(repaired) and follows_fix_of(later, repaired) {
-        any report in log {
-          follows_fix_of(report, repaired)
-            and report.day <= later.day
-            and (is_from_elsewhere(report, chosen, suspect) or any line in result.returns {
-              households(chosen)[line.entry.household] == repaired.home.id
-                and line.entry.symptom == repaired.symptom
-                and line.entry.day == report.day
-            })
-        }
-      }
-    }
-  }
+  // The totals are right, and "Still open" is 0 only if all that's on the list was marked fixed.
+  claim result.households == lettered.size
+  claim result.still_open
+    == chosen.count(it => it.fixed_on is none) + came_back.count(report => {
+      report.fixed_on is none and not chosen.any(it => it.id == report.id)
+    })
+
+  claim if is_part_of(chosen, log) { (result.still_open == 0) == is_all_fixed(result) }
 
   homes = households(chosen)
   entries = chosen.map(report => entry_for(report, homes, log, agreed, building))
@@ -135,28 +101,84 @@ pub fn compile(
     is_listed: chosen.any(it => it.id == report.id),
   })
 
-  // A listed return is already among the entries.
-  still_open = entries.count(it => it.fixed_on is none)
-    + lines.count(it => not it.is_listed and it.entry.fixed_on is none)
+  // returns_of claims that every failed repair has its return, and this carries that to the lines.
+  prove every report in came_back { has_line(report, lines, chosen) }
 
-  prove if log.all_distinct(it => it.id) and chosen.all(it => log.has(it)) {
-    every at, line in lines {
-      not line.is_listed or chosen.has(returns_of(chosen, suspect, log)[at])
+  // These are for the last claim. A listed return isn't counted by its line, so the prover has to
+  // see that it has an entry with the same repair.
+  prove every at, entry in entries { entry.fixed_on == chosen[at].fixed_on }
+  prove every at, line in lines { line.entry.fixed_on == came_back[at].fixed_on }
+  prove if is_part_of(chosen, log) {
+    every at, line in lines { not line.is_listed or chosen.has(came_back[at]) }
+  }
+
+  still_open = count_still_open(entries, lines)
+  Evidence { entries, returns: lines, households: homes.size, still_open }
+}
+
+// A listed return is already among the entries, so its line isn't counted.
+fn count_still_open(entries: [Entry], lines: [Return]) -> Size {
+  claim (result == 0)
+    == (entries.all(it => it.fixed_on is not none)
+      and lines.all(it => it.is_listed or it.entry.fixed_on is not none))
+
+  entries.count(it => it.fixed_on is none)
+    + lines.count(it => not it.is_listed and it.entry.fixed_on is none)
+}
+
+spec fn has_only_agreed_details(entry: Entry, chosen: [Report], agreed: [HomeId]) -> Bool {
+  details = entry.details else return true
+  any report in chosen {
+    agreed.has(report.home.id)
+      and details.door == report.home.door
+      and details.description == report.description
+      and details.report == report.id
+  }
+}
+
+// A floor never gives away a door that wasn't agreed to, nor places a withheld household by one.
+spec fn has_only_agreed_floor(entry: Entry, report: Report, agreed: [HomeId]) -> Bool {
+  :part(:floor_of(upper)) = report.cause else return true
+  entry.cause == "Floor between two apartments" or (agreed.has(upper) and entry.details is not none)
+}
+
+// A listed repair never seems to have held if the fault was reported again, anywhere in the log,
+// unless the council put that report down to a part other than the suspect.
+spec fn shows_every_failed_repair(
+  lines: [Return],
+  chosen: [Report],
+  suspect: Part?,
+  log: [Report],
+) -> Bool {
+  every repaired in chosen {
+    every later in log {
+      if log.has(repaired) and follows_fix_of(later, repaired) {
+        any report in log {
+          follows_fix_of(report, repaired)
+            and report.day <= later.day
+            and (is_from_elsewhere(report, chosen, suspect) or has_line(report, lines, chosen))
+        }
+      }
     }
   }
+}
 
-  prove every at, line in lines {
-    line.entry.fixed_on == returns_of(chosen, suspect, log)[at].fixed_on
+spec fn has_line(report: Report, lines: [Return], chosen: [Report]) -> Bool {
+  any line in lines {
+    households(chosen)[line.entry.household] == report.home.id
+      and line.entry.symptom == report.symptom
+      and line.entry.day == report.day
   }
+}
 
-  prove every at, entry in entries { entry.fixed_on == chosen[at].fixed_on }
-  prove (entries.count(it => it.fixed_on is none) == 0)
-    == entries.all(it => it.fixed_on is not none)
-  prove if still_open == 0 {
-    every line in lines { line.is_listed or line.entry.fixed_on is not none }
-  }
+// They're all in the log, and no two of its reports share a number.
+spec fn is_part_of(chosen: [Report], log: [Report]) -> Bool {
+  log.all_distinct(it => it.id) and chosen.all(it => log.has(it))
+}
 
-  Evidence { entries, returns: lines, households: homes.size, still_open }
+spec fn is_all_fixed(list: Evidence) -> Bool {
+  list.entries.all(it => it.fixed_on is not none)
+    and list.returns.all(it => it.entry.fixed_on is not none)
 }
 
 // The homes that have a box to tick beside the list of these reports: its households, and then any
