@@ -3,10 +3,11 @@
 
 import page
 
+// Both keys have to start with the prefix that consent.stet watches, or no other tab hears a break.
 pub const key = "consent-seal"
 
 // This stays, to tell a broken seal from a browser that has never had one.
-const visited_key = "consent-visited"
+pub const visited_key = "consent-visited"
 
 // The seal has to be whole in both. Only in `:unsent` does a break outlast a crash, and `:local` is
 // where earlier versions of the page broke it.
