@@ -3,7 +3,7 @@ import ./chains { Step }
 import ./clusters { Cluster }
 import ./layout { Home, Part, Route }
 import ./links { Search }
-import ./reports { Cause, Report, households }
+import ./reports { Cause, Report, candidates, households }
 
 pub data Link { from: Home, to: Home, part: Part }
 
@@ -40,8 +40,10 @@ pub fn of_chain(steps: [Step], search: Search) -> Case {
       .map(part => Link { from: from.home, to: step.report.home, part })
   })
 
-  suspect = likeliest(reports, search.routes, links.map(it => it.part))
-  Case { reports, links, suspect, tied: tied_with(suspect, reports, search.routes) }
+  // A part that a link goes through wins a tie.
+  best = likeliest(reports, search.routes, links.map(it => it.part))
+  if best.is_empty() { return Case { reports, links } }
+  Case { reports, links, suspect: best[0], tied: best[1..] }
 }
 
 // Of all parts of the chosen kinds, it explains the most households, and at least two.
@@ -57,17 +59,34 @@ spec fn is_right_suspect(suspect: Part?, reports: [Report], routes: [Route]) -> 
   }
 }
 
-// Two reports can point to a part that none of the chain's links goes through, so every part of
-// their homes is tried. A tie goes to the first of `preferred`.
-fn likeliest(reports: [Report], routes: [Route], preferred: [Part]) -> Part? {
-  claim is_right_suspect(result, reports, routes)
+spec fn is_tied(part: Part, suspect: Part?, reports: [Report], routes: [Route]) -> Bool {
+  best = suspect else return false
+  part != best
+    and routes.has(part.route())
+    and explained_by(part, reports) == explained_by(best, reports)
+}
 
-  parts = candidates(reports, preferred)
-  var suspect: Part? = none, most = 1
+// The parts of the chosen kinds that explain the most households, if that's two or more. Those in
+// `preferred` come first. Two reports can point to a part that none of the chain's links goes
+// through, so every part of their homes is tried.
+fn likeliest(reports: [Report], routes: [Route], preferred: [Part]) -> List<Part> {
+  claim is_right_suspect(result.first(), reports, routes)
+  claim every part: Part {
+    result.has(part) == (result.first() == part or is_tied(part, result.first(), reports, routes))
+  }
+
+  claim result.all_distinct(part => part)
+
+  parts = candidates(reports, preferred: preferred)
+  var found = List<Part>(), most = 2
   for at, part in parts {
-    invariant match suspect {
-      some(best) => routes.has(best.route()) and most == explained_by(best, reports) and most >= 2
-      none => most == 1
+    invariant most >= 2 and (most == 2 or not found.is_empty())
+    invariant found.all_distinct(it => it)
+    invariant every other: Part {
+      found.has(other)
+        == (parts[..at].has(other)
+          and routes.has(other.route())
+          and explained_by(other, reports) == most)
     }
 
     invariant every other in parts[..at] {
@@ -77,49 +96,14 @@ fn likeliest(reports: [Report], routes: [Route], preferred: [Part]) -> Part? {
     if not routes.has(part.route()) { continue }
     explained = explained_by(part, reports)
     if explained > most {
-      suspect = part
+      found.clear()
       most = explained
     }
+
+    if explained == most { found.push(part) }
   }
 
-  suspect
-}
-
-fn candidates(reports: [Report], preferred: [Part]) -> List<Part> {
-  claim every part: Part {
-    if explained_by(part, reports) > 0 { result.has(part) }
-  }
-
-  claim result.all_distinct(part => part)
-
-  parts = Set.of(preferred + reports.flat_map(it => it.home.parts())).keys()
-  prove every report in reports {
-    every part: Part {
-      if report.points_to(part) { parts.has(part) }
-    }
-  }
-
-  parts
-}
-
-spec fn is_tied(part: Part, suspect: Part?, reports: [Report], routes: [Route]) -> Bool {
-  best = suspect else return false
-  part != best
-    and routes.has(part.route())
-    and explained_by(part, reports) == explained_by(best, reports)
-}
-
-fn tied_with(suspect: Part?, reports: [Report], routes: [Route]) -> List<Part> {
-  proved require if suspect is some(best) { explained_by(best, reports) > 0 }
-
-  claim every part: Part { result.has(part) == is_tied(part, suspect, reports, routes) }
-  claim result.all_distinct(part => part)
-
-  best = suspect else return []
-  most = explained_by(best, reports)
-  candidates(reports, []).filter(
-    part => part != best and routes.has(part.route()) and explained_by(part, reports) == most
-  )
+  found
 }
 
 pub fn of_cluster(cluster: Cluster) -> Case {
@@ -187,25 +171,28 @@ pub fn Case.finding(self) -> Finding {
     return :shared(explained_by(part, @reports), total, @tied.size)
   }
 
-  if likeliest(@reports, Route.all, []) is none { :no_part } else { :no_chosen_part }
+  if likeliest(@reports, Route.all, []).is_empty() { :no_part } else { :no_chosen_part }
 }
 
 pub fn Finding.sentence(self) -> Text {
-  share = match self {
-    :one_household => return "No other household's report is linked to this one."
-    :no_part => return "No single part of the building explains two of these households."
-    :no_chosen_part => return "No connection that was followed explains two of these households."
-    :shared(explained, total, _) if explained < total => "{explained} of these {total}"
-    :shared(_, 2, _) => "both"
-    :shared(_, total, _) => "all {total}"
+  match self {
+    :one_household => "No other household's report is linked to this one."
+    :no_part => "No single part of the building explains two of these households."
+    :no_chosen_part => "No connection that was followed explains two of these households."
+    :shared(explained, total, ties) =>
+      "One fault here could explain reports from {share_text(explained, total)} households."
+        + ties_text(ties)
   }
+}
 
-  var text = "One fault here could explain reports from {share} households."
-  if self is :shared(_, _, ties) and ties > 0 {
-    text += " {ties.with_noun("other part", "other parts")} could explain as many."
-  }
+fn share_text(explained: Size, total: Size) -> Text {
+  if explained < total { return "{explained} of these {total}" }
+  if total == 2 { "both" } else { "all {total}" }
+}
 
-  text
+fn ties_text(ties: Size) -> Text {
+  if ties == 0 { return "" }
+  " {ties.with_noun("other part", "other parts")} could explain as many."
 }
 
 pub fn Case.title(self) -> Text { @suspect?.label() else "No shared fault found" }

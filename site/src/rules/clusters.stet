@@ -1,6 +1,6 @@
 // Clusters: the parts of the building around which several households complain at once.
 import ./layout { Part, Route }
-import ./reports { Cause, Report, households }
+import ./reports { Cause, Report, candidates, households }
 import ./returns { returns_of }
 
 // A run of reports about one part, from the oldest to the newest.
@@ -51,13 +51,7 @@ pub fn rank(log: [Report], span: Int) -> List<Cluster> {
     }
   }
 
-  parts = Set.of(log.flat_map(it => it.home.parts())).keys()
-  prove every report in log {
-    every part: Part {
-      if report.points_to(part) { parts.has(part) }
-    }
-  }
-
+  parts = candidates(log)
   prove every part: Part { outbreaks_at(part, log, span).is_empty() or parts.has(part) }
   var found = List<Cluster>()
   for at, part in parts {

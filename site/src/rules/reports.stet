@@ -78,6 +78,19 @@ pub fn Report.points_to(self, part: Part) -> Bool {
   @home.touches(part) and @fits(part) and @allows(part)
 }
 
+// The parts that could be behind these reports: `preferred`, and then the rest of their homes'.
+pub fn candidates(reports: [Report], preferred: [Part] = []) -> List<Part> {
+  claim every report in reports {
+    every part: Part {
+      if report.points_to(part) { result.has(part) }
+    }
+  }
+
+  claim result.all_distinct(part => part)
+
+  Set.of(preferred + reports.flat_map(it => it.home.parts())).keys()
+}
+
 // The homes that made these reports, in the order in which each first appears.
 pub fn households(reports: [Report]) -> List<HomeId> {
   claim every id: HomeId { result.has(id) == reports.any(it => it.home.id == id) }

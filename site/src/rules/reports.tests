@@ -18,3 +18,13 @@ test "each part explains only the symptoms that it could cause" {
   expect fitting(:floor_of(home("807").id)) == "damp_ceiling"
   expect fitting(:floor_of(home("703").id)) == "damp_ceiling wet_floor"
 }
+
+test "the candidates are the preferred parts, and then each home's in turn, once each" {
+  (upper, lower) = (home("807"), home("703"))
+  log = [report("703", 1, :mold), report("807", 2, :mold), report("703", 3, :pests)]
+  floor = Part.floor_of(upper.id)
+  expect candidates(log, preferred: [floor])
+    == [floor]
+      + lower.parts().filter(it => it != floor)
+      + upper.parts().filter(it => not lower.touches(it))
+}
