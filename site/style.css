@@ -29,8 +29,8 @@
 .paperwork { display: flex; flex-direction: column; min-height: 0; outline: none }
 .paperwork [role=tablist] { flex: none; margin: 0; padding: 0.5rem 1.5rem 0 }
 .paperwork [role=tab] { font-size: 1rem }
-.causes-warning { position: sticky; top: 0; z-index: 3; flex: none; margin: 0.5rem 1.5rem 0 }
-:root:has(.causes-warning) { scroll-padding-top: 5rem }
+.storage-warning { position: sticky; top: 0; z-index: 3; flex: none; margin: 0.5rem 1.5rem 0 }
+:root:has(.storage-warning) { scroll-padding-top: 5rem }
 .panel { display: grid; grid-template-columns: minmax(0, 1fr); grid-auto-rows: max-content; gap: 1.1rem; margin: 0; padding: 1.25rem 1.5rem 2rem; overflow-y: auto }
 .panel :where(h2, h3, p) { margin: 0 }
 .panel h2 { font-size: 1.5rem }

@@ -13,7 +13,7 @@ view Page() {
     <Stage/>
     <main class="paperwork" tabindex="-1">
       <PanelTabs/>
-      <CausesWarning/>
+      <CauseStorageWarning/>
       // The key starts each panel at its top, wherever the last one was scrolled to.
       <div
         id="panel"
@@ -39,13 +39,13 @@ view Page() {
 }
 
 // Causes bear on every panel, so this is above them all.
-view CausesWarning() {
+view CauseStorageWarning() {
   if notebook.is_unsaved {
-    <p class="alert warning causes-warning" role="alert">
+    <p class="alert warning storage-warning" role="alert">
       "The causes couldn't be saved. They apply in this tab, and will be lost with it."
     </p>
   } else if notebook.is_unreadable {
-    <p class="alert warning causes-warning" role="alert">
+    <p class="alert warning storage-warning" role="alert">
       "The saved causes couldn't be read, so every cause is “Not known”."
     </p>
   }

@@ -45,7 +45,8 @@ pub live counted = causes.counted(@all)
 pub live returned =
   Set.of(@counted.filter(it => failed_fix(it, @counted) is not none).map(it => it.id))
 
-pub fn report(id: ReportId) -> Report { @all[Int(id) - 1] }
+// Applying the causes leaves each report where it is in the log.
+pub fn report(id: ReportId) -> Report { @all[log.position_of(id)] }
 
 pub fn record(id: ReportId, cause: Cause) {
   @saved.change(it => {

@@ -11,7 +11,7 @@ const unsaved_warning =
 
 const unreadable_warning = "The saved causes couldn't be read, so every cause is “Not known”."
 
-fn storage_warnings(tab: BrowserTab) -> List<Text> { tab.texts(css(".causes-warning")) }
+fn storage_warnings(tab: BrowserTab) -> List<Text> { tab.texts(css(".storage-warning")) }
 
 fn set_strays_aside(tab: BrowserTab) {
   tab.click("Trace")
@@ -177,7 +177,7 @@ test "on a phone, a cause can be tapped in, and the warning is in sight but isn'
   tab.tap("Cause of {strays[2]}")
   tab.tap(role(:option, "Set aside"))
   expect tab.texts(css(".taken-off .door-plate")) == ["1303"]
-  expect 0.0 <= tab.bounding_box(css(".causes-warning")).y < 740.0
+  expect 0.0 <= tab.bounding_box(css(".storage-warning")).y < 740.0
   for panel in ["Reports", "Trace", "Clusters"] {
     tab.click(panel)
     expect not tab.overflows_horizontally(css("html"))

@@ -20,15 +20,15 @@ fn end_of(entry: Entry) -> Day { entry.fixed_on else (log_days - 1) }
 
 fn lane_y(lane: Int) -> Int { lane_height * lane + 8 }
 
-pub view Lanes(listed: Evidence) {
+pub view Lanes(evidence: Evidence) {
   period = Period {
-    first: listed.entries.map(it => it.day).min() else return,
-    last: listed.entries.map(end_of).max() else return,
+    first: evidence.entries.map(it => it.day).min() else return,
+    last: evidence.entries.map(end_of).max() else return,
   }
 
   <figure>
-    for block in 0..listed.households.ceil_div(lanes_in_block) {
-      <Block listed={listed} period={period} first={block * lanes_in_block}/>
+    for block in 0..evidence.households.ceil_div(lanes_in_block) {
+      <Block evidence={evidence} period={period} first={block * lanes_in_block}/>
     }
     <figcaption>
       "The chart shows only the listed reports. Each household has a line. A dot is a report, a "
@@ -37,8 +37,8 @@ pub view Lanes(listed: Evidence) {
   </figure>
 }
 
-view Block(listed: Evidence, period: Period, first: Int) {
-  end = min(first + lanes_in_block, listed.households)
+view Block(evidence: Evidence, period: Period, first: Int) {
+  end = min(first + lanes_in_block, evidence.households)
   bottom = lane_y(end - first) + 6
 
   <svg
@@ -51,7 +51,7 @@ view Block(listed: Evidence, period: Period, first: Int) {
       <text x="0" y={lane_y(household - first) + 3}>{household_letters(household)}</text>
       <path class="lane" d="M{left} {lane_y(household - first)}h{width}"/>
     }
-    for at, entry in listed.entries if first <= entry.household < end key at {
+    for at, entry in evidence.entries if first <= entry.household < end key at {
       (x, y) = (period.x(entry.day), lane_y(entry.household - first))
       <path class="wait" d="M{x} {y}H{period.x(end_of(entry))}"/>
       if entry.failed_fix is none {

@@ -81,8 +81,10 @@ fn with_random_causes(seed: Int) -> List<Report> {
 
 fn ids(reports: [Report]) -> List<Int> { reports.map(it => Int(it.id)).sorted() }
 
-// The model gives the rules only reports with no causes, and applies the ticket's words itself.
-fn plain(reports: [Report]) -> List<Report> { reports.map(it => log.report(it.id)) }
+fn as_logged(caused: Report) -> Report { log.all_reports()[log.position_of(caused.id)] }
+
+// The model gives the rules only reports with no causes, and works out for itself what causes do.
+fn plain(reports: [Report]) -> List<Report> { reports.map(as_logged) }
 
 fn model_chain(
   picked: Report,
@@ -95,7 +97,7 @@ fn model_chain(
   while at < found.size and (follows_chain or at == 0) {
     from = copy found[at]
     for other in whole {
-      shared = search.shared_parts(log.report(from.id), log.report(other.id))
+      shared = search.shared_parts(as_logged(from), as_logged(other))
       is_linked = shared.any(part => {
         [from.cause, other.cause].all(it => it is :not_known or it == Cause.part(part))
       })
@@ -115,7 +117,7 @@ fn model_list(listed: [Report], suspect: Part?, whole: [Report], left: [Report])
   var list = evidence.compile(plain(listed), none, left, [], tower.homes)
   for at, each_report in listed { list.entries[at].cause = part_found(each_report) }
   for at, again in reverse returns_of(plain(listed), none, left) {
-    caused = whole[Int(again.id) - 1]
+    caused = whole[log.position_of(again.id)]
     list.returns[at].entry.cause = part_found(caused)
     if suspect is some(part) and not listed.has(caused) and not caused.allows(part) {
       _ = list.returns.remove(at)
@@ -149,7 +151,7 @@ test "with random causes, chains, their lists and what's taken off agree with a 
 
     // A cause never adds a report, so those listed and those taken off are the untrimmed chain.
     expect ids(listed + taken_off_chain(steps, picked, whole, search, follows_chain))
-      == ids(model_chain(log.report(picked.id), log.all_reports(), search, follows_chain))
+      == ids(model_chain(as_logged(picked), log.all_reports(), search, follows_chain))
   }
 }
 

@@ -29,49 +29,49 @@ pub data Evidence {
   still_open: Size,
 }
 
-// Lists the chosen reports in the order given. `agreed` has the homes that have agreed to share
-// their details, and silence isn't agreement. `building` has every home, since a cause can be the
-// floor of one that has no report. `suspect` is the part that the list puts to the landlord.
+// The entries are the `listed` reports, in the order given. `agreed` has the homes that have agreed
+// to share their details, and silence isn't agreement. `building` has every home, since a cause can
+// be the floor of one that has no report. `suspect` is the part that the list puts to the landlord.
 pub fn compile(
-  chosen: [Report],
+  listed: [Report],
   suspect: Part?,
   log: [Report],
   agreed: [HomeId],
   building: [Home],
 ) -> Evidence {
-  spec lettered = households(chosen)
-  spec came_back = returns_of(chosen, suspect, log)
+  spec lettered = households(listed)
+  spec came_back = returns_of(listed, suspect, log)
 
   // It has each report and each return, in order, under its own household's letter.
-  claim result.entries.size == chosen.size and result.returns.size == came_back.size
+  claim result.entries.size == listed.size and result.returns.size == came_back.size
   claim every at, entry in result.entries {
-    lettered[entry.household] == chosen[at].home.id
-      and entry.failed_fix == failed_fix(chosen[at], log)
+    lettered[entry.household] == listed[at].home.id
+      and entry.failed_fix == failed_fix(listed[at], log)
   }
 
   claim every at, line in result.returns {
     lettered[line.entry.household] == came_back[at].home.id
       and line.entry.failed_fix == failed_fix(came_back[at], log)
-      and line.is_listed == chosen.any(it => it.id == came_back[at].id)
+      and line.is_listed == listed.any(it => it.id == came_back[at].id)
   }
 
   // Each is copied faithfully, with just what its household agreed to.
-  claim every at, entry in result.entries { is_fair_copy(entry, chosen[at], agreed, building) }
+  claim every at, entry in result.entries { is_fair_copy(entry, listed[at], agreed, building) }
   claim every at, line in result.returns {
     is_fair_copy(line.entry, came_back[at], agreed, building)
   }
 
   // Nobody is named without agreeing, by their details or by a floor. These don't go through
   // is_fair_copy, so that a slip there can't hide a leak.
-  claim every entry in result.entries { has_only_agreed_details(entry, chosen, agreed) }
-  claim every at, entry in result.entries { has_only_agreed_floor(entry, chosen[at], agreed) }
+  claim every entry in result.entries { has_only_agreed_details(entry, listed, agreed) }
+  claim every at, entry in result.entries { has_only_agreed_floor(entry, listed[at], agreed) }
 
   // A tick that has no box beside this list can't be taken back there, so it names nobody on it.
-  spec ticked_here = agreed.filter(id => has_box(id, chosen))
+  spec ticked_here = agreed.filter(id => has_box(id, listed))
   claim every at, entry in result.entries {
-    is_fair_copy(entry, chosen[at], ticked_here, building)
+    is_fair_copy(entry, listed[at], ticked_here, building)
   } by {
-    other_ticks_change_nothing(entry, chosen[at], chosen, agreed, building)
+    other_ticks_change_nothing(entry, listed[at], listed, agreed, building)
   }
 
   claim every line in result.returns {
@@ -80,36 +80,36 @@ pub fn compile(
 
   // No cause that was found is left out or made up, and no failed repair seems to have held.
   claim every at, entry in result.entries {
-    (entry.cause is not none) == (chosen[at].cause is :part(_))
+    (entry.cause is not none) == (listed[at].cause is :part(_))
   }
 
-  claim shows_every_failed_repair(result.returns, chosen, suspect, log)
+  claim shows_every_failed_repair(result.returns, listed, suspect, log)
 
   // The totals are right, and "Still open" is 0 only if all that's on the list was marked fixed.
   claim result.households == lettered.size
   claim result.still_open
-    == chosen.count(it => it.fixed_on is none) + came_back.count(report => {
-      report.fixed_on is none and not chosen.any(it => it.id == report.id)
+    == listed.count(it => it.fixed_on is none) + came_back.count(report => {
+      report.fixed_on is none and not listed.any(it => it.id == report.id)
     })
 
-  claim if is_part_of(chosen, log) { (result.still_open == 0) == is_all_fixed(result) }
+  claim if is_part_of(listed, log) { (result.still_open == 0) == is_all_fixed(result) }
 
-  homes = households(chosen)
-  entries = chosen.map(report => entry_for(report, homes, log, agreed, building))
-  lines = returns_of(chosen, suspect, log).map(report => Return {
+  homes = households(listed)
+  entries = listed.map(report => entry_for(report, homes, log, agreed, building))
+  lines = returns_of(listed, suspect, log).map(report => Return {
     entry: entry_for(report, homes, log, agreed, building),
-    is_listed: chosen.any(it => it.id == report.id),
+    is_listed: listed.any(it => it.id == report.id),
   })
 
   // returns_of claims that every failed repair has its return, and this carries that to the lines.
-  prove every report in came_back { has_line(report, lines, chosen) }
+  prove every report in came_back { has_line(report, lines, listed) }
 
   // These are for the last claim. A listed return isn't counted by its line, so the prover has to
   // see that it has an entry with the same repair.
-  prove every at, entry in entries { entry.fixed_on == chosen[at].fixed_on }
+  prove every at, entry in entries { entry.fixed_on == listed[at].fixed_on }
   prove every at, line in lines { line.entry.fixed_on == came_back[at].fixed_on }
-  prove if is_part_of(chosen, log) {
-    every at, line in lines { not line.is_listed or chosen.has(came_back[at]) }
+  prove if is_part_of(listed, log) {
+    every at, line in lines { not line.is_listed or listed.has(came_back[at]) }
   }
 
   still_open = count_still_open(entries, lines)
@@ -126,9 +126,9 @@ fn count_still_open(entries: [Entry], lines: [Return]) -> Size {
     + lines.count(it => not it.is_listed and it.entry.fixed_on is none)
 }
 
-spec fn has_only_agreed_details(entry: Entry, chosen: [Report], agreed: [HomeId]) -> Bool {
+spec fn has_only_agreed_details(entry: Entry, listed: [Report], agreed: [HomeId]) -> Bool {
   details = entry.details else return true
-  any report in chosen {
+  any report in listed {
     agreed.has(report.home.id)
       and details.door == report.home.door
       and details.description == report.description
@@ -146,34 +146,34 @@ spec fn has_only_agreed_floor(entry: Entry, report: Report, agreed: [HomeId]) ->
 // unless the council put that report down to a part other than the suspect.
 spec fn shows_every_failed_repair(
   lines: [Return],
-  chosen: [Report],
+  listed: [Report],
   suspect: Part?,
   log: [Report],
 ) -> Bool {
-  every repaired in chosen {
+  every repaired in listed {
     every later in log {
       if log.has(repaired) and follows_fix_of(later, repaired) {
         any report in log {
           follows_fix_of(report, repaired)
             and report.day <= later.day
-            and (is_from_elsewhere(report, chosen, suspect) or has_line(report, lines, chosen))
+            and (is_from_elsewhere(report, listed, suspect) or has_line(report, lines, listed))
         }
       }
     }
   }
 }
 
-spec fn has_line(report: Report, lines: [Return], chosen: [Report]) -> Bool {
+spec fn has_line(report: Report, lines: [Return], listed: [Report]) -> Bool {
   any line in lines {
-    households(chosen)[line.entry.household] == report.home.id
+    households(listed)[line.entry.household] == report.home.id
       and line.entry.symptom == report.symptom
       and line.entry.day == report.day
   }
 }
 
 // They're all in the log, and no two of its reports share a number.
-spec fn is_part_of(chosen: [Report], log: [Report]) -> Bool {
-  log.all_distinct(it => it.id) and chosen.all(it => log.has(it))
+spec fn is_part_of(listed: [Report], log: [Report]) -> Bool {
+  log.all_distinct(it => it.id) and listed.all(it => log.has(it))
 }
 
 spec fn is_all_fixed(list: Evidence) -> Bool {
@@ -183,36 +183,36 @@ spec fn is_all_fixed(list: Evidence) -> Bool {
 
 // The homes that have a box to tick beside the list of these reports: its households, and then any
 // others whose floors are its causes.
-pub fn homes_to_ask(chosen: [Report]) -> List<HomeId> {
-  claim every id: HomeId { result.has(id) == has_box(id, chosen) }
+pub fn homes_to_ask(listed: [Report]) -> List<HomeId> {
+  claim every id: HomeId { result.has(id) == has_box(id, listed) }
   claim result.all_distinct(id => id)
 
   // So a box's place gives its household's letter.
-  claim result.size >= households(chosen).size
-  claim every at, id in households(chosen) { result[at] == id }
+  claim result.size >= households(listed).size
+  claim every at, id in households(listed) { result[at] == id }
 
-  var homes = households(chosen)
-  for report in chosen {
+  var homes = households(listed)
+  for report in listed {
     if report.cause is :part(:floor_of(upper)) and not homes.has(upper) { homes.push(upper) }
   }
 
   homes
 }
 
-spec fn has_box(id: HomeId, chosen: [Report]) -> Bool {
-  chosen.any(it => it.home.id == id or it.cause == Cause.part(:floor_of(id)))
+spec fn has_box(id: HomeId, listed: [Report]) -> Bool {
+  listed.any(it => it.home.id == id or it.cause == Cause.part(:floor_of(id)))
 }
 
 proof fn other_ticks_change_nothing(
   entry: Entry,
   report: Report,
-  chosen: [Report],
+  listed: [Report],
   agreed: [HomeId],
   building: [Home],
 ) {
-  require chosen.has(report) and is_fair_copy(entry, report, agreed, building)
+  require listed.has(report) and is_fair_copy(entry, report, agreed, building)
 
-  claim is_fair_copy(entry, report, agreed.filter(id => has_box(id, chosen)), building)
+  claim is_fair_copy(entry, report, agreed.filter(id => has_box(id, listed)), building)
 }
 
 // This compares whole records, so a field that's added later can't carry anything unnoticed.

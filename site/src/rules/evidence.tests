@@ -64,7 +64,7 @@ test "a floor's household is asked once, and in its own place if it has a listed
   expect homes_to_ask(made) == doors.map(it => home(it).id)
 }
 
-test "a return is listed even if the repair that failed isn't among the chosen reports" {
+test "a return has its line even if the repair that failed isn't among the listed reports" {
   expect compile(log[..2], none, log, [], tower.homes).returns
       .map(it => "{it.entry.day} {it.entry.failed_fix else 0}")
     == ["40 20"]
@@ -118,12 +118,12 @@ fn next_after_repair(repaired: Report, whole: [Report]) -> ReportId? {
   again.filter(it => it.day > fixed).min_by(it => (it.day, Int(it.id)))?.id
 }
 
-fn expected_returns(chosen: [Report], whole: [Report], agreed_door: Str) -> List<Return> {
-  doors = Set.of(chosen.map(it => it.home.door)).keys()
+fn expected_returns(listed: [Report], whole: [Report], agreed_door: Str) -> List<Return> {
+  doors = Set.of(listed.map(it => it.home.door)).keys()
   whole.sorted_by(it => (it.day, Int(it.id))).filter_map(again => {
     repairs = whole.filter(it => next_after_repair(it, whole) == again.id)
     latest = try repairs.filter_map(it => it.fixed_on).max()
-    if not chosen.has(again) and not repairs.any(it => chosen.has(it)) { return none }
+    if not listed.has(again) and not repairs.any(it => listed.has(it)) { return none }
     details = Details { door: again.home.door, description: again.description, report: again.id }
     entry = Entry {
       household: doors.find(again.home.door) else panic("its home has a listed report"),
@@ -134,22 +134,22 @@ fn expected_returns(chosen: [Report], whole: [Report], agreed_door: Str) -> List
       details: if again.home.door == agreed_door { details } else { none },
     }
 
-    Return { entry, is_listed: chosen.has(again) }
+    Return { entry, is_listed: listed.has(again) }
   })
 }
 
 test "any list's returns agree with a plain model" (drawn: DrawnLog) {
   whole = log_of(drawn)
-  chosen = whole.filter(it => drawn[drawn.size - Int(it.id)].is_listed)
-  expect compile(chosen, none, whole, [home("104").id], tower.homes).returns
-    == expected_returns(chosen, whole, "104")
+  listed = whole.filter(it => drawn[drawn.size - Int(it.id)].is_listed)
+  expect compile(listed, none, whole, [home("104").id], tower.homes).returns
+    == expected_returns(listed, whole, "104")
 }
 
 test "each report on a list that was never fixed is still open, once" (drawn: DrawnLog) {
   whole = log_of(drawn)
-  chosen = whole.filter(it => drawn[drawn.size - Int(it.id)].is_listed)
-  brought_in = chosen.filter_map(it => next_after_repair(it, whole))
-  on_list = whole.filter(it => chosen.has(it) or brought_in.has(it.id))
-  expect compile(chosen, none, whole, [], tower.homes).still_open
+  listed = whole.filter(it => drawn[drawn.size - Int(it.id)].is_listed)
+  brought_in = listed.filter_map(it => next_after_repair(it, whole))
+  on_list = whole.filter(it => listed.has(it) or brought_in.has(it.id))
+  expect compile(listed, none, whole, [], tower.homes).still_open
     == on_list.count(it => it.fixed_on is none)
 }

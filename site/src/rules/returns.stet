@@ -79,9 +79,9 @@ pub fn returns_of(listed: [Report], suspect: Part?, log: [Report]) -> List<Repor
 
 spec fn is_return_of(report: Report, listed: [Report], log: [Report]) -> Bool {
   if failed_fix(report, log) is none { return false }
-  any chosen in listed {
-    chosen.id == report.id
-      or (follows_fix_of(report, chosen) and is_first_since(chosen.fixed_on else 0, report, log))
+  any member in listed {
+    member.id == report.id
+      or (follows_fix_of(report, member) and is_first_since(member.fixed_on else 0, report, log))
   }
 }
 

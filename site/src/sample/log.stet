@@ -18,7 +18,8 @@ pub fn opening_report() -> Report {
     else panic("it's in faults.txt")
 }
 
-pub fn report(id: ReportId) -> Report { all[Int(id) - 1] }
+// Where a report is in all_reports(). `numbered` gives the first one the number 1.
+pub fn position_of(id: ReportId) -> Int { Int(id) - 1 }
 
 fn numbered(reports: [Report]) -> List<Report> {
   var by_date = reports.sorted_by(it => it.day)

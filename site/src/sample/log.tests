@@ -1,6 +1,6 @@
 test "the log has 417 reports, each found by its number" {
   expect all.size == 417
-  expect all.all(it => report(it.id) == it)
+  expect all.all(it => all[position_of(it.id)] == it)
 }
 
 // Each report carries a copy of its home, and the rules go by that.

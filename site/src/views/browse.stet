@@ -35,17 +35,22 @@ live columns = [
   column(
     "problem",
     "Problem",
-    options: choices(@lines.map(it => it.problem)),
+    options: filter_options(@lines.map(it => it.problem)),
     cell_class: "wrap",
     also_shows: ["description"],
   ),
   column("door", "Door"),
   column("date", "Reported", also_shows: ["date_text"]),
-  column("status", "Status", options: choices(@lines.map(it => it.status)), searchable: false),
+  column(
+    "status",
+    "Status",
+    options: filter_options(@lines.map(it => it.status)),
+    searchable: false,
+  ),
 ]
 
 // Left to itself, a filter would offer only the values in the rows that a date has left.
-fn choices(values: [Text]) -> List<FilterOption> {
+fn filter_options(values: [Text]) -> List<FilterOption> {
   Set.of(values).keys().sorted().map(value => FilterOption { value, label: value })
 }
 

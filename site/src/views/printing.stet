@@ -3,22 +3,21 @@ import icons { Icon }
 import ../consent
 import ../inquiry
 import ../notebook
-import ../rules/evidence
+import ../rules/evidence { compile, homes_to_ask, household_letters }
 import ../rules/layout { Part }
 import ../sample/tower
 import ./sheet { Handout, Sheet }
 
 const few_homes = 10
 
-live listed = evidence.compile(
-  inquiry.case.reports, inquiry.case.suspect, notebook.counted, consent.agreed, tower.homes,
-)
+live evidence =
+  compile(inquiry.case.reports, inquiry.case.suspect, notebook.counted, consent.agreed, tower.homes)
 
 live handout = Handout {
   title: inquiry.case.title(),
   finding: inquiry.case.finding(),
   search: inquiry.topic.search,
-  evidence: @listed,
+  evidence: @evidence,
   taken_off: inquiry.topic.taken_off.size,
   is_set_aside: inquiry.topic.is_set_aside,
 }
@@ -26,13 +25,13 @@ live handout = Handout {
 pub view Printing() {
   <header class="row">
     <h2>"The list for the landlord"</h2>
-    <button class="primary end" disabled={@listed.entries.is_empty()} on.click={Window.print()}>
+    <button class="primary end" disabled={@evidence.entries.is_empty()} on.click={Window.print()}>
       <Icon name={icons.printer}/>"Print"
     </button>
   </header>
   <Agreements/>
-  <GuessWarning/>
-  <CauseWarning/>
+  <GuessFromSuspectWarning/>
+  <GuessFromCauseWarning/>
   <Printout/>
 }
 
@@ -53,9 +52,9 @@ view Agreements() {
       <p class="alert warning">"These ticks couldn't be saved, and will be lost with this tab."</p>
     }
     <div class="households">
-      for at, id in evidence.homes_to_ask(inquiry.case.reports) key id {
+      for at, id in homes_to_ask(inquiry.case.reports) key id {
         door = tower.home(id).door
-        is_listed = at < @listed.households
+        is_listed = at < @evidence.households
         <label class.floor-only={not is_listed}>
           <input
             type="checkbox"
@@ -65,7 +64,7 @@ view Agreements() {
           />
           <strong>{door}</strong>
           <span class="letters">
-            if is_listed { {evidence.household_letters(at)} } else { "floor only" }
+            if is_listed { {household_letters(at)} } else { "floor only" }
           </span>
         </label>
       }
@@ -74,11 +73,11 @@ view Agreements() {
 }
 
 // The sheet names the suspected part, which narrows down who is on it.
-view GuessWarning() {
+view GuessFromSuspectWarning() {
   part = inquiry.case.suspect else return
   sharing = homes_sharing(part)
 
-  if sharing <= few_homes and @listed.entries.any(it => it.details is none) {
+  if sharing <= few_homes and @evidence.entries.any(it => it.details is none) {
     <p class="alert warning">
       "Only {sharing} homes share this part of the building, so a reader might work out a withheld "
       "door. Ask those households before you hand the list over."
@@ -86,8 +85,8 @@ view GuessWarning() {
   }
 }
 
-// So does a withheld entry's own cause, where that's another part.
-view CauseWarning() {
+// A withheld entry's own cause narrows down who made it, where that isn't the suspected part.
+view GuessFromCauseWarning() {
   is_telling = inquiry.case.reports.any(report => {
     report.cause is :part(part)
       and inquiry.case.suspect != part

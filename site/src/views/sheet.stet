@@ -23,14 +23,14 @@ pub data Handout {
 }
 
 pub view Sheet(handout: Handout) {
-  Handout { title, finding, search, evidence: listed, taken_off, is_set_aside } = handout
+  Handout { title, finding, search, evidence, taken_off, is_set_aside } = handout
 
   <article class="sheet light">
     <header>
       <p class="eyebrow">"{tower.name} Tenants' Council · Evidence list · Made-up data"</p>
       <h2>{title}</h2>
     </header>
-    if listed.entries.is_empty() {
+    if evidence.entries.is_empty() {
       if is_set_aside {
         <p>"There are no reports to list, since the picked report is set aside."</p>
       } else {
@@ -39,12 +39,12 @@ pub view Sheet(handout: Handout) {
       if taken_off > 0 { <p class="method">{trimming_text(taken_off)}</p> }
     } else {
       <p class="verdict">{finding.sentence()}</p>
-      <Totals listed={listed}/>
-      <Lanes listed={listed}/>
-      <Returns lines={listed.returns}/>
+      <Totals evidence={evidence}/>
+      <Lanes evidence={evidence}/>
+      <Returns lines={evidence.returns}/>
       <h3>"Every report, by date"</h3>
       <ol class="entries">
-        for at, entry in listed.entries key at { <Item entry={entry}/> }
+        for at, entry in evidence.entries key at { <Item entry={entry}/> }
       </ol>
       <p class="method">
         "{linking_text(search)} A link is a reason to inspect, and not proof of a cause. Each home "
@@ -56,12 +56,12 @@ pub view Sheet(handout: Handout) {
   </article>
 }
 
-view Totals(listed: Evidence) {
+view Totals(evidence: Evidence) {
   <dl class="totals">
-    <div><dt>"Households"</dt><dd>"{listed.households}"</dd></div>
-    <div><dt>"Reports"</dt><dd>"{listed.entries.size}"</dd></div>
-    <div><dt>"Came back"</dt><dd>"{listed.returns.size}"</dd></div>
-    <div><dt>"Still open"</dt><dd>"{listed.still_open}"</dd></div>
+    <div><dt>"Households"</dt><dd>"{evidence.households}"</dd></div>
+    <div><dt>"Reports"</dt><dd>"{evidence.entries.size}"</dd></div>
+    <div><dt>"Came back"</dt><dd>"{evidence.returns.size}"</dd></div>
+    <div><dt>"Still open"</dt><dd>"{evidence.still_open}"</dd></div>
   </dl>
 }
 
