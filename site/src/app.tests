@@ -1,7 +1,26 @@
 import test_tabs { BrowserTab, css, open_tab, wait }
-import ./helpers { open_cluster, open_panel_name, open_with_ticks, press_keys, tab_to, totals }
+import ./helpers {
+  open_cluster, open_panel_name, open_with_ticks, press_keys, tab_to, tick, title, totals,
+}
 
 with test_tabs
+
+// A page test can't press Print, so test/print.mjs does that, on another list.
+test "README.md's example runs as shown" {
+  set_time_limit(120s)
+  tab = open_tab("/")
+  tab.click("Reports")
+  tab.type("Go to door", "1301")
+  tab.press("enter")
+  tab.click("Leaking window at 1301, 24 Jan 2025")
+  expect open_panel_name(tab) == "Trace" and tab.count(css(".window.lit")) == 3
+  tab.click("Make the evidence list")
+  expect title(tab) == "West wall, floors 11–14" and totals(tab) == "3, 3, 3, 1"
+  tick(tab, "1301")
+  expect tab.texts(css(".panel .entries strong"))
+    == ["Household A, door 1301: Leaking window", "Household B: Damp wall", "Household C: Mold"]
+  expect tab.count(css(".panel .withheld")) == 2 and not tab.is_disabled("Print")
+}
 
 test "every panel fits a phone, and opens at its top" {
   set_time_limit(120s)
