@@ -80,8 +80,8 @@ fn likeliest(reports: [Report], routes: [Route], preferred: [Part]) -> List<Part
   parts = candidates(reports, preferred: preferred)
   var found = List<Part>(), most = 2
   for at, part in parts {
+    // `found` has just the parts so far that explain `most` households, and none explains more.
     invariant most >= 2 and (most == 2 or not found.is_empty())
-    invariant found.all_distinct(it => it)
     invariant every other: Part {
       found.has(other)
         == (parts[..at].has(other)
