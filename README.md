@@ -19,7 +19,8 @@ used the page before:
 3. Click "Make the evidence list". **Evidence** shows a sheet with the title "West wall, floors
    11–14". Its totals are 3 for Households, 3 for Reports, 3 for Came back and 1 for Still open.
 4. Tick 1301, as you would once that household has agreed to be named. Its entry now begins
-   "Household A, door 1301", and the other two still have no door or description.
+   "Household A, door 1301", and the other two still have no door or description. A warning says
+   that only 8 homes share this wall, so those doors might be guessed.
 5. Click "Print".
 
 You can also pick a report on the timeline, or click a window to see that home's layout and reports.
@@ -29,9 +30,9 @@ Reports shows those causes, can be limited to the reports that have one, and can
 
 ## What's proved, and what's only tested
 
-`stet prove` proves these things of the functions in site/src/rules. The proofs assume that no two
-reports share a number, and that each has its home as the tower records it, which is tested of the
-sample.
+`stet prove` proves these things of the functions in site/src/rules, whose terms the next section
+explains. The proofs assume that no two reports share a number, and that each has its home as the
+tower records it, which is tested of the sample.
 
 - Links follow the recorded layout, and never a door number. A chain has just the reports that its
   links lead to, once each, and the first three counts above it are right.
@@ -223,7 +224,7 @@ test/crash.mjs kills Chromium after a withdrawal or a cause.
 The compiler enforces the limits in package.stet. Only consent.stet, seal.stet and notebook.stet use
 the browser's storage, and only the Evidence panel's file can call for a tick to change. The sheet
 can't use the inquiry, the saved causes, the log's reports or the views that show them. It can read
-the tower's layout, but the Handout that it's given has no home or part, and a cause only as a name.
+the tower's layout, but isn't told which homes are on its list, and gets a cause only as a name.
 
 The page uses Stet's look, data_table, zoomable, combobox, menus, dialog, list_keys, tooltips and
 icons. It leaves out these parts:
